@@ -1,0 +1,19 @@
+// These tests break each rule in `State.rules` on purpose. The routes never do, so nothing else
+// would notice if a rule were weakened or removed.
+
+// Returns whether the rules let `user_id` make this edit.
+fn is_allowed(before: State, user_id: Str, make_edit: fn(edit State)) -> Bool {
+  var after = copy before, tx = saved_state.fake_tx(user_id, Moment.epoch())
+  make_edit(edit after)
+  saved_state.run_rules(before, after, edit tx)
+  tx.broken_rule is none
+}
+
+fn inquiry_by(requester: Str) -> Inquiry {
+  Inquiry { requester, question: "How many?", asked_at: Moment.epoch() }
+}
+
+test "a request is made in its requester's own name" {
+  expect is_allowed(State {}, "ann", state => state.inquiries.insert("r", inquiry_by("ann")))
+  expect not is_allowed(State {}, "bo", state => state.inquiries.insert("r", inquiry_by("ann")))
+}
