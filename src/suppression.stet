@@ -1,0 +1,220 @@
+// Hides a table's small cells, and then the cells that would give them away.
+//
+// Each cell that needs hiding gets a cover: three more cells that make a rectangle with it, and are
+// hidden too. Students could be moved around such a rectangle without changing anything that's
+// shown, so no adding or subtracting of rows and columns can tell what its corners hold. The totals
+// count as one more row and column. This is known as the hypercube method.
+import server/store
+import ./cross_tab { CrossTab, is_grid }
+
+// The fewest students that may be shown as a group.
+pub const smallest_group = 5
+
+// A table as it's released. A hidden cell is none, and the last row and column are the totals.
+pub type Sheet {
+  pub readonly rows: List<Text>,
+  pub readonly columns: List<Text>,
+  pub readonly cells: List<List<Int?>>,
+}
+  claim @cells.size == @rows.size + 1
+  claim every r in 0..=@rows.size { @cells[r].size == @columns.size + 1 }
+  // No count of 1 to 4 is shown.
+  // allow(slow-guard): only the store reads a Sheet, and it has at most `max_cells` cells.
+  claim every r in 0..=@rows.size {
+    every c in 0..=@columns.size { @cells[r][c] is not some(1..=4) }
+  }
+  // No row or column has a lone hidden cell.
+  // allow(slow-guard): only the store reads a Sheet, and it has at most `max_cells` cells.
+  claim every r in 0..=@rows.size {
+    every c in 0..=@columns.size {
+      if @cells[r][c] is none {
+        (any other in 0..=@columns.size { other != c and @cells[r][other] is none })
+          and (any other in 0..=@rows.size { other != r and @cells[other][c] is none })
+      }
+    }
+  }
+
+pub Sheet is store.Row
+
+fn is_small(count: Int) -> Bool { 0 < count < smallest_group }
+
+// The zeros in a small row or column are hidden too, or they'd tell which cell its students are in.
+fn is_sensitive(tab: CrossTab, row: Size, column: Size) -> Bool {
+  is_small(tab.counts[row][column])
+    or is_small(tab.counts[row][tab.columns.size])
+    or is_small(tab.counts[tab.rows.size][column])
+}
+
+// Whether a cell could go up or down by `amount`. An empty cell is no cover, since a reader may
+// know that it has to be empty. Nor may one be emptied, since it would then have been shown as 0.
+fn can_move(count: Int, rises: Bool, amount: Int) -> Bool {
+  if rises { count > 0 } else { count > amount }
+}
+
+// When a cell rises, another in its line has to fall, unless one of the two is the line's total.
+fn rise_together(at: Size, other: Size, totals_at: Size) -> Bool {
+  at == totals_at or other == totals_at
+}
+
+// What's lost by hiding one more cell. Keeping totals matters most, then hiding few cells, and then
+// hiding few students. A sensitive cell is free, since it will be hidden anyway.
+fn price(tab: CrossTab, hidden: [List<Bool>], row: Size, column: Size) -> Int {
+  if hidden[row][column] or is_sensitive(tab, row, column) { return 0 }
+  per_cell = 4 * tab.counts[tab.rows.size][tab.columns.size]
+  is_total = row == tab.rows.size or column == tab.columns.size
+  tab.counts[row][column] + per_cell * (if is_total { 5 } else { 1 })
+}
+
+// The corner of a cover that's opposite the cell it protects.
+data Corner { row: Size, column: Size }
+
+// Returns the cheapest cover that would let this cell be as large as `smallest_group`.
+fn cheapest_cover(tab: CrossTab, hidden: [List<Bool>], row: Size, column: Size) -> Corner {
+  claim result.row <= tab.rows.size and result.row != row
+  claim result.column <= tab.columns.size and result.column != column
+
+  (height, width) = (tab.rows.size, tab.columns.size)
+  shortfall = smallest_group - tab.counts[row][column]
+  var best: Corner? = none, best_price = Int.max_value()
+  for r in 0..=height {
+    invariant if best is some(it) {
+      it.row <= height and it.row != row and it.column <= width and it.column != column
+    }
+
+    below_rises = rise_together(row, r, height)
+    if r == row or not can_move(tab.counts[r][column], below_rises, shortfall) { continue }
+    below_price = price(tab, hidden, r, column)
+    for c in 0..=width {
+      invariant if best is some(it) {
+        it.row <= height and it.row != row and it.column <= width and it.column != column
+      }
+
+      if below_price >= best_price { break }
+      beside_rises = rise_together(column, c, width)
+      if c == column or not can_move(tab.counts[row][c], beside_rises, shortfall) { continue }
+      if not can_move(tab.counts[r][c], below_rises == beside_rises, shortfall) { continue }
+      total = below_price + price(tab, hidden, row, c) + price(tab, hidden, r, c)
+      if total < best_price {
+        best = Corner { row: r, column: c }
+        best_price = total
+      }
+    }
+  }
+
+  best else panic("a cell can always rise along with its row's, its column's and the grand total")
+}
+
+// Every hidden cell is a corner of a rectangle whose other corners are hidden too.
+spec fn is_covered(hidden: [[Bool]], height: Int, width: Int) -> Bool {
+  is_grid(hidden, height + 1, width + 1) and every r in 0..=height {
+    every c in 0..=width {
+      if hidden[r][c] {
+        any r2 in 0..=height {
+          any c2 in 0..=width {
+            r2 != r and c2 != c and hidden[r][c2] and hidden[r2][c] and hidden[r2][c2]
+          }
+        }
+      }
+    }
+  }
+}
+
+spec fn is_clear(hidden: [[Bool]], height: Int, width: Int) -> Bool {
+  is_grid(hidden, height + 1, width + 1) and every r in 0..=height {
+    every c in 0..=width { not hidden[r][c] }
+  }
+}
+
+spec fn has_small_count(tab: CrossTab) -> Bool {
+  any r in 0..=tab.rows.size {
+    any c in 0..=tab.columns.size { 1 <= tab.counts[r][c] <= 4 }
+  }
+}
+
+fn cells_to_hide(tab: CrossTab) -> List<List<Bool>> {
+  claim is_covered(result, tab.rows.size, tab.columns.size)
+  claim has_small_count(tab) or is_clear(result, tab.rows.size, tab.columns.size)
+  claim every r in 0..=tab.rows.size {
+    every c in 0..=tab.columns.size {
+      if is_small(tab.counts[r][c]) { result[r][c] }
+    }
+  }
+
+  (height, width) = (tab.rows.size, tab.columns.size)
+  var hidden = List.filled(height + 1, List.filled(width + 1, false))
+  for row in 0..height + 1 {
+    invariant is_covered(hidden, height, width)
+    invariant has_small_count(tab) or is_clear(hidden, height, width)
+    invariant every r in 0..row {
+      every c in 0..=width {
+        if is_small(tab.counts[r][c]) { hidden[r][c] }
+      }
+    }
+
+    for column in 0..width + 1 {
+      invariant is_covered(hidden, height, width)
+      invariant has_small_count(tab) or is_clear(hidden, height, width)
+      invariant every r in 0..row {
+        every c in 0..=width {
+          if is_small(tab.counts[r][c]) { hidden[r][c] }
+        }
+      }
+
+      invariant every c in 0..column {
+        if is_small(tab.counts[row][c]) { hidden[row][c] }
+      }
+
+      if not is_sensitive(tab, row, column) { continue }
+      corner = cheapest_cover(tab, hidden, row, column)
+      hidden[row][column] = true
+      hidden[row][corner.column] = true
+      hidden[corner.row][column] = true
+      hidden[corner.row][corner.column] = true
+    }
+  }
+
+  hidden
+}
+
+pub fn protect(tab: CrossTab) -> Sheet {
+  // Adding and subtracting several rows and columns doesn't isolate a hidden cell either.
+  claim every r in 0..=tab.rows.size {
+    every c in 0..=tab.columns.size {
+      if result.cells[r][c] is none {
+        any r2 in 0..=tab.rows.size {
+          any c2 in 0..=tab.columns.size {
+            r2 != r
+              and c2 != c
+              and result.cells[r][c2] is none
+              and result.cells[r2][c] is none
+              and result.cells[r2][c2] is none
+          }
+        }
+      }
+    }
+  }
+
+  // Nothing is hidden without a reason.
+  claim every r in 0..=tab.rows.size {
+    every c in 0..=tab.columns.size {
+      if result.cells[r][c] is none { has_small_count(tab) }
+    }
+  }
+
+  // What's shown is exact.
+  claim result.rows == tab.rows and result.columns == tab.columns
+  claim every r in 0..=tab.rows.size {
+    every c in 0..=tab.columns.size {
+      if result.cells[r][c] is some(shown) { shown == tab.counts[r][c] }
+    }
+  }
+
+  hidden = cells_to_hide(tab)
+  cells = List.filled_by(tab.rows.size + 1, r => {
+    List.filled_by(tab.columns.size + 1, c => {
+      if hidden[r][c] { none } else { some(tab.counts[r][c]) }
+    })
+  })
+
+  Sheet { rows: tab.rows, columns: tab.columns, cells }
+}
