@@ -1,0 +1,60 @@
+// The students that a table counts, and whether two tables' students are nearly the same.
+import server/store
+
+// Two populations are too near if fewer students than this are in just one of them.
+pub const smallest_difference = 5
+
+// Student numbers, which mean the same in every dataset.
+pub type Population { numbers: List<Int> }
+  claim every at in 1..@numbers.size { @numbers[at - 1] < @numbers[at] }
+
+pub Population is store.Row
+pub Population is Equal
+
+pub fn Population.new(numbers: [Int]) -> Population {
+  claim every number: Int { result.has(number) == numbers.has(number) }
+
+  var sorted = numbers.sorted()
+  sorted.dedup()
+  Population { numbers: sorted }
+}
+
+pub fn Population.size(self) -> Size { @numbers.size }
+
+pub spec fn Population.has(self, number: Int) -> Bool { @numbers.has(number) }
+
+// How many students are in one population and not the other.
+pub spec fn difference(a: Population, b: Population) -> Int {
+  a.numbers.count(it => not b.numbers.has(it)) + b.numbers.count(it => not a.numbers.has(it))
+}
+
+// Returns how many students the two differ by, if that's too few, and otherwise none.
+pub fn small_difference(a: Population, b: Population) -> Int? {
+  claim (result is not none) == (difference(a, b) < 5)
+  claim if result is some(count) { count == difference(a, b) }
+
+  (left, right) = (a.numbers, b.numbers)
+  var i = 0, j = 0, count = 0
+  while i < left.size or j < right.size {
+    invariant 0 <= i <= left.size and 0 <= j <= right.size and count < smallest_difference
+    invariant count
+      == left[..i].count(it => not right.has(it)) + right[..j].count(it => not left.has(it))
+    invariant if i > 0 and j < right.size { left[i - 1] < right[j] }
+    invariant if j > 0 and i < left.size { right[j - 1] < left[i] }
+
+    if j == right.size or (i < left.size and left[i] < right[j]) {
+      i += 1
+      count += 1
+    } else if i == left.size or right[j] < left[i] {
+      j += 1
+      count += 1
+    } else {
+      i += 1
+      j += 1
+    }
+
+    if count == smallest_difference { return none }
+  }
+
+  count
+}
