@@ -2,6 +2,7 @@
 import json { Json }
 import server/http { Created, Reply, Request, Response, SignedIn }
 import server/verbs { Verbs }
+import ./access
 import ./state { database, Inquiry, Prose }
 
 pub fn add_routes(edit router: http.Router<Text>) { router.write("POST /requests", ask) }
@@ -16,6 +17,7 @@ data NewInquiry is Json { question: Prose }
 
 fn ask(caller: SignedIn<Text>, request: Request, new: NewInquiry) -> Response {
   database.write(request, caller, (state, tx) => {
+    access.viewer_for(state, tx.user_id).permit(:ask)
     id = tx.new_id()
     inquiry = Inquiry { requester: tx.user_id, question: new.question, asked_at: tx.now }
     state.inquiries.insert(id, inquiry)

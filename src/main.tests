@@ -4,7 +4,9 @@ import server/access_test { Customer }
 import server/request_search
 import server/scenarios { TestClient, anonymous, as_user, kill, start }
 
-fn with_server(scene: fn()) { scenarios.run(main, scene) }
+fn with_server(scene: fn()) {
+  scenarios.run(main, settings: ["ADMIN_NAME=root", "ADMIN_PASSWORD=root password"], scene)
+}
 
 fn enter(path: Str, name: Str) -> TestClient {
   as_user(name).with_login(anonymous().post(path, "name={name}&password={name}+password", :form))
@@ -13,6 +15,19 @@ fn enter(path: Str, name: Str) -> TestClient {
 fn sign_up(name: Str) -> TestClient { enter("/join", name) }
 
 fn log_in(name: Str) -> TestClient { enter("/login", name) }
+
+fn id_of(member: TestClient) -> Text { member.get("/me").text_at("id") }
+
+fn set_role(member: TestClient, role: Str) {
+  body = json.object().put("role", role).finish()
+  expect log_in("root").put("/members/{id_of(member)}/role", body).status() == 200
+}
+
+fn hire(name: Str, role: Str) -> TestClient {
+  member = sign_up(name)
+  set_role(member, role)
+  member
+}
 
 // Returns the new request's id.
 fn ask(requester: TestClient) -> Text {
@@ -37,10 +52,34 @@ test "a request needs an account and a question" with scenarios {
   })
 }
 
+test "only an admin gives roles, and they apply at once" with scenarios {
+  with_server(() => {
+    ann = sign_up("ann")
+    expect ann.get("/me").text_at("role") == "requester"
+    expect ann.put("/members/{id_of(ann)}/role", `{"role":"steward"}`).status() == 403
+    expect ann.get("/members").status() == 403
+
+    set_role(ann, "analyst")
+    expect ann.get("/me").text_at("role") == "analyst"
+    expect ann.post("/requests", `{"question":"How many?"}`).status() == 403
+
+    admin = log_in("root")
+    expect admin.put("/members/nobody/role", `{"role":"steward"}`).status() == 404
+    first = admin.get("/members?limit=1")
+    second = admin.get("/members?limit=1&from={first.text_at("next")}")
+    expect [first, second].map(page => page.text_at("items.0.name")).sorted() == ["ann", "root"]
+  })
+}
+
 // A customer is one requester. The next tests find each route by themselves.
 fn set_up_customer(name: Str) -> Customer {
   (requester, spare) = (sign_up(name), log_in(name))
-  Customer { people: [requester], leavers: [(spare, spare.new_request("POST", "/logout", ""))] }
+  Customer {
+    people: [requester],
+    staff: [log_in("root")],
+    staff_only: ["/members/*"],
+    leavers: [(spare, spare.new_request("POST", "/logout", ""))],
+  }
 }
 
 test "each route keeps requesters apart" with scenarios {

@@ -17,3 +17,7 @@ test "a request is made in its requester's own name" {
   expect is_allowed(State {}, "ann", state => state.inquiries.insert("r", inquiry_by("ann")))
   expect not is_allowed(State {}, "bo", state => state.inquiries.insert("r", inquiry_by("ann")))
 }
+
+test "only an admin changes a role" {
+  expect not is_allowed(State {}, "ann", state => state.roles.put("ann", :steward))
+}
