@@ -1,12 +1,15 @@
 // Who may do what. Handlers ask this module, and don't test the caller themselves.
 import error
-import ./state { Role, State }
+import ./state { Inquiry, Role, State }
 
-pub type Action = ask
+pub type Action = ask | see_office_work | answer
 
-table may(role: Role, action: Action) -> Bool {
-  :requester | :ask => true
-  _          | _    => false
+table allows(role: Role, action: Action) -> Bool {
+  :requester | :ask             => true
+  :requester | _                => false
+  _          | :see_office_work => true
+  :analyst   | :answer          => true
+  _          | _                => false
 }
 
 // Who is asking. It can't be saved, so each read or change looks up the member's current role.
@@ -16,8 +19,17 @@ pub fn viewer_for(state: State, member: Str) -> Viewer {
   Viewer { id: member, role: state.role(member) }
 }
 
+pub fn Viewer.may(self, action: Action) -> Bool { allows(@role, action) }
+
 pub fn Viewer.permit(self, action: Action) {
-  if not may(@role, action) {
+  if not @may(action) {
     fail error.forbidden("your role can't do that", code: "wrong_role")
   }
+}
+
+// To a requester, someone else's request gets 404, as if it didn't exist.
+pub fn inquiry(state: State, viewer: Viewer, id: Str) -> Inquiry {
+  found = error.found(state.inquiries.get(id))
+  if found.requester != viewer.id and not viewer.may(:see_office_work) { fail error.not_found() }
+  found
 }

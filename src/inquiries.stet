@@ -3,14 +3,28 @@ import json { Json }
 import server/http { Created, Reply, Request, Response, SignedIn }
 import server/verbs { Verbs }
 import ./access
-import ./state { database, Inquiry, Prose }
+import ./paging { Listing, PageSize }
+import ./state { database, Inquiry, InquiryStatus, Prose }
 
-pub fn add_routes(edit router: http.Router<Text>) { router.write("POST /requests", ask) }
+pub fn add_routes(edit router: http.Router<Text>) {
+  router.write("POST /requests", ask)
+  router.read("GET /requests", list)
+  router.read("GET /requests/:id", show)
+  router.write("POST /requests/:id/decline", decline)
+}
 
-data InquiryView is Json { id: Text, question: Text, asked_at: Moment }
+// A requester sees this, so it says nothing of the tables that were tried.
+data InquiryView is Json {
+  id: Text,
+  requester: Text,
+  question: Text,
+  asked_at: Moment,
+  status: InquiryStatus,
+}
 
 fn view(id: Str, inquiry: Inquiry) -> InquiryView {
-  InquiryView { id, question: inquiry.question, asked_at: inquiry.asked_at }
+  Inquiry { requester, question, asked_at, status } = inquiry
+  InquiryView { id, requester, question, asked_at, status }
 }
 
 data NewInquiry is Json { question: Prose }
@@ -22,5 +36,44 @@ fn ask(caller: SignedIn<Text>, request: Request, new: NewInquiry) -> Response {
     inquiry = Inquiry { requester: tx.user_id, question: new.question, asked_at: tx.now }
     state.inquiries.insert(id, inquiry)
     Created(view(id, inquiry)).respond()
+  })
+}
+
+data Wanted is http.Query { status: InquiryStatus?, from: Text = "", limit: PageSize = 50 }
+
+fn list(caller: SignedIn<Text>, request: Request, wanted: Wanted) -> Listing<InquiryView> {
+  database.read(request, state => {
+    viewer = access.viewer_for(state, caller.id)
+    page = if not viewer.may(:see_office_work) {
+      rows = state.inquiries.all_with_key(it => it.requester, viewer.id)
+      rows.page(wanted.from, wanted.limit, (id, inquiry) => {
+        if wanted.status is some(status) and inquiry.status != status { return none }
+        view(id, inquiry)
+      })
+    } else if wanted.status is some(status) {
+      rows = state.inquiries.all_with_key(it => it.status, status.name)
+      rows.page(wanted.from, wanted.limit, (id, inquiry) => view(id, inquiry))
+    } else {
+      state.inquiries.all().page(wanted.from, wanted.limit, (id, inquiry) => view(id, inquiry))
+    }
+
+    Listing { items: page.items, next: page.next }
+  })
+}
+
+fn show(caller: SignedIn<Text>, id: Str) -> InquiryView {
+  state = database.state()
+  view(id, access.inquiry(state, access.viewer_for(state, caller.id), id))
+}
+
+fn decline(caller: SignedIn<Text>, request: Request, id: Str) -> Response {
+  database.write(request, caller, (state, tx) => {
+    viewer = access.viewer_for(state, tx.user_id)
+    viewer.permit(:answer)
+    var inquiry = access.inquiry(state, viewer, id)
+    inquiry.check_open()
+    inquiry.status = :declined
+    state.inquiries.put(id, inquiry)
+    http.json_of(200, view(id, inquiry))
   })
 }

@@ -2,7 +2,7 @@
 import json
 import server/access_test { Customer }
 import server/request_search
-import server/scenarios { TestClient, anonymous, as_user, kill, start }
+import server/scenarios { Reply, TestClient, anonymous, as_user, kill, start }
 
 fn with_server(scene: fn()) {
   scenarios.run(main, settings: ["ADMIN_NAME=root", "ADMIN_PASSWORD=root password"], scene)
@@ -71,23 +71,72 @@ test "only an admin gives roles, and they apply at once" with scenarios {
   })
 }
 
+fn ids_in(list: Reply) -> List<Text> {
+  List.filled_by(list.int_at("items.size"), at => list.text_at("items.{at}.id"))
+}
+
+test "a requester sees their own requests, and the office sees all" with scenarios {
+  with_server(() => {
+    (ann, bo, analyst) = (sign_up("ann"), sign_up("bo"), hire("al", "analyst"))
+    (anns, bos) = (ask(ann), ask(bo))
+    expect ids_in(ann.get("/requests")) == [anns]
+    expect ann.get("/requests/{anns}").text_at("status") == "open"
+    expect ann.get("/requests/{bos}").status() == 404
+    expect ids_in(analyst.get("/requests")) == [anns, bos]
+  })
+}
+
+test "an analyst can decline an open request, once" with scenarios {
+  with_server(() => {
+    (ann, analyst) = (sign_up("ann"), hire("al", "analyst"))
+    (first, second) = (ask(ann), ask(ann))
+    expect ann.post("/requests/{first}/decline", "").status() == 403
+    expect analyst.post("/requests/{first}/decline", "").text_at("status") == "declined"
+    expect analyst.post("/requests/{first}/decline", "").status() == 409
+    for member in [ann, analyst] {
+      expect ids_in(member.get("/requests?status=open")) == [second]
+      expect ids_in(member.get("/requests?status=declined")) == [first]
+    }
+  })
+}
+
+test "a requester may have 100 requests open" with scenarios {
+  with_server(() => {
+    ann = sign_up("ann")
+    ids = List.filled_by(100, _ => ask(ann))
+    expect ann.post("/requests", `{"question":"One more"}`).status() == 409
+    expect hire("al", "analyst").post("/requests/{ids[0]}/decline", "").status() == 200
+    expect ann.post("/requests", `{"question":"One more"}`).status() == 201
+  })
+}
+
+fn with_office(scene: fn()) {
+  with_server(() => {
+    _ = hire("al", "analyst")
+    scene()
+  })
+}
+
 // A customer is one requester. The next tests find each route by themselves.
 fn set_up_customer(name: Str) -> Customer {
   (requester, spare) = (sign_up(name), log_in(name))
+  analyst = log_in("al")
+  _ = ask(requester)
+  _ = analyst.post("/requests/{ask(requester)}/decline", "")
   Customer {
     people: [requester],
-    staff: [log_in("root")],
-    staff_only: ["/members/*"],
+    staff: [log_in("root"), analyst],
+    staff_only: ["/members/*", "/requests/:id/decline"],
     leavers: [(spare, spare.new_request("POST", "/logout", ""))],
   }
 }
 
 test "each route keeps requesters apart" with scenarios {
   set_time_limit(5m)
-  access_test.run(with_server, set_up_customer)
+  access_test.run(with_office, set_up_customer)
 }
 
 // This fails if a generated request breaks a rule in state.stet, causes a panic or gets a 500.
 test "no sequence of requests breaks a rule" (seed: request_search.Seed) with scenarios {
-  request_search.run(with_server, seed, set_up_customer)
+  request_search.run(with_office, seed, set_up_customer)
 }

@@ -1,4 +1,5 @@
 // The stored data, and the rules that every change to it follows.
+import error
 import server/saved_state { Tx }
 import server/store
 
@@ -10,12 +11,39 @@ pub type Role = requester | analyst | steward | privacy_officer
 // The rank that server/members gives an admin, which is apart from their Role.
 pub const admin_rank = 1
 
+pub type InquiryStatus = open | declined
+
 // What a department or a reporter has asked the research office for.
-pub data Inquiry { requester: Text, question: Prose, asked_at: Moment }
+pub data Inquiry {
+  requester: Text,
+  question: Prose,
+  asked_at: Moment,
+  status: InquiryStatus = :open,
+}
+
+pub fn Inquiry.check_open(self) {
+  if @status is not :open {
+    fail error.conflict("the request isn't open", code: "not_open")
+  }
+}
+
+pub data InquiryIndexes {
+  requester: store.Index<Text>,
+  status: store.Index<Text>,
+  open_by: store.Index<Text>,  // the requester, of open ones only
+}
+
+pub InquiryIndexes is store.Indexes<Text, Inquiry> {
+  fn add_keys(edit self, _id: Text, inquiry: Inquiry) {
+    @requester.add(inquiry.requester)
+    @status.add(inquiry.status.name)
+    if inquiry.status is :open { @open_by.add(inquiry.requester) }
+  }
+}
 
 pub type State {
   pub roles: store.Table<Text, Role> = store.Table(),
-  pub inquiries: store.Table<Text, Inquiry> = store.Table(),
+  pub inquiries: store.Table<Text, Inquiry, store.InMemory, InquiryIndexes> = store.Table(),
 }
 
 pub State is store.Tables
@@ -38,5 +66,16 @@ pub State is saved_state.Stored {
     in_own_name =
       inquiries.all_new_values(before.inquiries, it => it.requester, id => id == tx.user_id)
     tx.guard_rule("a request is made in its requester's own name", in_own_name)
+
+    // Anyone may join, so this keeps one stranger from filling the store.
+    within_quota = inquiries.all_changes(before.inquiries, (_, was, _) => {
+      was is not none or inquiries.count_by(it => it.open_by, tx.user_id) <= 100
+    })
+
+    tx.guard_rule(
+      "a requester can't ask again with 100 requests open",
+      within_quota,
+      message: "You have too many open requests.",
+    )
   }
 }
