@@ -2,13 +2,14 @@
 import error
 import ./state { Inquiry, Role, State }
 
-pub type Action = ask | see_office_work | answer
+pub type Action = ask | see_office_work | answer | keep_data
 
 table allows(role: Role, action: Action) -> Bool {
   :requester | :ask             => true
   :requester | _                => false
   _          | :see_office_work => true
   :analyst   | :answer          => true
+  :steward   | :keep_data       => true
   _          | _                => false
 }
 

@@ -10,6 +10,7 @@ import server/http
 import server/members
 import server/saved_state
 import ./accounts
+import ./datasets
 import ./inquiries
 import ./roles
 import ./state { admin_rank, database }
@@ -17,6 +18,7 @@ import ./state { admin_rank, database }
 fn add_routes(edit router: http.Router<Text>) {
   accounts.add_routes(edit router)
   roles.add_routes(edit router)
+  datasets.add_routes(edit router)
   inquiries.add_routes(edit router)
   router.health("/healthz", () => true)
 }

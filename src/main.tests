@@ -3,6 +3,7 @@ import json
 import server/access_test { Customer }
 import server/request_search
 import server/scenarios { Reply, TestClient, anonymous, as_user, kill, start }
+import ./records { Student }
 
 fn with_server(scene: fn()) {
   scenarios.run(main, settings: ["ADMIN_NAME=root", "ADMIN_PASSWORD=root password"], scene)
@@ -110,9 +111,75 @@ test "a requester may have 100 requests open" with scenarios {
   })
 }
 
+// A dataset of 100 students. Two of them are exchange students, and two are seniors in Art.
+fn census() -> Text {
+  var students = List<Student>()
+  for (major, year, count) in [
+    ("Art", "junior", 12),
+    ("Art", "senior", 2),
+    ("Law", "junior", 16),
+    ("Law", "senior", 10),
+    ("Math", "junior", 35),
+    ("Math", "senior", 25),
+  ] {
+    for _ in 0..count {
+      kind = if students.size < 98 { "home" } else { "exchange" }
+      students.push(Student { number: 7_000 + students.size, values: [major, year, kind] })
+    }
+  }
+
+  `{"name":"Census","attributes":["major","year","kind"],"students":` + json.encode(students) + "}"
+}
+
+test "a steward uploads a dataset, and the office sees it without its records" with scenarios {
+  with_server(() => {
+    (ann, analyst, steward) = (sign_up("ann"), hire("al", "analyst"), hire("sue", "steward"))
+    for member in [ann, analyst] { expect member.post("/datasets", census()).status() == 403 }
+    id = steward.post("/datasets", census()).text_at("id")
+    expect ann.get("/datasets").status() == 403
+
+    listed = analyst.get("/datasets")
+    expect ids_in(listed) == [id] and listed.text_at("items.0.steward") == id_of(steward)
+    expect listed.json_at("items.0.attributes") == `["major","year","kind"]`
+    expect not listed.contains("exchange")
+  })
+}
+
+test "a dataset with a repeated student, a missing value or a repeated attribute is refused"
+    with scenarios {
+  with_server(() => {
+    steward = hire("sue", "steward")
+    for (right, wrong) in [
+      ("7001", "7000"),
+      (`,"exchange"`, ""),
+      (`"kind"`, `"year"`),
+      ("Art", " "),
+    ] {
+      expect steward.post("/datasets", census().replace(right, wrong)).status() == 400
+    }
+
+    expect steward.get("/datasets").int_at("items.size") == 0
+  })
+}
+
+fn hand_over(by: TestClient, dataset: Str, to: TestClient) -> Reply {
+  by.put("/datasets/{dataset}/steward", json.object().put("steward", id_of(to)).finish())
+}
+
+test "an admin hands a dataset to another steward" with scenarios {
+  with_server(() => {
+    (admin, sue, sam) = (log_in("root"), hire("sue", "steward"), hire("sam", "steward"))
+    id = sue.post("/datasets", census()).text_at("id")
+    expect hand_over(sam, id, to: sam).status() == 403
+    expect hand_over(admin, id, to: sign_up("ann")).status() == 400
+    expect hand_over(admin, id, to: sam).text_at("steward") == id_of(sam)
+  })
+}
+
 fn with_office(scene: fn()) {
   with_server(() => {
     _ = hire("al", "analyst")
+    _ = hire("sue", "steward")
     scene()
   })
 }
@@ -120,13 +187,15 @@ fn with_office(scene: fn()) {
 // A customer is one requester. The next tests find each route by themselves.
 fn set_up_customer(name: Str) -> Customer {
   (requester, spare) = (sign_up(name), log_in(name))
-  analyst = log_in("al")
+  (admin, analyst, steward) = (log_in("root"), log_in("al"), log_in("sue"))
+  dataset = steward.post("/datasets", census()).text_at("id")
+  _ = hand_over(admin, dataset, to: steward)
   _ = ask(requester)
   _ = analyst.post("/requests/{ask(requester)}/decline", "")
   Customer {
     people: [requester],
-    staff: [log_in("root"), analyst],
-    staff_only: ["/members/*", "/requests/:id/decline"],
+    staff: [admin, analyst, steward],
+    staff_only: ["/members/*", "/datasets/*", "/requests/:id/decline"],
     leavers: [(spare, spare.new_request("POST", "/logout", ""))],
   }
 }

@@ -2,6 +2,7 @@
 import error
 import server/saved_state { Tx }
 import server/store
+import ./records { Label, Records }
 
 pub type Prose = Text where it.size <= 4_000 and not it.is_blank(), "must be 1 to 4,000 bytes"
 
@@ -10,6 +11,8 @@ pub type Role = requester | analyst | steward | privacy_officer
 
 // The rank that server/members gives an admin, which is apart from their Role.
 pub const admin_rank = 1
+
+pub data Dataset { name: Label, steward: Text, attributes: List<Label> }
 
 pub type InquiryStatus = open | declined
 
@@ -43,6 +46,8 @@ pub InquiryIndexes is store.Indexes<Text, Inquiry> {
 
 pub type State {
   pub roles: store.Table<Text, Role> = store.Table(),
+  pub datasets: store.Table<Text, Dataset> = store.Table(),
+  pub records: store.Table<Text, Frozen<Records>> = store.Table(),  // by their dataset's id
   pub inquiries: store.Table<Text, Inquiry, store.InMemory, InquiryIndexes> = store.Table(),
 }
 
@@ -58,10 +63,19 @@ pub State is saved_state.Stored {
   // This runs after every change, whichever route made it. If a rule is broken, nothing is saved.
   fn rules(before: State, after: State, edit tx: Tx) {
     // A new table won't compile until it's listed here.
-    State { roles, inquiries } = after
+    State { roles, datasets, records, inquiries } = after
 
     set_by_admin = roles.all_changes(before.roles, (_, _, _) => tx.role >= admin_rank)
     tx.guard_rule("only an admin changes a role", set_by_admin)
+
+    steward_is_fair = datasets.all_new_values(
+      before.datasets,
+      it => it.steward,
+      steward => { before.role(steward) is :steward },
+    ) and datasets.all_old_rows(before.datasets, _ => tx.role >= admin_rank)
+    tx.guard_rule("a dataset goes to a steward, and only an admin moves it", steward_is_fair)
+
+    tx.guard_rule("records never change", records.all_old_rows(before.records, _ => false))
 
     in_own_name =
       inquiries.all_new_values(before.inquiries, it => it.requester, id => id == tx.user_id)

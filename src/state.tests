@@ -21,3 +21,28 @@ test "a request is made in its requester's own name" {
 test "only an admin changes a role" {
   expect not is_allowed(State {}, "ann", state => state.roles.put("ann", :steward))
 }
+
+// Sue is the steward of dataset "d", and Sam is another steward.
+fn office() -> State {
+  var state = State {}
+  for steward in ["sue", "sam"] { state.roles.put(steward, :steward) }
+  state.datasets.put("d", Dataset { name: "Census", steward: "sue", attributes: ["major"] })
+  state.records.put("d", Frozen.of(Records(["major"], [])))
+  state
+}
+
+test "a dataset goes to a steward, and only an admin moves it" {
+  dataset = Dataset { name: "Census", steward: "sam", attributes: ["major"] }
+  expect is_allowed(office(), "sam", state => state.datasets.put("e", dataset))
+  expect not is_allowed(office(), "sam", state => state.datasets.put("d", dataset))
+  expect not is_allowed(office(), "ann", state => state.datasets.put("e", Dataset {
+    ..dataset,
+    steward: "ann",
+  }))
+}
+
+test "records never change" {
+  other = Frozen.of(Records(["year"], []))
+  expect not is_allowed(office(), "sue", state => state.records.put("d", other))
+  expect not is_allowed(office(), "sue", state => state.records.remove("d"))
+}
