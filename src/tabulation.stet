@@ -1,0 +1,138 @@
+// Builds a protected table from a dataset's records and an analyst's definition.
+import error
+import json { Json }
+import ./cross_tab { Placement, belongs }
+import ./population { Population }
+import ./records { Label, Records, Student }
+import ./suppression { Sheet, smallest_group }
+
+// Keeps the students whose `attribute` is one of `values`.
+pub data Filter is Json { attribute: Label, values: List<Label> }
+
+pub type Filters = List<Filter> where it.size <= 100, "can't be more than 100"
+
+// Names the attributes along a table's sides. With no `columns`, it has one column of everyone.
+pub data Definition is Json { rows: Label, columns: Label? = none, filters: Filters = [] }
+
+pub data Built { sheet: Sheet, population: Population }
+
+// What a Definition means, for the claims below.
+spec fn value_of(records: Records, student: Student, attribute: Str) -> Str {
+  student.values.get(records.attributes.find_where(it => it == attribute) else -1) else ""
+}
+
+spec fn passes(records: Records, filter: Filter, student: Student) -> Bool {
+  any value in filter.values { value == value_of(records, student, filter.attribute) }
+}
+
+spec fn is_counted(records: Records, filters: [Filter], student: Student) -> Bool {
+  every filter in filters { passes(records, filter, student) }
+}
+
+spec fn column_of(records: Records, definition: Definition, student: Student) -> Str {
+  if definition.columns is some(attribute) { value_of(records, student, attribute) } else { "All" }
+}
+
+fn position_of(records: Records, attribute: Str) -> Size {
+  claim if succeeds {
+    records.attributes.find_where(it => it == attribute) == some(result)
+  }
+
+  records.attributes.find_where(it => it == attribute)
+    else fail error.bad_request("the dataset has no such attribute", code: "unknown_attribute")
+}
+
+// A Filter whose attribute has been looked up.
+data Condition { attribute: Size, values: Set<Label> }
+
+fn Condition.holds_for(self, student: Student) -> Bool { @values.has(student.values[@attribute]) }
+
+// A value that nobody has is refused, since a misspelled one would silently leave students out.
+fn condition_for(records: Records, filter: Filter) -> Condition {
+  claim if succeeds { result.attribute < records.attributes.size }
+  claim if succeeds {
+    every student in records.students {
+      result.holds_for(student) == passes(records, filter, student)
+    }
+  }
+
+  attribute = position_of(records, filter.attribute)
+  known = Set.of(records.students.map(student => student.values[attribute]))
+  if not filter.values.all(value => known.has(value)) {
+    fail error.bad_request("no student has one of a filter's values", code: "unknown_value")
+  }
+
+  Condition { attribute, values: Set.of(filter.values) }
+}
+
+fn selected(records: Records, filters: [Filter]) -> List<Student> {
+  claim if succeeds {
+    result == records.students.filter(it => is_counted(records, filters, it))
+  }
+
+  conditions = filters.map(filter => condition_for(records, filter))
+  records.students.filter(student => conditions.all(it => it.holds_for(student)))
+}
+
+fn place(records: Records, definition: Definition, students: [Student]) -> List<Placement> {
+  claim if succeeds {
+    result.size == students.size and every at, student in students {
+      result[at].row == value_of(records, student, definition.rows)
+        and result[at].column == column_of(records, definition, student)
+    }
+  }
+
+  if definition.columns == some(definition.rows) {
+    fail error.bad_request("rows and columns have to differ", code: "same_attribute")
+  }
+
+  row = position_of(records, definition.rows)
+  column = if definition.columns is some(name) { some(position_of(records, name)) } else { none }
+  students.map(student => Placement {
+    row: student.values[row],
+    column: if column is some(at) { student.values[at] } else { "All" },
+  })
+}
+
+pub fn build(records: Records, definition: Definition) -> Built {
+  // Every visible count is exact.
+  claim if succeeds {
+    sheet = result.sheet
+    every r in 0..=sheet.rows.size {
+      every c in 0..=sheet.columns.size {
+        if sheet.cells[r][c] is some(shown) {
+          shown
+            == records.students
+              .filter(it => is_counted(records, definition.filters, it))
+              .count(it => {
+                belongs(sheet.rows, r, value_of(records, it, definition.rows))
+                  and belongs(sheet.columns, c, column_of(records, definition, it))
+              })
+        }
+      }
+    }
+  }
+
+  // The population is just the students who were counted.
+  claim if succeeds {
+    every number: Int {
+      result.population.has(number)
+        == records.students
+          .filter(it => is_counted(records, definition.filters, it))
+          .any(it => it.number == number)
+    }
+  }
+
+  students = selected(records, definition.filters)
+  placements = place(records, definition, students)
+
+  // With every count hidden, the labels alone would still describe these few students.
+  if students.size < smallest_group {
+    fail error.new(422, "a table has to count at least 5 students", code: "too_few_students")
+  }
+
+  tab = cross_tab.tally(placements)
+    else fail error.new(422, "a table can have at most 10,000 cells", code: "too_many_cells")
+
+  Built { sheet: suppression.protect(tab), population: Population(students.map(it => it.number)) }
+}
