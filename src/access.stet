@@ -1,6 +1,7 @@
 // Who may do what. Handlers ask this module, and don't test the caller themselves.
 import error
 import ./state { Inquiry, Role, State }
+import ./submission { Submission }
 
 pub type Action = ask | see_office_work | answer | keep_data
 
@@ -32,5 +33,33 @@ pub fn Viewer.permit(self, action: Action) {
 pub fn inquiry(state: State, viewer: Viewer, id: Str) -> Inquiry {
   found = error.found(state.inquiries.get(id))
   if found.requester != viewer.id and not viewer.may(:see_office_work) { fail error.not_found() }
+  found
+}
+
+// Someone who asked before they joined the office can't act on their own request.
+pub fn inquiry_to_answer(state: State, viewer: Viewer, id: Str) -> Inquiry {
+  viewer.permit(:answer)
+  found = inquiry(state, viewer, id)
+  if found.requester == viewer.id { fail own_work() }
+  found
+}
+
+fn own_work() -> error.Error {
+  error.forbidden("you already have another part in this request", code: "own_work")
+}
+
+// A steward sees only the tables of their own datasets, and a requester sees none.
+pub fn may_review(state: State, viewer: Viewer, submission: Submission) -> Bool {
+  match viewer.role {
+    :analyst | :privacy_officer => true
+    :steward => state.is_steward_of(viewer.id, submission.dataset)
+    :requester => false
+  }
+}
+
+pub fn submission(state: State, viewer: Viewer, id: Str) -> Submission {
+  viewer.permit(:see_office_work)
+  found = error.found(state.tables.get(id))
+  if not may_review(state, viewer, found) { fail error.not_found() }
   found
 }

@@ -68,9 +68,7 @@ fn show(caller: SignedIn<Text>, id: Str) -> InquiryView {
 
 fn decline(caller: SignedIn<Text>, request: Request, id: Str) -> Response {
   database.write(request, caller, (state, tx) => {
-    viewer = access.viewer_for(state, tx.user_id)
-    viewer.permit(:answer)
-    var inquiry = access.inquiry(state, viewer, id)
+    var inquiry = access.inquiry_to_answer(state, access.viewer_for(state, tx.user_id), id)
     inquiry.check_open()
     inquiry.status = :declined
     state.inquiries.put(id, inquiry)

@@ -14,12 +14,14 @@ import ./datasets
 import ./inquiries
 import ./roles
 import ./state { admin_rank, database }
+import ./tables
 
 fn add_routes(edit router: http.Router<Text>) {
   accounts.add_routes(edit router)
   roles.add_routes(edit router)
   datasets.add_routes(edit router)
   inquiries.add_routes(edit router)
+  tables.add_routes(edit router)
   router.health("/healthz", () => true)
 }
 

@@ -1,9 +1,11 @@
 // These tests run the real server on a simulated network, disk and clock.
 import json
+import tasks
 import server/access_test { Customer }
 import server/request_search
 import server/scenarios { Reply, TestClient, anonymous, as_user, kill, start }
 import ./records { Student }
+import ./tabulation { Filter }
 
 fn with_server(scene: fn()) {
   scenarios.run(main, settings: ["ADMIN_NAME=root", "ADMIN_PASSWORD=root password"], scene)
@@ -176,6 +178,93 @@ test "an admin hands a dataset to another steward" with scenarios {
   })
 }
 
+// A requester, a member in each of the office's roles, and the id of the steward's dataset.
+data Cast {
+  ann: TestClient,
+  analyst: TestClient,
+  steward: TestClient,
+  officer: TestClient,
+  dataset: Text,
+}
+
+fn with_cast(scene: fn(Cast)) {
+  with_server(() => {
+    steward = hire("sue", "steward")
+    scene(Cast {
+      ann: sign_up("ann"),
+      analyst: hire("al", "analyst"),
+      steward,
+      officer: hire("pat", "privacy_officer"),
+      dataset: steward.post("/datasets", census()).text_at("id"),
+    })
+  })
+}
+
+const everyone: List<Filter> = []
+
+// Submits a table of majors by year.
+fn submit(analyst: TestClient, request: Str, dataset: Str, filters: [Filter]) -> Reply {
+  body = json.object()
+    .put("dataset", dataset)
+    .put("rows", "major")
+    .put("columns", "year")
+    .put("filters", copy filters)
+  analyst.post("/requests/{request}/tables", body.finish())
+}
+
+const protected_census = `{"columns":["junior","senior"],"rows":[`
+  + `{"label":"Art","counts":[null,null],"total":14},`
+  + `{"label":"Law","counts":[null,null],"total":26},`
+  + `{"label":"Math","counts":[35,25],"total":60}],"column_totals":[63,37],"total":100}`
+
+test "an analyst's table is protected, and only the office sees it" with scenarios {
+  with_cast(cast => {
+    request = ask(cast.ann)
+    for member in [cast.ann, cast.steward, cast.officer] {
+      expect submit(member, request, cast.dataset, everyone).status() == 403
+    }
+
+    id = submit(cast.analyst, request, cast.dataset, everyone).text_at("id")
+    expect cast.ann.get("/requests/{request}").text_at("status") == "in_review"
+    for member in [cast.analyst, cast.steward, cast.officer] {
+      expect member.get("/tables/{id}").json_at("sheet") == protected_census
+    }
+
+    expect cast.ann.get("/tables/{id}").status() == 403
+    expect hire("sam", "steward").get("/tables/{id}").status() == 404
+  })
+}
+
+test "a table that's refused leaves its request open" with scenarios {
+  with_cast(cast => {
+    request = ask(cast.ann)
+    exchange = Filter { attribute: "kind", values: ["exchange"] }
+    expect submit(cast.analyst, request, cast.dataset, [exchange]).status() == 422
+    expect submit(cast.analyst, request, "nothing", everyone).status() == 400
+    expect submit(cast.analyst, "nothing", cast.dataset, everyone).status() == 404
+    expect cast.ann.get("/requests/{request}").text_at("status") == "open"
+  })
+}
+
+test "when two analysts answer one request at once, only one succeeds" with scenarios {
+  with_cast(cast => {
+    (request, analysts) = (ask(cast.ann), [cast.analyst, hire("amy", "analyst")])
+    statuses = simulate(only: [], () => {
+      tasks.map_index(2, i => submit(analysts[i], request, cast.dataset, everyone).status())
+    })
+
+    expect statuses.sorted() == [201, 409]
+  })
+}
+
+test "a requester who becomes an analyst can't answer their own request" with scenarios {
+  with_cast(cast => {
+    request = ask(cast.ann)
+    set_role(cast.ann, "analyst")
+    expect submit(cast.ann, request, cast.dataset, everyone).text_at("error") == "own_work"
+  })
+}
+
 fn with_office(scene: fn()) {
   with_server(() => {
     _ = hire("al", "analyst")
@@ -192,10 +281,13 @@ fn set_up_customer(name: Str) -> Customer {
   _ = hand_over(admin, dataset, to: steward)
   _ = ask(requester)
   _ = analyst.post("/requests/{ask(requester)}/decline", "")
+  _ = submit(analyst, ask(requester), dataset, everyone)
   Customer {
     people: [requester],
     staff: [admin, analyst, steward],
-    staff_only: ["/members/*", "/datasets/*", "/requests/:id/decline"],
+    staff_only: [
+      "/members/*", "/datasets/*", "/tables/*", "/requests/:id/decline", "/requests/:id/tables",
+    ],
     leavers: [(spare, spare.new_request("POST", "/logout", ""))],
   }
 }

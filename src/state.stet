@@ -3,6 +3,7 @@ import error
 import server/saved_state { Tx }
 import server/store
 import ./records { Label, Records }
+import ./submission { Submission }
 
 pub type Prose = Text where it.size <= 4_000 and not it.is_blank(), "must be 1 to 4,000 bytes"
 
@@ -14,7 +15,7 @@ pub const admin_rank = 1
 
 pub data Dataset { name: Label, steward: Text, attributes: List<Label> }
 
-pub type InquiryStatus = open | declined
+pub type InquiryStatus = open | in_review | declined
 
 // What a department or a reporter has asked the research office for.
 pub data Inquiry {
@@ -49,6 +50,7 @@ pub type State {
   pub datasets: store.Table<Text, Dataset> = store.Table(),
   pub records: store.Table<Text, Frozen<Records>> = store.Table(),  // by their dataset's id
   pub inquiries: store.Table<Text, Inquiry, store.InMemory, InquiryIndexes> = store.Table(),
+  pub tables: store.Table<Text, Submission> = store.Table(),
 }
 
 pub State is store.Tables
@@ -57,13 +59,19 @@ pub const database = saved_state.Database<State>.new()
 
 pub fn State.role(self, member: Str) -> Role { @roles.get(member) else :requester }
 
+pub fn State.is_steward_of(self, member: Str, dataset_id: Str) -> Bool {
+  @role(member) is :steward
+    and @datasets.get(dataset_id) is some(dataset)
+    and dataset.steward == member
+}
+
 pub State is saved_state.Stored {
   keeps_members = true
 
   // This runs after every change, whichever route made it. If a rule is broken, nothing is saved.
   fn rules(before: State, after: State, edit tx: Tx) {
     // A new table won't compile until it's listed here.
-    State { roles, datasets, records, inquiries } = after
+    State { roles, datasets, records, inquiries, tables } = after
 
     set_by_admin = roles.all_changes(before.roles, (_, _, _) => tx.role >= admin_rank)
     tx.guard_rule("only an admin changes a role", set_by_admin)
@@ -91,5 +99,19 @@ pub State is saved_state.Stored {
       within_quota,
       message: "You have too many open requests.",
     )
+
+    submitted_by_analyst = tables.all_changes(before.tables, (_, was, now) => {
+      if was is none and now is some(submission) {
+        submission.analyst == tx.user_id
+          and before.role(tx.user_id) is :analyst
+          and before.inquiries.get(submission.request) is some(inquiry)
+          and inquiry.status is :open
+          and inquiry.requester == submission.requester
+      } else {
+        true
+      }
+    })
+
+    tx.guard_rule("a table is an analyst's answer to an open request", submitted_by_analyst)
   }
 }

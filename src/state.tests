@@ -1,5 +1,7 @@
 // These tests break each rule in `State.rules` on purpose. The routes never do, so nothing else
 // would notice if a rule were weakened or removed.
+import ./records { Student }
+import ./tabulation { Definition }
 
 // Returns whether the rules let `user_id` make this edit.
 fn is_allowed(before: State, user_id: Str, make_edit: fn(edit State)) -> Bool {
@@ -22,10 +24,13 @@ test "only an admin changes a role" {
   expect not is_allowed(State {}, "ann", state => state.roles.put("ann", :steward))
 }
 
-// Sue is the steward of dataset "d", and Sam is another steward.
+// Ann has made request "r". Al is an analyst, Sue is the steward of dataset "d", and Sam is another
+// steward.
 fn office() -> State {
   var state = State {}
   for steward in ["sue", "sam"] { state.roles.put(steward, :steward) }
+  state.roles.put("al", :analyst)
+  state.inquiries.put("r", inquiry_by("ann"))
   state.datasets.put("d", Dataset { name: "Census", steward: "sue", attributes: ["major"] })
   state.records.put("d", Frozen.of(Records(["major"], [])))
   state
@@ -45,4 +50,34 @@ test "records never change" {
   other = Frozen.of(Records(["year"], []))
   expect not is_allowed(office(), "sue", state => state.records.put("d", other))
   expect not is_allowed(office(), "sue", state => state.records.remove("d"))
+}
+
+// Al's answer to Ann, which counts this many students.
+fn table_of(size: Int) -> Submission {
+  students = List.filled_by(size, number => Student { number, values: ["Art"] })
+  definition = Definition { rows: "major" }
+  Submission {
+    request: "r",
+    requester: "ann",
+    dataset: "d",
+    definition,
+    built: Frozen.of(tabulation.build(Records(["major"], students), definition)),
+    analyst: "al",
+    submitted_at: Moment.epoch(),
+  }
+}
+
+fn may_save(before: State, user_id: Str, submission: Submission) -> Bool {
+  is_allowed(before, user_id, state => state.tables.put("t", submission))
+}
+
+test "a table is an analyst's answer to an open request" {
+  expect may_save(office(), "al", table_of(9))
+  expect not may_save(office(), "sue", table_of(9))
+  expect not may_save(office(), "sue", Submission { ..table_of(9), analyst: "sue" })
+  expect not may_save(office(), "al", Submission { ..table_of(9), requester: "bo" })
+
+  var declined = office()
+  declined.inquiries.put("r", Inquiry { ..inquiry_by("ann"), status: :declined })
+  expect not may_save(declined, "al", table_of(9))
 }

@@ -1,0 +1,57 @@
+// How tables are sent.
+import json { Json }
+import ./submission { Submission }
+import ./suppression { Sheet }
+import ./tabulation { Definition }
+
+// A hidden count is null.
+data RowView { label: Text, counts: List<Int?>, total: Int? }
+RowView is Json { writes_null = true }
+
+data SheetView { columns: List<Text>, rows: List<RowView>, column_totals: List<Int?>, total: Int? }
+SheetView is Json { writes_null = true }
+
+fn sheet_view(sheet: Sheet) -> SheetView {
+  // Each count goes out in its own place.
+  claim result.columns == sheet.columns and result.rows.size == sheet.rows.size
+  claim every r, row in result.rows {
+    row.label == sheet.rows[r] and row.counts + [row.total] == sheet.cells[r]
+  }
+
+  claim result.column_totals + [result.total] == sheet.cells[sheet.rows.size]
+
+  (height, width) = (sheet.rows.size, sheet.columns.size)
+  SheetView {
+    columns: sheet.columns,
+    rows: List.filled_by(height, r => RowView {
+      label: sheet.rows[r],
+      counts: copy sheet.cells[r][..width],
+      total: sheet.cells[r][width],
+    }),
+    column_totals: copy sheet.cells[height][..width],
+    total: sheet.cells[height][width],
+  }
+}
+
+// What the office sees. Even they aren't shown the hidden counts.
+pub data TableReview is Json {
+  id: Text,
+  request: Text,
+  dataset: Text,
+  definition: Definition,
+  analyst: Text,
+  submitted_at: Moment,
+  sheet: SheetView,
+}
+
+pub fn review_of(id: Str, submission: Submission) -> TableReview {
+  TableReview {
+    id,
+    request: submission.request,
+    dataset: submission.dataset,
+    definition: submission.definition,
+    analyst: submission.analyst,
+    submitted_at: submission.submitted_at,
+    sheet: sheet_view(submission.built.sheet),
+  }
+}

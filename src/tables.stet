@@ -1,0 +1,54 @@
+// The routes by which the office submits tables and looks at them.
+import error
+import json { Json }
+import server/http { Created, Reply, Request, Response, SignedIn }
+import server/verbs { Verbs }
+import ./access
+import ./replies { review_of, TableReview }
+import ./records { Label }
+import ./state { database }
+import ./submission { Submission }
+import ./tabulation { Definition, Filters }
+
+pub fn add_routes(edit router: http.Router<Text>) {
+  router.with(http.Options { cpu: 10s }, group => group.write("POST /requests/:id/tables", submit))
+  router.read("GET /tables/:id", show)
+}
+
+data NewTable is Json { dataset: Text, rows: Label, columns: Label?, filters: Filters = [] }
+
+fn submit(caller: SignedIn<Text>, request: Request, id: Str, new: NewTable) -> Response {
+  // A dataset's records never change, so the table can be built before the write.
+  saved = database.state()
+  access.viewer_for(saved, caller.id).permit(:answer)
+  records = saved.records.get(new.dataset)
+    else fail error.bad_request("there's no such dataset", code: "unknown_dataset")
+
+  definition = Definition { rows: new.rows, columns: new.columns, filters: new.filters }
+  built = request.compute(() => Frozen.of(tabulation.build(records, definition)))
+  database.write(request, caller, (state, tx) => {
+    var inquiry = access.inquiry_to_answer(state, access.viewer_for(state, tx.user_id), id)
+    inquiry.check_open()
+    table_id = tx.new_id()
+    submission = Submission {
+      request: id,
+      requester: inquiry.requester,
+      dataset: new.dataset,
+      definition,
+      built,
+      analyst: tx.user_id,
+      submitted_at: tx.now,
+    }
+
+    state.tables.insert(table_id, submission)
+    inquiry.status = :in_review
+    state.inquiries.put(id, inquiry)
+    Created(review_of(table_id, submission)).respond()
+  })
+}
+
+fn show(caller: SignedIn<Text>, request: Request, id: Str) -> TableReview {
+  database.read(request, state => {
+    review_of(id, access.submission(state, access.viewer_for(state, caller.id), id))
+  })
+}
