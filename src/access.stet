@@ -3,15 +3,15 @@ import error
 import ./state { Inquiry, Role, State }
 import ./submission { Submission }
 
-pub type Action = ask | see_office_work | answer | keep_data
+pub type Action = ask | see_office_work | answer | keep_data | sign_as_steward
 
 table allows(role: Role, action: Action) -> Bool {
-  :requester | :ask             => true
-  :requester | _                => false
-  _          | :see_office_work => true
-  :analyst   | :answer          => true
-  :steward   | :keep_data       => true
-  _          | _                => false
+  :requester | :ask                           => true
+  :requester | _                              => false
+  _          | :see_office_work               => true
+  :analyst   | :answer                        => true
+  :steward   | :keep_data or :sign_as_steward => true
+  _          | _                              => false
 }
 
 // Who is asking. It can't be saved, so each read or change looks up the member's current role.
@@ -61,5 +61,13 @@ pub fn submission(state: State, viewer: Viewer, id: Str) -> Submission {
   viewer.permit(:see_office_work)
   found = error.found(state.tables.get(id))
   if not may_review(state, viewer, found) { fail error.not_found() }
+  found
+}
+
+// Roles can change, so a role alone doesn't show that a signer is a fresh pair of eyes.
+pub fn submission_to_sign(state: State, viewer: Viewer, id: Str, action: Action) -> Submission {
+  viewer.permit(action)
+  found = submission(state, viewer, id)
+  if found.requester == viewer.id or found.analyst == viewer.id { fail own_work() }
   found
 }

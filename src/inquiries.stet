@@ -4,7 +4,8 @@ import server/http { Created, Reply, Request, Response, SignedIn }
 import server/verbs { Verbs }
 import ./access
 import ./paging { Listing, PageSize }
-import ./state { database, Inquiry, InquiryStatus, Prose }
+import ./prose { Prose }
+import ./state { database, Inquiry, InquiryStatus }
 
 pub fn add_routes(edit router: http.Router<Text>) {
   router.write("POST /requests", ask)

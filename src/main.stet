@@ -12,6 +12,7 @@ import server/saved_state
 import ./accounts
 import ./datasets
 import ./inquiries
+import ./reviews
 import ./roles
 import ./state { admin_rank, database }
 import ./tables
@@ -22,6 +23,7 @@ fn add_routes(edit router: http.Router<Text>) {
   datasets.add_routes(edit router)
   inquiries.add_routes(edit router)
   tables.add_routes(edit router)
+  reviews.add_routes(edit router)
   router.health("/healthz", () => true)
 }
 

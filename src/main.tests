@@ -265,6 +265,66 @@ test "a requester who becomes an analyst can't answer their own request" with sc
   })
 }
 
+// A request of Ann's, and the table that's been submitted for it.
+data Case { request: Text, table: Text }
+
+fn Cast.open_case(self, filters: [Filter]) -> Case {
+  request = ask(@ann)
+  Case { request, table: submit(@analyst, request, @dataset, filters).text_at("id") }
+}
+
+fn sign_as_steward(member: TestClient, table: Str) -> Reply {
+  member.post("/tables/{table}/steward-signature", "")
+}
+
+fn reject(member: TestClient, table: Str) -> Reply {
+  member.post("/tables/{table}/rejection", `{"reason":"It singles out two seniors"}`)
+}
+
+test "only the dataset's steward signs for it, once" with scenarios {
+  with_cast(cast => {
+    table = cast.open_case(everyone).table
+    for member in [cast.ann, cast.analyst, cast.officer] {
+      expect sign_as_steward(member, table).status() == 403
+    }
+
+    expect sign_as_steward(hire("sam", "steward"), table).status() == 404
+    signed = sign_as_steward(cast.steward, table)
+    expect signed.text_at("status") == "awaiting_officer"
+    expect signed.text_at("steward_signature.by") == id_of(cast.steward)
+    expect sign_as_steward(cast.steward, table).status() == 409
+  })
+}
+
+test "whoever asked for a table or built it can't sign it as its new steward" with scenarios {
+  with_cast(cast => {
+    table = cast.open_case(everyone).table
+    for member in [cast.ann, cast.analyst] {
+      set_role(member, "steward")
+      expect hand_over(log_in("root"), cast.dataset, to: member).status() == 200
+      expect sign_as_steward(member, table).text_at("error") == "own_work"
+    }
+
+    expect sign_as_steward(cast.steward, table).status() == 404
+  })
+}
+
+test "a rejection reopens the request, and the next table starts unsigned" with scenarios {
+  with_cast(cast => {
+    Case { request, table } = cast.open_case(everyone)
+    expect sign_as_steward(cast.steward, table).status() == 200
+    expect reject(cast.ann, table).status() == 403
+    expect reject(cast.officer, table).text_at("status") == "rejected"
+
+    reopened = cast.ann.get("/requests/{request}")
+    expect reopened.text_at("status") == "open" and not reopened.contains("seniors")
+    next = submit(cast.analyst, request, cast.dataset, everyone)
+    expect next.text_at("status") == "awaiting_steward"
+    expect reject(cast.steward, table).status() == 409
+    expect cast.ann.get("/requests/{request}").text_at("status") == "in_review"
+  })
+}
+
 fn with_office(scene: fn()) {
   with_server(() => {
     _ = hire("al", "analyst")
@@ -281,7 +341,9 @@ fn set_up_customer(name: Str) -> Customer {
   _ = hand_over(admin, dataset, to: steward)
   _ = ask(requester)
   _ = analyst.post("/requests/{ask(requester)}/decline", "")
-  _ = submit(analyst, ask(requester), dataset, everyone)
+  tables = List.filled_by(3, _ => submit(analyst, ask(requester), dataset, everyone).text_at("id"))
+  _ = reject(steward, tables[0])
+  _ = sign_as_steward(steward, tables[1])
   Customer {
     people: [requester],
     staff: [admin, analyst, steward],

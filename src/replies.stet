@@ -1,6 +1,6 @@
 // How tables are sent.
 import json { Json }
-import ./submission { Submission }
+import ./submission { Rejection, Signature, Submission, TableStatus }
 import ./suppression { Sheet }
 import ./tabulation { Definition }
 
@@ -41,6 +41,9 @@ pub data TableReview is Json {
   definition: Definition,
   analyst: Text,
   submitted_at: Moment,
+  status: TableStatus,
+  steward_signature: Signature?,
+  rejection: Rejection?,
   sheet: SheetView,
 }
 
@@ -52,6 +55,9 @@ pub fn review_of(id: Str, submission: Submission) -> TableReview {
     definition: submission.definition,
     analyst: submission.analyst,
     submitted_at: submission.submitted_at,
+    status: submission.status(),
+    steward_signature: submission.steward_signature,
+    rejection: submission.rejection,
     sheet: sheet_view(submission.built.sheet),
   }
 }

@@ -2,10 +2,9 @@
 import error
 import server/saved_state { Tx }
 import server/store
+import ./prose { Prose }
 import ./records { Label, Records }
 import ./submission { Submission }
-
-pub type Prose = Text where it.size <= 4_000 and not it.is_blank(), "must be 1 to 4,000 bytes"
 
 // A member's job. Everyone starts as a requester, and the others work in the research office.
 pub type Role = requester | analyst | steward | privacy_officer
@@ -65,6 +64,12 @@ pub fn State.is_steward_of(self, member: Str, dataset_id: Str) -> Bool {
     and dataset.steward == member
 }
 
+pub fn State.set_status(edit self, request: Str, status: InquiryStatus) {
+  if not @inquiries.update(request, inquiry => { inquiry.status = status }) {
+    panic("a request is never removed")
+  }
+}
+
 pub State is saved_state.Stored {
   keeps_members = true
 
@@ -113,5 +118,34 @@ pub State is saved_state.Stored {
     })
 
     tx.guard_rule("a table is an analyst's answer to an open request", submitted_by_analyst)
+
+    stays_as_submitted = tables.all_changes(before.tables, (_, was, now) => {
+      was is none
+        or (was is some(earlier) and now is some(later) and is_review_step(earlier, later))
+    })
+
+    tx.guard_rule("a table can only be reviewed, and only while it's pending", stays_as_submitted)
+
+    signed_by_steward = tables.all_changes(before.tables, (_, was, now) => {
+      if now is some(submission)
+          and submission.steward_signature is some(signature)
+          and was?.steward_signature != some(signature) {
+        signature.by == tx.user_id
+          and before.is_steward_of(signature.by, submission.dataset)
+          and signature.by != submission.requester
+          and signature.by != submission.analyst
+      } else {
+        true
+      }
+    })
+
+    tx.guard_rule("a steward signs for their own data, and not their own work", signed_by_steward)
   }
+}
+
+fn is_review_step(earlier: Submission, later: Submission) -> Bool {
+  Submission { steward_signature, rejection, .. } = later
+  earlier.is_pending()
+    and later == Submission { ..earlier, steward_signature, rejection }
+    and (earlier.steward_signature is none or earlier.steward_signature == steward_signature)
 }

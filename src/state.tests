@@ -1,6 +1,7 @@
 // These tests break each rule in `State.rules` on purpose. The routes never do, so nothing else
 // would notice if a rule were weakened or removed.
 import ./records { Student }
+import ./submission { Rejection, Signature }
 import ./tabulation { Definition }
 
 // Returns whether the rules let `user_id` make this edit.
@@ -80,4 +81,43 @@ test "a table is an analyst's answer to an open request" {
   var declined = office()
   declined.inquiries.put("r", Inquiry { ..inquiry_by("ann"), status: :declined })
   expect not may_save(declined, "al", table_of(9))
+}
+
+fn office_with(submission: Submission) -> State {
+  var state = office()
+  state.tables.put("t", submission)
+  state
+}
+
+fn signature_of(member: Str) -> Signature { Signature { by: member, at: Moment.epoch() } }
+
+fn signed_by(steward: Str, submission: Submission) -> Submission {
+  Submission { ..submission, steward_signature: signature_of(steward) }
+}
+
+test "a table can only be reviewed, and only while it's pending" {
+  signed = signed_by("sue", table_of(9))
+  rejected = Submission {
+    ..signed,
+    rejection: Rejection { by: "sue", at: Moment.epoch(), reason: "No" },
+  }
+
+  expect may_save(office_with(signed), "sue", rejected)
+  expect not may_save(office_with(rejected), "sue", signed)
+  expect not may_save(office_with(signed), "sue", signed_by("sue", table_of(10)))
+  expect not may_save(office_with(signed), "sue", table_of(9))
+  expect not is_allowed(office_with(signed), "sue", state => state.tables.remove("t"))
+}
+
+test "a steward signs for their own data, and not their own work" {
+  unsigned = table_of(9)
+  expect may_save(office_with(unsigned), "sue", signed_by("sue", unsigned))
+  expect not may_save(office_with(unsigned), "sam", signed_by("sam", unsigned))
+  expect not may_save(office_with(unsigned), "al", signed_by("sue", unsigned))
+  for own in [
+    Submission { ..unsigned, analyst: "sue" },
+    Submission { ..unsigned, requester: "sue" },
+  ] {
+    expect not may_save(office_with(own), "sue", signed_by("sue", own))
+  }
 }

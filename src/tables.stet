@@ -27,7 +27,7 @@ fn submit(caller: SignedIn<Text>, request: Request, id: Str, new: NewTable) -> R
   definition = Definition { rows: new.rows, columns: new.columns, filters: new.filters }
   built = request.compute(() => Frozen.of(tabulation.build(records, definition)))
   database.write(request, caller, (state, tx) => {
-    var inquiry = access.inquiry_to_answer(state, access.viewer_for(state, tx.user_id), id)
+    inquiry = access.inquiry_to_answer(state, access.viewer_for(state, tx.user_id), id)
     inquiry.check_open()
     table_id = tx.new_id()
     submission = Submission {
@@ -41,8 +41,7 @@ fn submit(caller: SignedIn<Text>, request: Request, id: Str, new: NewTable) -> R
     }
 
     state.tables.insert(table_id, submission)
-    inquiry.status = :in_review
-    state.inquiries.put(id, inquiry)
+    state.set_status(id, :in_review)
     Created(review_of(table_id, submission)).respond()
   })
 }

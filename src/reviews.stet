@@ -1,0 +1,37 @@
+// The routes by which a table is signed or rejected.
+import json { Json }
+import server/http { Request, Response, SignedIn }
+import server/verbs { Verbs }
+import ./access
+import ./prose { Prose }
+import ./replies { review_of }
+import ./state { database }
+import ./submission { Rejection, Signature }
+
+pub fn add_routes(edit router: http.Router<Text>) {
+  router.write("POST /tables/:id/steward-signature", sign_as_steward)
+  router.write("POST /tables/:id/rejection", reject)
+}
+
+fn sign_as_steward(caller: SignedIn<Text>, request: Request, id: Str) -> Response {
+  database.write(request, caller, (state, tx) => {
+    viewer = access.viewer_for(state, tx.user_id)
+    var submission = access.submission_to_sign(state, viewer, id, :sign_as_steward)
+    submission.sign_as_steward(Signature { by: tx.user_id, at: tx.now })
+    state.tables.put(id, submission)
+    http.json_of(200, review_of(id, submission))
+  })
+}
+
+data Objection is Json { reason: Prose }
+
+// Anyone who may see a table may stop it, including an analyst who has found a mistake.
+fn reject(caller: SignedIn<Text>, request: Request, id: Str, objection: Objection) -> Response {
+  database.write(request, caller, (state, tx) => {
+    var submission = access.submission(state, access.viewer_for(state, tx.user_id), id)
+    submission.reject(Rejection { by: tx.user_id, at: tx.now, reason: objection.reason })
+    state.tables.put(id, submission)
+    state.set_status(submission.request, :open)
+    http.json_of(200, review_of(id, submission))
+  })
+}
