@@ -3,15 +3,16 @@ import error
 import ./state { Inquiry, Role, State }
 import ./submission { Submission }
 
-pub type Action = ask | see_office_work | answer | keep_data | sign_as_steward
+pub type Action = ask | see_office_work | answer | keep_data | sign_as_steward | sign_as_officer
 
 table allows(role: Role, action: Action) -> Bool {
-  :requester | :ask                           => true
-  :requester | _                              => false
-  _          | :see_office_work               => true
-  :analyst   | :answer                        => true
-  :steward   | :keep_data or :sign_as_steward => true
-  _          | _                              => false
+  :requester       | :ask                           => true
+  :requester       | _                              => false
+  _                | :see_office_work               => true
+  :analyst         | :answer                        => true
+  :steward         | :keep_data or :sign_as_steward => true
+  :privacy_officer | :sign_as_officer               => true
+  _                | _                              => false
 }
 
 // Who is asking. It can't be saved, so each read or change looks up the member's current role.
@@ -69,5 +70,9 @@ pub fn submission_to_sign(state: State, viewer: Viewer, id: Str, action: Action)
   viewer.permit(action)
   found = submission(state, viewer, id)
   if found.requester == viewer.id or found.analyst == viewer.id { fail own_work() }
+  if action is :sign_as_officer and found.steward_signature is some(it) and it.by == viewer.id {
+    fail own_work()
+  }
+
   found
 }

@@ -5,6 +5,7 @@ import server/access_test { Customer }
 import server/request_search
 import server/scenarios { Reply, TestClient, anonymous, as_user, kill, start }
 import ./records { Student }
+import ./submission { NearRelease }
 import ./tabulation { Filter }
 
 fn with_server(scene: fn()) {
@@ -113,6 +114,14 @@ test "a requester may have 100 requests open" with scenarios {
   })
 }
 
+fn dataset_of(take attributes: List<Text>, take students: List<Student>) -> Text {
+  json.object()
+    .put("name", "Census")
+    .put("attributes", attributes)
+    .put("students", students)
+    .finish()
+}
+
 // A dataset of 100 students. Two of them are exchange students, and two are seniors in Art.
 fn census() -> Text {
   var students = List<Student>()
@@ -130,7 +139,7 @@ fn census() -> Text {
     }
   }
 
-  `{"name":"Census","attributes":["major","year","kind"],"students":` + json.encode(students) + "}"
+  dataset_of(["major", "year", "kind"], students)
 }
 
 test "a steward uploads a dataset, and the office sees it without its records" with scenarios {
@@ -325,28 +334,148 @@ test "a rejection reopens the request, and the next table starts unsigned" with 
   })
 }
 
+fn sign_as_officer(member: TestClient, table: Str, accepted: [Text] = []) -> Reply {
+  var body = json.object().put("accepted", copy accepted)
+  if not accepted.is_empty() { body = body.put("reason", "Nobody is singled out") }
+  member.post("/tables/{table}/officer-signature", body.finish())
+}
+
+// Takes a new case as far as the officer's desk.
+fn Cast.signed_case(self, filters: [Filter]) -> Case {
+  case = @open_case(filters)
+  expect sign_as_steward(@steward, case.table).status() == 200
+  case
+}
+
+fn Cast.released_case(self, filters: [Filter]) -> Case {
+  case = @signed_case(filters)
+  expect sign_as_officer(@officer, case.table).text_at("status") == "released"
+  case
+}
+
+// This leaves out just the two exchange students.
+const home_students: List<Filter> = [Filter { attribute: "kind", values: ["home"] }]
+const juniors: List<Filter> = [Filter { attribute: "year", values: ["junior"] }]
+
+test "an officer's signature follows the steward's, and is final" with scenarios {
+  with_cast(cast => {
+    Case { request, table } = cast.open_case(everyone)
+    expect sign_as_officer(cast.officer, table).status() == 409
+    expect sign_as_steward(cast.steward, table).status() == 200
+    for member in [cast.ann, cast.analyst, cast.steward] {
+      expect sign_as_officer(member, table).status() == 403
+    }
+
+    expect sign_as_officer(cast.officer, table).text_at("status") == "released"
+    expect cast.ann.get("/requests/{request}").text_at("status") == "released"
+    expect sign_as_officer(cast.officer, table).status() == 409
+    expect reject(cast.officer, table).status() == 409
+  })
+}
+
+test "one person can't give both signatures" with scenarios {
+  with_cast(cast => {
+    table = cast.signed_case(everyone).table
+    set_role(cast.steward, "privacy_officer")
+    expect sign_as_officer(cast.steward, table).text_at("error") == "own_work"
+  })
+}
+
+test "a table near an earlier release needs the officer to accept it, with a reason"
+    with scenarios {
+  with_cast(cast => {
+    earlier = cast.released_case(everyone).table
+    _ = cast.released_case(juniors)
+    table = cast.signed_case(home_students).table
+    near = json.encode([NearRelease { table: earlier, differs_by: 2 }])
+    expect cast.officer.get("/tables/{table}").json_at("near_releases") == near
+
+    expect sign_as_officer(cast.officer, table).text_at("error") == "near_release"
+    expect sign_as_officer(cast.officer, table, ["another"]).text_at("error") == "near_release"
+    no_reason = json.object().put("accepted", [earlier]).finish()
+    expect cast.officer.post("/tables/{table}/officer-signature", no_reason).text_at("error")
+      == "needs_reason"
+    expect sign_as_officer(cast.officer, table, [earlier]).json_at("officer_signature.accepted")
+      == near
+  })
+}
+
+test "releases are compared across datasets, requesters and restarts" with scenarios {
+  with_cast(cast => {
+    _ = cast.released_case(everyone)
+    kill()
+    start([])
+    corrected = cast.steward.post("/datasets", census().replace("7099", "9999")).text_at("id")
+    submitted = submit(cast.analyst, ask(sign_up("bo")), corrected, everyone)
+    expect submitted.int_at("near_releases.0.differs_by") == 2
+  })
+}
+
+test "a table that was never released isn't compared" with scenarios {
+  with_cast(cast => {
+    expect reject(cast.officer, cast.signed_case(everyone).table).status() == 200
+    _ = cast.signed_case(everyone)
+    _ = cast.released_case(home_students)
+  })
+}
+
+test "when two officers sign near tables at once, the second is stopped" with scenarios {
+  with_cast(cast => {
+    cases = [cast.signed_case(everyone), cast.signed_case(home_students)]
+    officers = [cast.officer, hire("pia", "privacy_officer")]
+    statuses = simulate(only: [], () => {
+      tasks.map_index(2, i => sign_as_officer(officers[i], cases[i].table).status())
+    })
+
+    expect statuses.sorted() == [200, 409]
+  })
+}
+
+// The office has one dataset, in which each customer's name is a major. Their tables then aren't
+// near each other, so both can be set up by the same requests.
 fn with_office(scene: fn()) {
   with_server(() => {
-    _ = hire("al", "analyst")
-    _ = hire("sue", "steward")
+    _ = (hire("al", "analyst"), hire("pat", "privacy_officer"))
+    var students = List<Student>()
+    for name in access_test.names {
+      for year in ["junior", "senior"] {
+        for _ in 0..6 {
+          students.push(Student { number: students.size, values: [name, year] })
+        }
+      }
+    }
+
+    expect hire("sue", "steward")
+        .post("/datasets", dataset_of(["major", "year"], students))
+        .status()
+      == 201
     scene()
   })
 }
 
-// A customer is one requester. The next tests find each route by themselves.
+// A customer is one requester, with a request at each stage. The next tests find each route by
+// themselves.
 fn set_up_customer(name: Str) -> Customer {
   (requester, spare) = (sign_up(name), log_in(name))
-  (admin, analyst, steward) = (log_in("root"), log_in("al"), log_in("sue"))
-  dataset = steward.post("/datasets", census()).text_at("id")
-  _ = hand_over(admin, dataset, to: steward)
+  (admin, analyst, steward, officer) = (log_in("root"), log_in("al"), log_in("sue"), log_in("pat"))
+  dataset = steward.get("/datasets").text_at("items.0.id")
+  _ = hand_over(admin, steward.post("/datasets", census()).text_at("id"), to: steward)
   _ = ask(requester)
   _ = analyst.post("/requests/{ask(requester)}/decline", "")
-  tables = List.filled_by(3, _ => submit(analyst, ask(requester), dataset, everyone).text_at("id"))
+
+  filters = [
+    Filter { attribute: "year", values: ["junior", "senior"] },
+    Filter { attribute: "major", values: [name] },
+  ]
+  tables = List.filled_by(3, _ => submit(analyst, ask(requester), dataset, filters).text_at("id"))
   _ = reject(steward, tables[0])
   _ = sign_as_steward(steward, tables[1])
+  released = submit(analyst, ask(requester), dataset, filters + juniors).text_at("id")
+  _ = sign_as_steward(steward, released)
+  _ = sign_as_officer(officer, released)
   Customer {
     people: [requester],
-    staff: [admin, analyst, steward],
+    staff: [admin, analyst, steward, officer],
     staff_only: [
       "/members/*", "/datasets/*", "/tables/*", "/requests/:id/decline", "/requests/:id/tables",
     ],

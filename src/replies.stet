@@ -1,6 +1,7 @@
 // How tables are sent.
 import json { Json }
-import ./submission { Rejection, Signature, Submission, TableStatus }
+import ./state { State }
+import ./submission { Clearance, NearRelease, Rejection, Signature, Submission, TableStatus }
 import ./suppression { Sheet }
 import ./tabulation { Definition }
 
@@ -43,11 +44,13 @@ pub data TableReview is Json {
   submitted_at: Moment,
   status: TableStatus,
   steward_signature: Signature?,
+  officer_signature: Clearance?,
   rejection: Rejection?,
+  near_releases: List<NearRelease>?,  // as of now, while the table is pending
   sheet: SheetView,
 }
 
-pub fn review_of(id: Str, submission: Submission) -> TableReview {
+pub fn review_of(state: State, id: Str, submission: Submission) -> TableReview {
   TableReview {
     id,
     request: submission.request,
@@ -57,7 +60,13 @@ pub fn review_of(id: Str, submission: Submission) -> TableReview {
     submitted_at: submission.submitted_at,
     status: submission.status(),
     steward_signature: submission.steward_signature,
+    officer_signature: submission.officer_signature,
     rejection: submission.rejection,
+    near_releases: if submission.is_pending() {
+      state.near_releases(id, submission.built.population)
+    } else {
+      none
+    },
     sheet: sheet_view(submission.built.sheet),
   }
 }

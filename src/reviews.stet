@@ -6,10 +6,14 @@ import ./access
 import ./prose { Prose }
 import ./replies { review_of }
 import ./state { database }
-import ./submission { Rejection, Signature }
+import ./submission { Judgment, Rejection, Signature }
 
 pub fn add_routes(edit router: http.Router<Text>) {
   router.write("POST /tables/:id/steward-signature", sign_as_steward)
+  router.with(http.Options { max_body: 4 << 20 }, group => {
+    group.write("POST /tables/:id/officer-signature", sign_as_officer)
+  })
+
   router.write("POST /tables/:id/rejection", reject)
 }
 
@@ -19,7 +23,24 @@ fn sign_as_steward(caller: SignedIn<Text>, request: Request, id: Str) -> Respons
     var submission = access.submission_to_sign(state, viewer, id, :sign_as_steward)
     submission.sign_as_steward(Signature { by: tx.user_id, at: tx.now })
     state.tables.put(id, submission)
-    http.json_of(200, review_of(id, submission))
+    http.json_of(200, review_of(state, id, submission))
+  })
+}
+
+fn sign_as_officer(
+  caller: SignedIn<Text>,
+  request: Request,
+  id: Str,
+  judgment: Judgment,
+) -> Response {
+  database.write(request, caller, (state, tx) => {
+    viewer = access.viewer_for(state, tx.user_id)
+    var submission = access.submission_to_sign(state, viewer, id, :sign_as_officer)
+    near = state.near_releases(id, submission.built.population)
+    submission.sign_as_officer(Signature { by: tx.user_id, at: tx.now }, judgment, near)
+    state.tables.put(id, submission)
+    state.set_status(submission.request, :released)
+    http.json_of(200, review_of(state, id, submission))
   })
 }
 
@@ -32,6 +53,6 @@ fn reject(caller: SignedIn<Text>, request: Request, id: Str, objection: Objectio
     submission.reject(Rejection { by: tx.user_id, at: tx.now, reason: objection.reason })
     state.tables.put(id, submission)
     state.set_status(submission.request, :open)
-    http.json_of(200, review_of(id, submission))
+    http.json_of(200, review_of(state, id, submission))
   })
 }

@@ -2,9 +2,10 @@
 import error
 import server/saved_state { Tx }
 import server/store
+import ./population { Population, difference, small_difference }
 import ./prose { Prose }
 import ./records { Label, Records }
-import ./submission { Submission }
+import ./submission { NearRelease, Submission }
 
 // A member's job. Everyone starts as a requester, and the others work in the research office.
 pub type Role = requester | analyst | steward | privacy_officer
@@ -14,7 +15,7 @@ pub const admin_rank = 1
 
 pub data Dataset { name: Label, steward: Text, attributes: List<Label> }
 
-pub type InquiryStatus = open | in_review | declined
+pub type InquiryStatus = open | in_review | released | declined
 
 // What a department or a reporter has asked the research office for.
 pub data Inquiry {
@@ -62,6 +63,31 @@ pub fn State.is_steward_of(self, member: Str, dataset_id: Str) -> Bool {
   @role(member) is :steward
     and @datasets.get(dataset_id) is some(dataset)
     and dataset.steward == member
+}
+
+// Returns the releases, other than table `id`, that are too near its population. They may be of
+// any dataset and for any requester, since releases get passed around.
+pub fn State.near_releases(self, id: Str, students: Population) -> List<NearRelease> {
+  claim every other: Text {
+    result.any(it => it.table == other) == (other != id and @is_near_release(other, students))
+  }
+
+  var near = List<NearRelease>()
+  for row in @tables.all() {
+    submission = row.value()
+    if row.key() == id or submission.officer_signature is none { continue }
+    if small_difference(students, submission.built.population) is some(differs_by) {
+      near.push(NearRelease { table: row.key(), differs_by })
+    }
+  }
+
+  near
+}
+
+spec fn State.is_near_release(self, id: Text, students: Population) -> Bool {
+  @tables.row(id) is some(it)
+    and it.officer_signature is not none
+    and difference(students, it.built.population) < 5
 }
 
 pub fn State.set_status(edit self, request: Str, status: InquiryStatus) {
@@ -140,12 +166,38 @@ pub State is saved_state.Stored {
     })
 
     tx.guard_rule("a steward signs for their own data, and not their own work", signed_by_steward)
+
+    signed_by_officer = tables.all_changes(before.tables, (_, _, now) => {
+      if now is some(submission) and submission.officer_signature is some(signature) {
+        signature.by == tx.user_id
+          and before.role(signature.by) is :privacy_officer
+          and signature.by != submission.requester
+          and signature.by != submission.analyst
+          and submission.steward_signature is some(first)
+          and first.by != signature.by
+      } else {
+        true
+      }
+    })
+
+    tx.guard_rule("a release takes an officer who has no other part in it", signed_by_officer)
+
+    near_ones_accepted = tables.all_changes(before.tables, (id, _, now) => {
+      if now is some(submission) and submission.officer_signature is some(signature) {
+        near = after.near_releases(id, submission.built.population)
+        signature.accepted == near and (near.is_empty() or signature.reason is not none)
+      } else {
+        true
+      }
+    })
+
+    tx.guard_rule("the officer accepts every near release, with a reason", near_ones_accepted)
   }
 }
 
 fn is_review_step(earlier: Submission, later: Submission) -> Bool {
-  Submission { steward_signature, rejection, .. } = later
+  Submission { steward_signature, officer_signature, rejection, .. } = later
   earlier.is_pending()
-    and later == Submission { ..earlier, steward_signature, rejection }
+    and later == Submission { ..earlier, steward_signature, officer_signature, rejection }
     and (earlier.steward_signature is none or earlier.steward_signature == steward_signature)
 }

@@ -1,7 +1,7 @@
 // These tests break each rule in `State.rules` on purpose. The routes never do, so nothing else
 // would notice if a rule were weakened or removed.
 import ./records { Student }
-import ./submission { Rejection, Signature }
+import ./submission { Clearance, Rejection, Signature }
 import ./tabulation { Definition }
 
 // Returns whether the rules let `user_id` make this edit.
@@ -25,12 +25,13 @@ test "only an admin changes a role" {
   expect not is_allowed(State {}, "ann", state => state.roles.put("ann", :steward))
 }
 
-// Ann has made request "r". Al is an analyst, Sue is the steward of dataset "d", and Sam is another
-// steward.
+// Ann has made request "r". Al is an analyst, Pat is a privacy officer, Sue is the steward of
+// dataset "d", and Sam is another steward.
 fn office() -> State {
   var state = State {}
   for steward in ["sue", "sam"] { state.roles.put(steward, :steward) }
   state.roles.put("al", :analyst)
+  state.roles.put("pat", :privacy_officer)
   state.inquiries.put("r", inquiry_by("ann"))
   state.datasets.put("d", Dataset { name: "Census", steward: "sue", attributes: ["major"] })
   state.records.put("d", Frozen.of(Records(["major"], [])))
@@ -120,4 +121,52 @@ test "a steward signs for their own data, and not their own work" {
   ] {
     expect not may_save(office_with(own), "sue", signed_by("sue", own))
   }
+}
+
+fn released_by(
+  officer: Str,
+  submission: Submission,
+  accepted: [NearRelease] = [],
+  reason: Prose? = none,
+) -> Submission {
+  Submission {
+    ..submission,
+    officer_signature: Clearance {
+      by: officer,
+      at: Moment.epoch(),
+      accepted: copy accepted,
+      reason,
+    },
+  }
+}
+
+test "a release takes an officer who has no other part in it" {
+  signed = signed_by("sue", table_of(9))
+  expect may_save(office_with(signed), "pat", released_by("pat", signed))
+  expect not may_save(office_with(signed), "sam", released_by("sam", signed))
+  expect not may_save(office_with(signed), "sam", released_by("pat", signed))
+  for own in [
+    Submission { ..signed, analyst: "pat" },
+    Submission { ..signed, requester: "pat" },
+    signed_by("pat", signed),
+  ] {
+    expect not may_save(office_with(own), "pat", released_by("pat", own))
+  }
+}
+
+test "a release is never changed or forgotten" {
+  signed = signed_by("sue", table_of(9))
+  state = office_with(released_by("pat", signed))
+  expect not may_save(state, "pat", signed)
+  expect not is_allowed(state, "pat", it => it.tables.remove("t"))
+}
+
+test "the officer accepts every near release, with a reason" {
+  signed = signed_by("sue", table_of(9))
+  var state = office_with(signed)
+  state.tables.put("earlier", released_by("pat", signed_by("sue", table_of(13))))
+  near = NearRelease { table: "earlier", differs_by: 4 }
+  expect may_save(state, "pat", released_by("pat", signed, [near], "It's safe"))
+  expect not may_save(state, "pat", released_by("pat", signed, [near]))
+  expect not may_save(state, "pat", released_by("pat", signed, [], "It's safe"))
 }

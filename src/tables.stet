@@ -42,12 +42,12 @@ fn submit(caller: SignedIn<Text>, request: Request, id: Str, new: NewTable) -> R
 
     state.tables.insert(table_id, submission)
     state.set_status(id, :in_review)
-    Created(review_of(table_id, submission)).respond()
+    Created(review_of(state, table_id, submission)).respond()
   })
 }
 
 fn show(caller: SignedIn<Text>, request: Request, id: Str) -> TableReview {
   database.read(request, state => {
-    review_of(id, access.submission(state, access.viewer_for(state, caller.id), id))
+    review_of(state, id, access.submission(state, access.viewer_for(state, caller.id), id))
   })
 }
