@@ -76,3 +76,23 @@ pub fn submission_to_sign(state: State, viewer: Viewer, id: Str, action: Action)
 
   found
 }
+
+// This is a requester's only way to a table.
+pub fn release(state: State, viewer: Viewer, request: Str) -> Submission {
+  claim if succeeds {
+    result.steward_signature is not none and result.officer_signature is not none
+  }
+
+  claim if succeeds { result.requester == viewer.id and result.request == request }
+
+  if inquiry(state, viewer, request).requester != viewer.id {
+    fail error.forbidden("only its requester collects a table", code: "not_requester")
+  }
+
+  for row in state.tables.all_with_key(it => it.request, request) {
+    submission = row.value()
+    if submission.requester == viewer.id and submission.status() is :released { return submission }
+  }
+
+  fail error.conflict("no table has been released for this request", code: "not_released")
+}

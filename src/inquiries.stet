@@ -5,12 +5,14 @@ import server/verbs { Verbs }
 import ./access
 import ./paging { Listing, PageSize }
 import ./prose { Prose }
+import ./replies { ReleasedTable }
 import ./state { database, Inquiry, InquiryStatus }
 
 pub fn add_routes(edit router: http.Router<Text>) {
   router.write("POST /requests", ask)
   router.read("GET /requests", list)
   router.read("GET /requests/:id", show)
+  router.read("GET /requests/:id/table", collect)
   router.write("POST /requests/:id/decline", decline)
 }
 
@@ -65,6 +67,12 @@ fn list(caller: SignedIn<Text>, request: Request, wanted: Wanted) -> Listing<Inq
 fn show(caller: SignedIn<Text>, id: Str) -> InquiryView {
   state = database.state()
   view(id, access.inquiry(state, access.viewer_for(state, caller.id), id))
+}
+
+fn collect(caller: SignedIn<Text>, request: Request, id: Str) -> ReleasedTable {
+  database.read(request, state => {
+    replies.released_table(state, access.release(state, access.viewer_for(state, caller.id), id))
+  })
 }
 
 fn decline(caller: SignedIn<Text>, request: Request, id: Str) -> Response {

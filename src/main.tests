@@ -4,6 +4,7 @@ import tasks
 import server/access_test { Customer }
 import server/request_search
 import server/scenarios { Reply, TestClient, anonymous, as_user, kill, start }
+import server/two_worlds
 import ./records { Student }
 import ./submission { NearRelease }
 import ./tabulation { Filter }
@@ -335,8 +336,7 @@ test "a rejection reopens the request, and the next table starts unsigned" with 
 }
 
 fn sign_as_officer(member: TestClient, table: Str, accepted: [Text] = []) -> Reply {
-  var body = json.object().put("accepted", copy accepted)
-  if not accepted.is_empty() { body = body.put("reason", "Nobody is singled out") }
+  body = json.object().put("accepted", copy accepted).put("reason", "Nobody is singled out")
   member.post("/tables/{table}/officer-signature", body.finish())
 }
 
@@ -366,7 +366,9 @@ test "an officer's signature follows the steward's, and is final" with scenarios
       expect sign_as_officer(member, table).status() == 403
     }
 
-    expect sign_as_officer(cast.officer, table).text_at("status") == "released"
+    // With no near release, there's nothing to accept or to explain.
+    expect cast.officer.post("/tables/{table}/officer-signature", `{}`).text_at("status")
+      == "released"
     expect cast.ann.get("/requests/{request}").text_at("status") == "released"
     expect sign_as_officer(cast.officer, table).status() == 409
     expect reject(cast.officer, table).status() == 409
@@ -428,6 +430,74 @@ test "when two officers sign near tables at once, the second is stopped" with sc
     })
 
     expect statuses.sorted() == [200, 409]
+  })
+}
+
+fn collect(member: TestClient, request: Str) -> Reply { member.get("/requests/{request}/table") }
+
+test "only the requester collects a table, and only after both signatures" with scenarios {
+  with_cast(cast => {
+    Case { request, table } = cast.open_case(everyone)
+    expect collect(cast.ann, request).text_at("error") == "not_released"
+    expect sign_as_steward(cast.steward, table).status() == 200
+    expect collect(cast.ann, request).text_at("error") == "not_released"
+    expect sign_as_officer(cast.officer, table).status() == 200
+    expect collect(cast.ann, request).json_at("sheet") == protected_census
+    expect collect(sign_up("bo"), request).status() == 404
+    expect collect(cast.analyst, request).status() == 403
+  })
+}
+
+test "the requester gets the table that was signed, and nothing of its review" with scenarios {
+  with_cast(cast => {
+    earlier = cast.released_case(home_students).table
+    Case { request, table: first } = cast.signed_case(juniors)
+    expect reject(cast.officer, first).status() == 200
+    second = submit(cast.analyst, request, cast.dataset, everyone).text_at("id")
+    expect sign_as_steward(cast.steward, second).status() == 200
+    expect sign_as_officer(cast.officer, second, [earlier]).status() == 200
+
+    collected = collect(cast.ann, request)
+    expect collected.json_at("sheet") == protected_census
+    for secret in [earlier, "differs_by", "singled out", "singles out"] {
+      expect not collected.contains(secret)
+    }
+  })
+}
+
+test "each reviewer can list the tables that wait for them" with scenarios {
+  with_cast(cast => {
+    (fresh, signed) = (cast.open_case(everyone), cast.signed_case(juniors))
+    expect ids_in(cast.steward.get("/tables?status=awaiting_steward")) == [fresh.table]
+    expect ids_in(cast.officer.get("/tables?status=awaiting_officer")) == [signed.table]
+    expect ids_in(cast.analyst.get("/tables")) == [fresh.table, signed.table]
+    expect ids_in(cast.analyst.get("/tables?request={signed.request}")) == [signed.table]
+    expect ids_in(cast.analyst.get("/tables?request={signed.request}&status=released")).is_empty()
+    expect ids_in(hire("sam", "steward").get("/tables")).is_empty()
+    expect cast.ann.get("/tables").status() == 403
+  })
+}
+
+// This runs in two worlds, in which the table counts different students. Ann and a guest try every
+// route with every word from the scene, so its dataset is kept small. The test fails if they're
+// sent anything different.
+test "until it's released, the requester learns nothing of a table" with scenarios {
+  two_worlds.run(with_server, worlds => {
+    (ann, analyst, steward) = (sign_up("ann"), hire("al", "analyst"), hire("sue", "steward"))
+    students = List.filled_by(7, number => Student {
+      number,
+      values: ["Art", if number < 5 { "junior" } else { "senior" }],
+    })
+
+    dataset = steward.post("/datasets", dataset_of(["major", "year"], students)).text_at("id")
+    request = ask(ann)
+    submitted = worlds.secretly_either(
+      owner: analyst,
+      outsiders: [ann, anonymous()],
+      () => submit(analyst, request, dataset, everyone),
+      () => submit(analyst, request, dataset, juniors),
+    )
+    expect sign_as_steward(steward, submitted.text_at("id")).status() == 200
   })
 }
 

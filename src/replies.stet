@@ -70,3 +70,36 @@ pub fn review_of(state: State, id: Str, submission: Submission) -> TableReview {
     sheet: sheet_view(submission.built.sheet),
   }
 }
+
+pub data TableSummary is Json { id: Text, request: Text, dataset: Text, status: TableStatus }
+
+pub fn summary_of(id: Str, submission: Submission) -> TableSummary {
+  TableSummary {
+    id,
+    request: submission.request,
+    dataset: submission.dataset,
+    status: submission.status(),
+  }
+}
+
+// What the requester gets. It leaves out the review, whose reasons and differences are about small
+// groups of students.
+pub data ReleasedTable is Json {
+  dataset: Text,
+  definition: Definition,
+  released_at: Moment,
+  sheet: SheetView,
+}
+
+pub fn released_table(state: State, submission: Submission) -> ReleasedTable {
+  proved require submission.officer_signature is not none
+
+  dataset = state.datasets.get(submission.dataset) else panic("a dataset is never removed")
+  signature = submission.officer_signature else panic("the table has been released")
+  ReleasedTable {
+    dataset: dataset.name,
+    definition: submission.definition,
+    released_at: signature.at,
+    sheet: sheet_view(submission.built.sheet),
+  }
+}

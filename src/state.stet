@@ -45,12 +45,21 @@ pub InquiryIndexes is store.Indexes<Text, Inquiry> {
   }
 }
 
+pub data SubmissionIndexes { request: store.Index<Text>, status: store.Index<Text> }
+
+pub SubmissionIndexes is store.Indexes<Text, Submission> {
+  fn add_keys(edit self, _id: Text, submission: Submission) {
+    @request.add(submission.request)
+    @status.add(submission.status().name)
+  }
+}
+
 pub type State {
   pub roles: store.Table<Text, Role> = store.Table(),
   pub datasets: store.Table<Text, Dataset> = store.Table(),
   pub records: store.Table<Text, Frozen<Records>> = store.Table(),  // by their dataset's id
   pub inquiries: store.Table<Text, Inquiry, store.InMemory, InquiryIndexes> = store.Table(),
-  pub tables: store.Table<Text, Submission> = store.Table(),
+  pub tables: store.Table<Text, Submission, store.InMemory, SubmissionIndexes> = store.Table(),
 }
 
 pub State is store.Tables

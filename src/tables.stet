@@ -3,15 +3,17 @@ import error
 import json { Json }
 import server/http { Created, Reply, Request, Response, SignedIn }
 import server/verbs { Verbs }
-import ./access
-import ./replies { review_of, TableReview }
+import ./access { Viewer }
+import ./paging { Listing, PageSize }
 import ./records { Label }
-import ./state { database }
-import ./submission { Submission }
+import ./replies { review_of, summary_of, TableReview, TableSummary }
+import ./state { database, State }
+import ./submission { Submission, TableStatus }
 import ./tabulation { Definition, Filters }
 
 pub fn add_routes(edit router: http.Router<Text>) {
   router.with(http.Options { cpu: 10s }, group => group.write("POST /requests/:id/tables", submit))
+  router.read("GET /tables", list)
   router.read("GET /tables/:id", show)
 }
 
@@ -44,6 +46,43 @@ fn submit(caller: SignedIn<Text>, request: Request, id: Str, new: NewTable) -> R
     state.set_status(id, :in_review)
     Created(review_of(state, table_id, submission)).respond()
   })
+}
+
+data Wanted is http.Query {
+  request: Text?,
+  status: TableStatus?,
+  from: Text = "",
+  limit: PageSize = 50,
+}
+
+fn list(caller: SignedIn<Text>, request: Request, wanted: Wanted) -> Listing<TableSummary> {
+  database.read(request, state => {
+    viewer = access.viewer_for(state, caller.id)
+    viewer.permit(:see_office_work)
+    page = if wanted.request is some(request_id) {
+      rows = state.tables.all_with_key(it => it.request, request_id)
+      rows.page(wanted.from, wanted.limit, (id, it) => listed(state, viewer, wanted, id, it))
+    } else if wanted.status is some(status) {
+      rows = state.tables.all_with_key(it => it.status, status.name)
+      rows.page(wanted.from, wanted.limit, (id, it) => listed(state, viewer, wanted, id, it))
+    } else {
+      state.tables.all()
+        .page(wanted.from, wanted.limit, (id, it) => listed(state, viewer, wanted, id, it))
+    }
+
+    Listing { items: page.items, next: page.next }
+  })
+}
+
+fn listed(
+  state: State,
+  viewer: Viewer,
+  wanted: Wanted,
+  id: Str,
+  submission: Submission,
+) -> TableSummary? {
+  if wanted.status is some(status) and submission.status() != status { return none }
+  if access.may_review(state, viewer, submission) { summary_of(id, submission) } else { none }
 }
 
 fn show(caller: SignedIn<Text>, request: Request, id: Str) -> TableReview {
