@@ -109,25 +109,32 @@ pub State is saved_state.Stored {
   keeps_members = true
 
   // This runs after every change, whichever route made it. If a rule is broken, nothing is saved.
+  // Each `proved require` says that no route can break its rule.
   fn rules(before: State, after: State, edit tx: Tx) {
     // A new table won't compile until it's listed here.
     State { roles, datasets, records, inquiries, tables } = after
 
     set_by_admin = roles.all_changes(before.roles, (_, _, _) => tx.role >= admin_rank)
-    tx.guard_rule("only an admin changes a role", set_by_admin)
+    kept_roles = tx.keeps_rule("only an admin changes a role", set_by_admin)
+    proved require kept_roles
 
-    steward_is_fair = datasets.all_new_values(
-      before.datasets,
-      it => it.steward,
-      steward => { before.role(steward) is :steward },
-    ) and datasets.all_old_rows(before.datasets, _ => tx.role >= admin_rank)
-    tx.guard_rule("a dataset goes to a steward, and only an admin moves it", steward_is_fair)
+    to_steward =
+      datasets.all_new_values(before.datasets, it => it.steward, id => before.role(id) is :steward)
+    moved_by_admin = datasets.all_old_rows(before.datasets, _ => tx.role >= admin_rank)
+    kept_stewards = tx.keeps_rule(
+      "a dataset goes to a steward, and only an admin moves it",
+      to_steward and moved_by_admin,
+    )
+    proved require kept_stewards
 
-    tx.guard_rule("records never change", records.all_old_rows(before.records, _ => false))
+    kept_records =
+      tx.keeps_rule("records never change", records.all_old_rows(before.records, _ => false))
+    proved require kept_records
 
     in_own_name =
       inquiries.all_new_values(before.inquiries, it => it.requester, id => id == tx.user_id)
-    tx.guard_rule("a request is made in its requester's own name", in_own_name)
+    kept_requesters = tx.keeps_rule("a request is made in its requester's own name", in_own_name)
+    proved require kept_requesters
 
     // Anyone may join, so this keeps one stranger from filling the store.
     within_quota = inquiries.all_changes(before.inquiries, (_, was, _) => {
@@ -140,73 +147,97 @@ pub State is saved_state.Stored {
       message: "You have too many open requests.",
     )
 
-    submitted_by_analyst = tables.all_changes(before.tables, (_, was, now) => {
-      if was is none and now is some(submission) {
-        submission.analyst == tx.user_id
-          and before.role(tx.user_id) is :analyst
-          and before.inquiries.get(submission.request) is some(inquiry)
-          and inquiry.status is :open
-          and inquiry.requester == submission.requester
-      } else {
-        true
-      }
+    answers = tables.all_changes(before.tables, (_, was, now) => {
+      was is not none or (now is some(submission) and is_answer(before, tx.user_id, submission))
     })
 
-    tx.guard_rule("a table is an analyst's answer to an open request", submitted_by_analyst)
+    kept_answers = tx.keeps_rule("a table is an analyst's answer to an open request", answers)
+    proved require kept_answers
 
-    stays_as_submitted = tables.all_changes(before.tables, (_, was, now) => {
+    only_reviewed = tables.all_changes(before.tables, (_, was, now) => {
       was is none
         or (was is some(earlier) and now is some(later) and is_review_step(earlier, later))
     })
 
-    tx.guard_rule("a table can only be reviewed, and only while it's pending", stays_as_submitted)
+    kept_tables =
+      tx.keeps_rule("a table can only be reviewed, and only while it's pending", only_reviewed)
+    proved require kept_tables
 
-    signed_by_steward = tables.all_changes(before.tables, (_, was, now) => {
-      if now is some(submission)
-          and submission.steward_signature is some(signature)
-          and was?.steward_signature != some(signature) {
-        signature.by == tx.user_id
-          and before.is_steward_of(signature.by, submission.dataset)
-          and signature.by != submission.requester
-          and signature.by != submission.analyst
-      } else {
-        true
-      }
+    by_steward = tables.all_changes(before.tables, (_, was, now) => {
+      was?.steward_signature == now?.steward_signature
+        or (now is some(submission) and is_signed_by_steward(before, tx.user_id, submission))
     })
 
-    tx.guard_rule("a steward signs for their own data, and not their own work", signed_by_steward)
+    kept_steward =
+      tx.keeps_rule("a steward signs for their own data, and not their own work", by_steward)
+    proved require kept_steward
 
-    signed_by_officer = tables.all_changes(before.tables, (_, _, now) => {
-      if now is some(submission) and submission.officer_signature is some(signature) {
-        signature.by == tx.user_id
-          and before.role(signature.by) is :privacy_officer
-          and signature.by != submission.requester
-          and signature.by != submission.analyst
-          and submission.steward_signature is some(first)
-          and first.by != signature.by
-      } else {
-        true
-      }
+    by_officer = tables.all_changes(before.tables, (_, _, now) => {
+      now?.officer_signature is none
+        or (now is some(submission) and is_signed_by_officer(before, tx.user_id, submission))
     })
 
-    tx.guard_rule("a release takes an officer who has no other part in it", signed_by_officer)
+    kept_officer =
+      tx.keeps_rule("a release takes an officer who has no other part in it", by_officer)
+    proved require kept_officer
 
-    near_ones_accepted = tables.all_changes(before.tables, (id, _, now) => {
-      if now is some(submission) and submission.officer_signature is some(signature) {
-        near = after.near_releases(id, submission.built.population)
-        signature.accepted == near and (near.is_empty() or signature.reason is not none)
-      } else {
-        true
-      }
+    // This looks in `after`, so that it also covers two tables that are released in one change.
+    accepted = tables.all_changes(before.tables, (id, _, now) => {
+      now?.officer_signature is none
+        or (now is some(submission) and accepts_near_releases(after, id, submission))
     })
 
-    tx.guard_rule("the officer accepts every near release, with a reason", near_ones_accepted)
+    kept_near = tx.keeps_rule("the officer accepts every near release, with a reason", accepted)
+    proved require kept_near
   }
+}
+
+fn is_answer(state: State, member: Str, submission: Submission) -> Bool {
+  submission.analyst == member
+    and state.role(member) is :analyst
+    and state.inquiries.get(submission.request) is some(inquiry)
+    and inquiry.status is :open
+    and inquiry.requester == submission.requester
 }
 
 fn is_review_step(earlier: Submission, later: Submission) -> Bool {
   Submission { steward_signature, officer_signature, rejection, .. } = later
-  earlier.is_pending()
+  earlier.officer_signature is none
+    and earlier.rejection is none
     and later == Submission { ..earlier, steward_signature, officer_signature, rejection }
     and (earlier.steward_signature is none or earlier.steward_signature == steward_signature)
+}
+
+fn is_signed_by_steward(state: State, member: Str, submission: Submission) -> Bool {
+  signature = submission.steward_signature else return false
+  dataset = state.datasets.get(submission.dataset) else return false
+  signature.by == member
+    and state.role(member) is :steward
+    and dataset.steward == member
+    and member != submission.requester
+    and member != submission.analyst
+}
+
+fn is_signed_by_officer(state: State, member: Str, submission: Submission) -> Bool {
+  first = submission.steward_signature else return false
+  signature = submission.officer_signature else return false
+  signature.by == member
+    and state.role(member) is :privacy_officer
+    and member != submission.requester
+    and member != submission.analyst
+    and member != first.by
+}
+
+fn accepts_near_releases(state: State, id: Str, submission: Submission) -> Bool {
+  claim result
+    == (submission.officer_signature is some(officer) and every other: Text {
+      if other != id and state.is_near_release(other, submission.built.population) {
+        officer.accepted.any(it => it.table == other) and officer.reason is not none
+      }
+    })
+
+  signature = submission.officer_signature else return false
+  accepted = Set.of(signature.accepted.map(it => it.table))
+  state.near_releases(id, submission.built.population)
+    .all(it => accepted.has(it.table) and signature.reason is not none)
 }

@@ -57,6 +57,9 @@ pub fn Submission.sign_as_officer(
   judgment: Judgment,
   near: [NearRelease],
 ) {
+  // The officer has named each near release themselves.
+  claim if succeeds { near.all(release => judgment.accepted.has(release.table)) }
+
   if @status() is not :awaiting_officer { fail @wrong_status() }
   accepted = Set.of(judgment.accepted)
   if not near.all(release => accepted.has(release.table)) {
