@@ -478,6 +478,40 @@ test "each reviewer can list the tables that wait for them" with scenarios {
   })
 }
 
+// This runs many times, with a crash, a power loss, a full disk or a failed sync at each write.
+test "whatever fails, a table is released whole or not at all, and is then compared"
+    with scenarios {
+  set_time_limit(120s)
+  with_cast(cast => {
+    Case { request, table } = cast.signed_case(everyone)
+    reply = simulate(() => sign_as_officer(cast.officer, table))
+
+    is_released = collect(cast.ann, request).status() == 200
+    if reply.end is :status(200) { expect is_released }
+    status = cast.ann.get("/requests/{request}").text_at("status")
+    expect status == if is_released { "released" } else { "in_review" }
+    next = submit(cast.analyst, ask(cast.ann), cast.dataset, home_students)
+    expect next.int_at("near_releases.size") == if is_released { 1 } else { 0 }
+  })
+}
+
+test "when a signature and a rejection race, the table is collected only if the signature won"
+    with scenarios {
+  with_cast(cast => {
+    Case { request, table } = cast.signed_case(everyone)
+    statuses = simulate(only: [], () => tasks.map_index(2, i => {
+      (if i == 0 {
+        sign_as_officer(cast.officer, table)
+      } else {
+        reject(cast.steward, table)
+      }).status()
+    }))
+
+    expect statuses.sorted() == [200, 409]
+    expect collect(cast.ann, request).status() == statuses[0]
+  })
+}
+
 // This runs in two worlds, in which the table counts different students. Ann and a guest try every
 // route with every word from the scene, so its dataset is kept small. The test fails if they're
 // sent anything different.
@@ -560,5 +594,6 @@ test "each route keeps requesters apart" with scenarios {
 
 // This fails if a generated request breaks a rule in state.stet, causes a panic or gets a 500.
 test "no sequence of requests breaks a rule" (seed: request_search.Seed) with scenarios {
+  set_time_limit(5m)
   request_search.run(with_office, seed, set_up_customer)
 }
