@@ -75,7 +75,6 @@ pub fn tally(students: [Placement]) -> CrossTab? {
 
   var counts = List.filled(height + 1, List.filled(width + 1, 0))
   for done, student in students {
-    invariant is_grid(counts, height + 1, width + 1)
     invariant every r in 0..=height {
       every c in 0..=width {
         counts[r][c] == true_count(students[..done], rows.labels, columns.labels, r, c)

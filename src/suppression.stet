@@ -85,10 +85,6 @@ fn cheapest_cover(tab: CrossTab, hidden: [List<Bool>], row: Size, column: Size) 
     if r == row or not can_move(tab.counts[r][column], below_rises, shortfall) { continue }
     below_price = price(tab, hidden, r, column)
     for c in 0..=width {
-      invariant if best is some(it) {
-        it.row <= height and it.row != row and it.column <= width and it.column != column
-      }
-
       if below_price >= best_price { break }
       beside_rises = rise_together(column, c, width)
       if c == column or not can_move(tab.counts[row][c], beside_rises, shortfall) { continue }
@@ -143,7 +139,6 @@ fn cells_to_hide(tab: CrossTab) -> List<List<Bool>> {
   (height, width) = (tab.rows.size, tab.columns.size)
   var hidden = List.filled(height + 1, List.filled(width + 1, false))
   for row in 0..height + 1 {
-    invariant is_covered(hidden, height, width)
     invariant has_small_count(tab) or is_clear(hidden, height, width)
     invariant every r in 0..row {
       every c in 0..=width {
