@@ -9,9 +9,11 @@
   in each other's hidden cells.
 - **Is zero a small count?** Here it's shown, except in a row or a column whose total is small,
   where the zeros would tell which cell its few students are in.
+- **Does the analyst send counts, or records?** Neither. The steward uploads the records, and the
+  analyst names what to count, so that the service knows the true counts and who is in them.
 
 ## Rules that must always hold
-1. A count of 1 to 4 students is never shown, whether it's a cell or a total.
+1. No table shows a count of 1 to 4 students, whether it's a cell or a total.
 2. No released row or column lets a lone hidden cell be recovered from its total.
 3. Every visible count is exact.
 4. A table whose population differs from an earlier release by too few students always goes to the
@@ -19,3 +21,25 @@
 5. Nobody collects a table until the data's steward and a privacy officer have both signed it, and
    then only the person who asked for it does.
 6. What's collected is the very table that was signed, and a release is never changed or forgotten.
+
+## Other rules
+- Two populations differ by the students who are in just one of them, so 2 who leave and 3 who join
+  make 5. A student's number is an integer, and has to mean the same student in every dataset.
+- A table counts as released once the officer signs, whether or not it has been collected. Pending
+  and rejected tables aren't compared. Near releases are worked out again as the officer signs.
+- A table of fewer than 5 students is refused.
+- A table has a row or a column only for the values that its students have, sorted by their bytes.
+  Values are compared exactly, so "Law" and "law" are two. With no `columns`, its one column is "All".
+- A student has to pass every filter. A filter's value that nobody in the dataset has is refused.
+- A dataset is refused if a student's number or an attribute comes twice, or a value is missing or
+  blank. To correct a dataset, upload another.
+- A request has one table in review at a time. Anyone in the office who can see a pending table may
+  reject it, which opens the request again. Declining is final, and only for an open request.
+- A requester sees their request's status, but no reason for a rejection and no near release, since
+  those may describe a small group.
+- A member has one role, and only requesters ask. Someone who later joins the office can't answer or
+  sign their own request. A signature stands if its signer later loses their role or their dataset.
+- Accounts, datasets, requests and tables are never deleted.
+- A requester can't ask again while they have 100 open requests. A question or a reason is at most
+  4,000 bytes, and a name or a value in a dataset 200. A dataset has at most 100 attributes, and a
+  table 100 filters.
