@@ -131,6 +131,9 @@ returns only one that has both signatures, and only to its requester.
 
 ## Size
 A dataset may be 16 MiB of JSON, which is about 400,000 students with two attributes. A table may
-have 10,000 cells. On a 4-core machine, the largest of each took under a second. All data is kept in
-memory, and each table holds 8 bytes for each of its students. With 500 releases of the same 50,000
-students, a signature took 0.1 s. That grows with both numbers, and a write gets about 1 s at most.
+have 10,000 cells. On a 4-core machine, the largest of each took under a second, and 100 filters on
+that many students took 2 s. Uploading the largest dataset took up to 600 MB of memory.
+
+All data is kept in memory, and each table holds 8 bytes for each of its students. With 500 releases
+of the same 50,000 students, a signature took 0.1 s. That grows with both numbers, and a write gets
+about 1 s at most.
