@@ -12,10 +12,36 @@ pub type CrossTab {
   pub readonly columns: List<Text>,
   pub readonly counts: List<List<Int>>,
 }
-  claim is_grid(@counts, @rows.size + 1, @columns.size + 1)
+  claim adds_up(@counts, @rows.size, @columns.size)
+  // No row or column is empty.
+  claim every r in 0..@rows.size { @counts[r][@columns.size] > 0 }
+  claim every c in 0..@columns.size { @counts[@rows.size][c] > 0 }
 
 pub spec fn is_grid<T: Exact>(grid: [[T]], height: Int, width: Int) -> Bool {
   grid.size == height and every row in 0..height { grid[row].size == width }
+}
+
+// No count is negative, and the cells of each row and each column add up to its total.
+pub spec fn adds_up(counts: [[Int]], height: Int, width: Int) -> Bool {
+  height >= 0
+    and width >= 0
+    and is_grid(counts, height + 1, width + 1)
+    and (every r in 0..=height {
+      every c in 0..=width { counts[r][c] >= 0 }
+    })
+    and (every r in 0..=height { counts[r][..width].sum() == counts[r][width] })
+    and (every c in 0..=width { column_sum(counts[..height], c) == counts[height][c] })
+}
+
+pub spec fn column_sum(lines: [[Int]], column: Int) -> Int {
+  lines.sum(line => line.get(column) else 0)
+}
+
+// Each label comes once, and they're sorted, so their order says nothing about the records'.
+pub spec fn is_ascending(labels: [Text]) -> Bool {
+  every j in 0..labels.size {
+    every i in 0..j { labels[i] < labels[j] }
+  }
 }
 
 // Whether a student with this label is counted in the row or column `at`. The last is the totals'.
@@ -46,8 +72,18 @@ fn Axis.add(edit self, label: Str) {
 
 // The labels are sorted, since the order of the records could tell whom a label belongs to.
 fn axis_of(labels: [Text]) -> Axis {
+  claim is_ascending(result.labels)
+  claim every label in labels { result.labels.has(label) }
+  claim every label in result.labels { labels.has(label) }
+
   var axis = Axis {}
-  for label in Set.of(labels).keys().sorted() { axis.add(label) }
+  distinct = Set.of(labels).keys().sorted()
+  for done, label in distinct {
+    invariant axis.labels == distinct[..done]
+
+    axis.add(label)
+  }
+
   axis
 }
 
@@ -68,6 +104,13 @@ pub fn tally(students: [Placement]) -> CrossTab? {
     }
   }
 
+  // Each student has one row and one column, so nobody is counted in the totals alone.
+  claim if result is some(tab) {
+    is_ascending(tab.rows) and is_ascending(tab.columns) and every student in students {
+      tab.rows.has(student.row) and tab.columns.has(student.column)
+    }
+  }
+
   rows = axis_of(students.map(it => it.row))
   columns = axis_of(students.map(it => it.column))
   (height, width) = (rows.labels.size, columns.labels.size)
@@ -75,6 +118,7 @@ pub fn tally(students: [Placement]) -> CrossTab? {
 
   var counts = List.filled(height + 1, List.filled(width + 1, 0))
   for done, student in students {
+    invariant adds_up(counts, height, width)
     invariant every r in 0..=height {
       every c in 0..=width {
         counts[r][c] == true_count(students[..done], rows.labels, columns.labels, r, c)

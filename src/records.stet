@@ -16,10 +16,26 @@ pub Records is Equal
 
 // The messages are logged, so they give a record's position and nothing that's in it.
 pub fn Records.new(take attributes: List<Label>, take students: List<Student>) -> Records {
+  // Nobody is in a dataset twice, so a count of records is a count of students.
+  claim if succeeds {
+    every j in 0..result.students.size {
+      every i in 0..j { result.students[i].number != result.students[j].number }
+    }
+  }
+
+  claim if succeeds {
+    result.attributes == old attributes and result.students == old students
+  }
+
   error.check(not attributes.is_empty(), "a dataset needs an attribute")
   error.check(Set.of(attributes).size == attributes.size, "an attribute is listed twice")
   var numbers = Set<Int>()
   for at, student in students {
+    invariant every i in 0..at { numbers.has(students[i].number) }
+    invariant every j in 0..at {
+      every i in 0..j { students[i].number != students[j].number }
+    }
+
     if student.values.size != attributes.size {
       fail error.bad_request("students[{at}] needs one value for each attribute")
     }

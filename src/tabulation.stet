@@ -1,7 +1,7 @@
 // Builds a protected table from a dataset's records and an analyst's definition.
 import error
 import json { Json }
-import ./cross_tab { Placement, belongs }
+import ./cross_tab { Placement, adds_up, belongs, is_ascending }
 import ./population { Population }
 import ./records { Label, Records, Student }
 import ./suppression { Sheet, smallest_group }
@@ -31,6 +31,22 @@ spec fn is_counted(records: Records, filters: [Filter], student: Student) -> Boo
 
 spec fn column_of(records: Records, definition: Definition, student: Student) -> Str {
   if definition.columns is some(attribute) { value_of(records, student, attribute) } else { "All" }
+}
+
+spec fn counted(records: Records, definition: Definition) -> List<Student> {
+  records.students.filter(it => is_counted(records, definition.filters, it))
+}
+
+// What each of the sheet's cells and totals holds in truth, whether or not it's shown.
+spec fn true_counts(records: Records, definition: Definition, sheet: Sheet) -> List<List<Int>> {
+  range_list(0, sheet.rows.size + 1).map(r => {
+    range_list(0, sheet.columns.size + 1).map(c => {
+      counted(records, definition).count(it => {
+        belongs(sheet.rows, r, value_of(records, it, definition.rows))
+          and belongs(sheet.columns, c, column_of(records, definition, it))
+      })
+    })
+  })
 }
 
 fn position_of(records: Records, attribute: Str) -> Size {
@@ -101,25 +117,33 @@ pub fn build(records: Records, definition: Definition) -> Built {
     every r in 0..=sheet.rows.size {
       every c in 0..=sheet.columns.size {
         if sheet.cells[r][c] is some(shown) {
-          shown
-            == records.students
-              .filter(it => is_counted(records, definition.filters, it))
-              .count(it => {
-                belongs(sheet.rows, r, value_of(records, it, definition.rows))
-                  and belongs(sheet.columns, c, column_of(records, definition, it))
-              })
+          shown == true_counts(records, definition, sheet)[r][c]
         }
       }
     }
   }
 
+  // Each counted student has one row and one column, since no label comes twice.
+  claim if succeeds {
+    sheet = result.sheet
+    is_ascending(sheet.rows)
+      and is_ascending(sheet.columns)
+      and every student in counted(records, definition) {
+        sheet.rows.has(value_of(records, student, definition.rows))
+          and sheet.columns.has(column_of(records, definition, student))
+      }
+  }
+
+  // So no group is left over when a line's cells are subtracted from its total.
+  claim if succeeds {
+    sheet = result.sheet
+    adds_up(true_counts(records, definition, sheet), sheet.rows.size, sheet.columns.size)
+  }
+
   // The population is just the students who were counted.
   claim if succeeds {
     every number: Int {
-      result.population.has(number)
-        == records.students
-          .filter(it => is_counted(records, definition.filters, it))
-          .any(it => it.number == number)
+      result.population.has(number) == counted(records, definition).any(it => it.number == number)
     }
   }
 
@@ -134,5 +158,13 @@ pub fn build(records: Records, definition: Definition) -> Built {
   tab = cross_tab.tally(placements)
     else fail error.new(422, "a table can have at most 10,000 cells", code: "too_many_cells")
 
-  Built { sheet: suppression.protect(tab), population: Population(students.map(it => it.number)) }
+  sheet = suppression.protect(tab)
+  spec truth = true_counts(records, definition, sheet)
+  prove every r in 0..=tab.rows.size {
+    every c in 0..=tab.columns.size { truth[r][c] == tab.counts[r][c] }
+  }
+
+  prove every r in 0..=tab.rows.size { truth[r] == tab.counts[r] }
+  prove truth == tab.counts
+  Built { sheet, population: Population(students.map(it => it.number)) }
 }

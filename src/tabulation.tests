@@ -53,3 +53,33 @@ test "a table of more than 10,000 cells is refused" {
   records = records_of(List.filled_by<(Label, Label, Int)>(101, n => ("{n}", "{n}", 1)))
   expect refusal(records, Definition { rows: "major", columns: "year" }) == "422 too_many_cells"
 }
+
+// The rest compares `build` with counting by hand, on records that come in any order.
+type Value = Int where 0 <= it < 12
+type GroupSize = Int where 1 <= it <= 9
+data Group { major: Value, year: Value, size: GroupSize }
+
+test "each counted student is in one cell, and nobody else is" (
+  groups: List<Group>,
+  dropped: Value,
+) {
+  // The first group makes the table large enough, and keeps the filter from being empty.
+  records = records_of(
+    [("Law", "1", 5)] + groups.map<(Label, Label, Int)>(it => ("{it.major}", "{it.year}", it.size))
+  )
+
+  students = records.students.filter(it => it.values[0] != "{dropped}")
+  filter = Filter { attribute: "major", values: students.map(it => it.values[0]) }
+  built = build(records, Definition { rows: "major", columns: "year", filters: [filter] })
+  (rows, columns) = (built.sheet.rows, built.sheet.columns)
+  expect rows == Set.of(students.map<Text>(it => it.values[0])).keys().sorted()
+  expect columns == Set.of(students.map<Text>(it => it.values[1])).keys().sorted()
+  expect built.population == Population(students.map(it => it.number))
+  for r, line in built.sheet.cells {
+    in_row = students.filter(it => r == rows.size or it.values[0] == rows[r])
+    for c, cell in line {
+      count = in_row.count(it => c == columns.size or it.values[1] == columns[c])
+      expect cell is none or cell == count
+    }
+  }
+}
