@@ -13,6 +13,7 @@ pub type CrossTab {
   pub readonly counts: List<List<Int>>,
 }
   claim adds_up(@counts, @rows.size, @columns.size)
+  claim @counts[@rows.size][@columns.size] <= 1 << 56
   // No row or column is empty.
   claim every r in 0..@rows.size { @counts[r][@columns.size] > 0 }
   claim every c in 0..@columns.size { @counts[@rows.size][c] > 0 }
@@ -35,6 +36,12 @@ pub spec fn adds_up(counts: [[Int]], height: Int, width: Int) -> Bool {
 
 pub spec fn column_sum(lines: [[Int]], column: Int) -> Int {
   lines.sum(line => line.get(column) else 0)
+}
+
+pub proof fn totals_are_largest(counts: [[Int]], height: Int, width: Int, row: Int, column: Int) {
+  require adds_up(counts, height, width), 0 <= row <= height, 0 <= column <= width
+  claim counts[row][column] <= counts[row][width] <= counts[height][width]
+  claim counts[row][column] <= counts[height][column] <= counts[height][width]
 }
 
 // Each label comes once, and they're sorted, so their order says nothing about the records'.

@@ -5,7 +5,7 @@
 // shown, so no adding or subtracting of rows and columns can tell what its corners hold. The totals
 // count as one more row and column. This is known as the hypercube method.
 import server/store
-import ./cross_tab { CrossTab, is_grid }
+import ./cross_tab { CrossTab, is_grid, totals_are_largest }
 
 // The fewest students that may be shown as a group.
 pub const smallest_group = 5
@@ -59,6 +59,12 @@ fn rise_together(at: Size, other: Size, totals_at: Size) -> Bool {
 // What's lost by hiding one more cell. Keeping totals matters most, then hiding few cells, and then
 // hiding few students. A sensitive cell is free, since it will be hidden anyway.
 fn price(tab: CrossTab, hidden: [List<Bool>], row: Size, column: Size) -> Int {
+  proved require row <= tab.rows.size and column <= tab.columns.size
+  proved require is_grid(hidden, tab.rows.size + 1, tab.columns.size + 1)
+  claim never panics
+  claim 0 <= result <= 21 << 56
+
+  proof totals_are_largest(tab.counts, tab.rows.size, tab.columns.size, row, column)
   if hidden[row][column] or is_sensitive(tab, row, column) { return 0 }
   per_cell = 4 * tab.counts[tab.rows.size][tab.columns.size]
   is_total = row == tab.rows.size or column == tab.columns.size
@@ -68,23 +74,73 @@ fn price(tab: CrossTab, hidden: [List<Bool>], row: Size, column: Size) -> Int {
 // The corner of a cover that's opposite the cell it protects.
 data Corner { row: Size, column: Size }
 
+// Whether this cell could grow to `smallest_group`, by moving students around the rectangle whose
+// opposite corner is at `r` and `c`.
+spec fn is_cover(tab: CrossTab, row: Size, column: Size, r: Size, c: Size) -> Bool {
+  (height, width) = (tab.rows.size, tab.columns.size)
+  if row > height or r > height or column > width or c > width { return false }
+  shortfall = smallest_group - tab.counts[row][column]
+  (below_rises, beside_rises) = (rise_together(row, r, height), rise_together(column, c, width))
+  r != row
+    and c != column
+    and can_move(tab.counts[r][column], below_rises, shortfall)
+    and can_move(tab.counts[row][c], beside_rises, shortfall)
+    and can_move(tab.counts[r][c], below_rises == beside_rises, shortfall)
+}
+
+// A cell can always rise along with its row's, its column's and the grand total. A total can rise
+// along with one of the cells that it counts.
+spec fn sure_cover(tab: CrossTab, row: Size, column: Size) -> Corner {
+  require row <= tab.rows.size and column <= tab.columns.size
+  require tab.counts[tab.rows.size][tab.columns.size] > 0
+  claim is_cover(tab, row, column, result.row, result.column)
+
+  (height, width) = (tab.rows.size, tab.columns.size)
+  r = if row < height {
+    height
+  } else {
+    tab.counts[..height].find_where(line => line[column] > 0) else 0
+  }
+
+  inner_row = min(row, r)
+  c = if column < width {
+    width
+  } else {
+    tab.counts[inner_row][..width].find_where(count => count > 0) else 0
+  }
+
+  Corner { row: r, column: c }
+}
+
 // Returns the cheapest cover that would let this cell be as large as `smallest_group`.
 fn cheapest_cover(tab: CrossTab, hidden: [List<Bool>], row: Size, column: Size) -> Corner {
-  claim result.row <= tab.rows.size and result.row != row
-  claim result.column <= tab.columns.size and result.column != column
+  proved require row <= tab.rows.size and column <= tab.columns.size
+  proved require is_grid(hidden, tab.rows.size + 1, tab.columns.size + 1)
+  proved require tab.counts[tab.rows.size][tab.columns.size] > 0
+  claim never panics
+  claim is_cover(tab, row, column, result.row, result.column)
 
   (height, width) = (tab.rows.size, tab.columns.size)
   shortfall = smallest_group - tab.counts[row][column]
   var best: Corner? = none, best_price = Int.max_value()
-  for r in 0..=height {
+  spec sure = sure_cover(tab, row, column)
+  for r in 0..height + 1 {
     invariant if best is some(it) {
-      it.row <= height and it.row != row and it.column <= width and it.column != column
+      is_cover(tab, row, column, it.row, it.column)
+    } else {
+      best_price == Int.max_value() and r <= sure.row
     }
 
     below_rises = rise_together(row, r, height)
     if r == row or not can_move(tab.counts[r][column], below_rises, shortfall) { continue }
     below_price = price(tab, hidden, r, column)
-    for c in 0..=width {
+    for c in 0..width + 1 {
+      invariant if best is some(it) {
+        is_cover(tab, row, column, it.row, it.column)
+      } else {
+        best_price == Int.max_value() and (r != sure.row or c <= sure.column)
+      }
+
       if below_price >= best_price { break }
       beside_rises = rise_together(column, c, width)
       if c == column or not can_move(tab.counts[row][c], beside_rises, shortfall) { continue }
@@ -97,7 +153,7 @@ fn cheapest_cover(tab: CrossTab, hidden: [List<Bool>], row: Size, column: Size) 
     }
   }
 
-  best else panic("a cell can always rise along with its row's, its column's and the grand total")
+  best else never
 }
 
 // Every hidden cell is a corner of a rectangle whose other corners are hidden too.
@@ -128,11 +184,12 @@ spec fn has_small_count(tab: CrossTab) -> Bool {
 }
 
 fn cells_to_hide(tab: CrossTab) -> List<List<Bool>> {
+  claim never panics
   claim is_covered(result, tab.rows.size, tab.columns.size)
   claim has_small_count(tab) or is_clear(result, tab.rows.size, tab.columns.size)
   claim every r in 0..=tab.rows.size {
     every c in 0..=tab.columns.size {
-      if is_small(tab.counts[r][c]) { result[r][c] }
+      if is_sensitive(tab, r, c) { result[r][c] }
     }
   }
 
@@ -142,7 +199,7 @@ fn cells_to_hide(tab: CrossTab) -> List<List<Bool>> {
     invariant has_small_count(tab) or is_clear(hidden, height, width)
     invariant every r in 0..row {
       every c in 0..=width {
-        if is_small(tab.counts[r][c]) { hidden[r][c] }
+        if is_sensitive(tab, r, c) { hidden[r][c] }
       }
     }
 
@@ -151,15 +208,16 @@ fn cells_to_hide(tab: CrossTab) -> List<List<Bool>> {
       invariant has_small_count(tab) or is_clear(hidden, height, width)
       invariant every r in 0..row {
         every c in 0..=width {
-          if is_small(tab.counts[r][c]) { hidden[r][c] }
+          if is_sensitive(tab, r, c) { hidden[r][c] }
         }
       }
 
       invariant every c in 0..column {
-        if is_small(tab.counts[row][c]) { hidden[row][c] }
+        if is_sensitive(tab, row, c) { hidden[row][c] }
       }
 
       if not is_sensitive(tab, row, column) { continue }
+      proof totals_are_largest(tab.counts, height, width, row, column)
       corner = cheapest_cover(tab, hidden, row, column)
       hidden[row][column] = true
       hidden[row][corner.column] = true
@@ -172,6 +230,19 @@ fn cells_to_hide(tab: CrossTab) -> List<List<Bool>> {
 }
 
 pub fn protect(tab: CrossTab) -> Sheet {
+  // Every table can be protected.
+  claim never panics
+  claim terminates
+
+  // A row or a column of 1 to 4 students is hidden whole, zeros included.
+  claim every r in 0..=tab.rows.size {
+    every c in 0..=tab.columns.size {
+      if 1 <= tab.counts[r][tab.columns.size] <= 4 or 1 <= tab.counts[tab.rows.size][c] <= 4 {
+        result.cells[r][c] is none
+      }
+    }
+  }
+
   // Adding and subtracting several rows and columns doesn't isolate a hidden cell either.
   claim every r in 0..=tab.rows.size {
     every c in 0..=tab.columns.size {

@@ -43,6 +43,15 @@ test "a small row is hidden whole, with its zeros and its total" {
   expect shown([[0, 2], [10, 20], [30, 40]]) == "x x x / x x x / 30 40 70 / 40 62 102"
 }
 
+test "a small column is hidden whole too" {
+  expect shown([[0, 10, 30], [2, 20, 40]]) == "x x 30 40 / x x 40 62 / x x 70 102"
+}
+
+test "with no other cover, a cell takes the totals with it" {
+  expect shown([[1, 0], [0, 9]]) == "x x x / x x 9 / x x x"
+  expect shown([[3]]) == "x x / x x"
+}
+
 test "a table of one column hides a second row" {
   expect shown([[3], [8], [50]]) == "x x / x x / 50 50 / 61 61"
 }
