@@ -4,8 +4,11 @@
 // hidden too. Students could be moved around such a rectangle without changing anything that's
 // shown, so no adding or subtracting of rows and columns can tell what its corners hold. The totals
 // count as one more row and column. This is known as the hypercube method.
+part suppression_proof
+
 import server/store
-import ./cross_tab { CrossTab, is_grid, totals_are_largest }
+import ./cross_tab { CrossTab, adds_up, column_sum, is_grid, totals_are_largest }
+import ./disclosure { Guess, conceals, is_concealed, is_possible }
 
 // The fewest students that may be shown as a group.
 pub const smallest_group = 5
@@ -187,6 +190,7 @@ fn cells_to_hide(tab: CrossTab) -> List<List<Bool>> {
   claim never panics
   claim is_covered(result, tab.rows.size, tab.columns.size)
   claim has_small_count(tab) or is_clear(result, tab.rows.size, tab.columns.size)
+  claim is_planned(tab, result)
   claim every r in 0..=tab.rows.size {
     every c in 0..=tab.columns.size {
       if is_sensitive(tab, r, c) { result[r][c] }
@@ -195,26 +199,15 @@ fn cells_to_hide(tab: CrossTab) -> List<List<Bool>> {
 
   (height, width) = (tab.rows.size, tab.columns.size)
   var hidden = List.filled(height + 1, List.filled(width + 1, false))
+  spec var plan = Plan { covers: [] }
   for row in 0..height + 1 {
     invariant has_small_count(tab) or is_clear(hidden, height, width)
-    invariant every r in 0..row {
-      every c in 0..=width {
-        if is_sensitive(tab, r, c) { hidden[r][c] }
-      }
-    }
+    invariant is_carried_out(tab, plan, hidden) and protects_up_to(tab, plan, row, 0)
 
     for column in 0..width + 1 {
       invariant is_covered(hidden, height, width)
       invariant has_small_count(tab) or is_clear(hidden, height, width)
-      invariant every r in 0..row {
-        every c in 0..=width {
-          if is_sensitive(tab, r, c) { hidden[r][c] }
-        }
-      }
-
-      invariant every c in 0..column {
-        if is_sensitive(tab, row, c) { hidden[row][c] }
-      }
+      invariant is_carried_out(tab, plan, hidden) and protects_up_to(tab, plan, row, column)
 
       if not is_sensitive(tab, row, column) { continue }
       proof totals_are_largest(tab.counts, height, width, row, column)
@@ -223,6 +216,7 @@ fn cells_to_hide(tab: CrossTab) -> List<List<Bool>> {
       hidden[row][corner.column] = true
       hidden[corner.row][column] = true
       hidden[corner.row][corner.column] = true
+      spec plan = Plan { covers: plan.covers + [Cover { row, column, corner }] }
     }
   }
 
@@ -233,6 +227,9 @@ pub fn protect(tab: CrossTab) -> Sheet {
   // Every table can be protected.
   claim never panics
   claim terminates
+
+  // No hidden cell can be worked out, or even shown to be small.
+  claim conceals(result.cells, tab.counts, tab.rows.size, tab.columns.size)
 
   // A row or a column of 1 to 4 students is hidden whole, zeros included.
   claim every r in 0..=tab.rows.size {
@@ -282,5 +279,6 @@ pub fn protect(tab: CrossTab) -> Sheet {
     })
   })
 
+  proof planned_cells_are_concealed(tab, hidden, cells)
   Sheet { rows: tab.rows, columns: tab.columns, cells }
 }

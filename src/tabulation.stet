@@ -2,6 +2,7 @@
 import error
 import json { Json }
 import ./cross_tab { Placement, adds_up, belongs, is_ascending }
+import ./disclosure { conceals }
 import ./population { Population }
 import ./records { Label, Records, Student }
 import ./suppression { Sheet, smallest_group }
@@ -138,6 +139,17 @@ pub fn build(records: Records, definition: Definition) -> Built {
   claim if succeeds {
     sheet = result.sheet
     adds_up(true_counts(records, definition, sheet), sheet.rows.size, sheet.columns.size)
+  }
+
+  // No hidden cell can be worked out, or even shown to be small.
+  claim if succeeds {
+    sheet = result.sheet
+    conceals(
+      sheet.cells,
+      true_counts(records, definition, sheet),
+      sheet.rows.size,
+      sheet.columns.size,
+    )
   }
 
   // The population is just the students who were counted.
