@@ -127,6 +127,18 @@ pub State is saved_state.Stored {
     )
     proved require kept_stewards
 
+    // A release is sent with its dataset's name.
+    only_moved = datasets.all_changes(before.datasets, (_, was, now) => {
+      was is none
+        or (was is some(earlier)
+          and now is some(later)
+          and later == Dataset { ..earlier, steward: later.steward })
+    })
+
+    kept_datasets =
+      tx.keeps_rule("a dataset is never removed, and only its steward changes", only_moved)
+    proved require kept_datasets
+
     kept_records =
       tx.keeps_rule("records never change", records.all_old_rows(before.records, _ => false))
     proved require kept_records
@@ -135,6 +147,17 @@ pub State is saved_state.Stored {
       inquiries.all_new_values(before.inquiries, it => it.requester, id => id == tx.user_id)
     kept_requesters = tx.keeps_rule("a request is made in its requester's own name", in_own_name)
     proved require kept_requesters
+
+    only_status = inquiries.all_changes(before.inquiries, (_, was, now) => {
+      was is none
+        or (was is some(earlier)
+          and now is some(later)
+          and later == Inquiry { ..earlier, status: later.status })
+    })
+
+    kept_inquiries =
+      tx.keeps_rule("a request is never removed, and only its status changes", only_status)
+    proved require kept_inquiries
 
     // Anyone may join, so this keeps one stranger from filling the store.
     within_quota = inquiries.all_changes(before.inquiries, (_, was, _) => {
@@ -181,6 +204,14 @@ pub State is saved_state.Stored {
       tx.keeps_rule("a release takes an officer who has no other part in it", by_officer)
     proved require kept_officer
 
+    by_reviewer = tables.all_changes(before.tables, (_, _, now) => {
+      now?.rejection is none
+        or (now is some(submission) and is_rejected_by_reviewer(before, tx.user_id, submission))
+    })
+
+    kept_rejections = tx.keeps_rule("a table is rejected by one of its reviewers", by_reviewer)
+    proved require kept_rejections
+
     // This looks in `after`, so that it also covers two tables that are released in one change.
     accepted = tables.all_changes(before.tables, (id, _, now) => {
       now?.officer_signature is none
@@ -226,6 +257,15 @@ fn is_signed_by_officer(state: State, member: Str, submission: Submission) -> Bo
     and member != submission.requester
     and member != submission.analyst
     and member != first.by
+}
+
+fn is_rejected_by_reviewer(state: State, member: Str, submission: Submission) -> Bool {
+  submission.rejection is some(rejection) and rejection.by == member and match state.role(member) {
+    :analyst | :privacy_officer => true
+    :steward =>
+      state.datasets.get(submission.dataset) is some(dataset) and dataset.steward == member
+    :requester => false
+  }
 }
 
 fn accepts_near_releases(state: State, id: Str, submission: Submission) -> Bool {

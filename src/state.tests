@@ -4,12 +4,14 @@ import ./records { Student }
 import ./submission { Clearance, Rejection, Signature }
 import ./tabulation { Definition }
 
-// Returns whether the rules let `user_id` make this edit.
-fn is_allowed(before: State, user_id: Str, make_edit: fn(edit State)) -> Bool {
-  var after = copy before, tx = saved_state.fake_tx(user_id, Moment.epoch())
+// Returns the first rule that `user_id` would break by this edit. The tests name it, since an edit
+// that another rule refuses says nothing of theirs.
+fn broken_by(before: State, user_id: Str, make_edit: fn(edit State)) -> Text? {
+  rank = if user_id == "root" { admin_rank } else { 0 }
+  var after = copy before, tx = saved_state.fake_tx(user_id, Moment.epoch(), rank)
   make_edit(edit after)
   saved_state.run_rules(before, after, edit tx)
-  tx.broken_rule is none
+  tx.broken_rule.map(rule => "{rule.text()}")
 }
 
 fn inquiry_by(requester: Str) -> Inquiry {
@@ -17,12 +19,15 @@ fn inquiry_by(requester: Str) -> Inquiry {
 }
 
 test "a request is made in its requester's own name" {
-  expect is_allowed(State {}, "ann", state => state.inquiries.insert("r", inquiry_by("ann")))
-  expect not is_allowed(State {}, "bo", state => state.inquiries.insert("r", inquiry_by("ann")))
+  rule = "a request is made in its requester's own name"
+  expect broken_by(State {}, "ann", state => state.inquiries.insert("r", inquiry_by("ann"))) is none
+  expect broken_by(State {}, "bo", state => state.inquiries.insert("r", inquiry_by("ann"))) == rule
 }
 
 test "only an admin changes a role" {
-  expect not is_allowed(State {}, "ann", state => state.roles.put("ann", :steward))
+  rule = "only an admin changes a role"
+  expect broken_by(State {}, "root", state => state.roles.put("ann", :steward)) is none
+  expect broken_by(State {}, "ann", state => state.roles.put("ann", :steward)) == rule
 }
 
 // Ann has made request "r". Al is an analyst, Pat is a privacy officer, Sue is the steward of
@@ -39,19 +44,38 @@ fn office() -> State {
 }
 
 test "a dataset goes to a steward, and only an admin moves it" {
+  rule = "a dataset goes to a steward, and only an admin moves it"
   dataset = Dataset { name: "Census", steward: "sam", attributes: ["major"] }
-  expect is_allowed(office(), "sam", state => state.datasets.put("e", dataset))
-  expect not is_allowed(office(), "sam", state => state.datasets.put("d", dataset))
-  expect not is_allowed(office(), "ann", state => state.datasets.put("e", Dataset {
+  expect broken_by(office(), "sam", state => state.datasets.put("e", dataset)) is none
+  expect broken_by(office(), "root", state => state.datasets.put("d", dataset)) is none
+  expect broken_by(office(), "sam", state => state.datasets.put("d", dataset)) == rule
+  expect broken_by(office(), "ann", state => state.datasets.put("e", Dataset {
     ..dataset,
     steward: "ann",
-  }))
+  })) == rule
+}
+
+test "a dataset is never removed, and only its steward changes" {
+  rule = "a dataset is never removed, and only its steward changes"
+  renamed = Dataset { name: "Survey", steward: "sue", attributes: ["major"] }
+  expect broken_by(office(), "root", state => state.datasets.put("d", renamed)) == rule
+  expect broken_by(office(), "root", state => state.datasets.remove("d")) == rule
+}
+
+test "a request is never removed, and only its status changes" {
+  rule = "a request is never removed, and only its status changes"
+  reworded = Inquiry { ..inquiry_by("ann"), question: "Who?" }
+  expect broken_by(office(), "al", state => state.set_status("r", :declined)) is none
+  expect broken_by(office(), "ann", state => state.inquiries.put("r", reworded)) == rule
+  expect broken_by(office(), "bo", state => state.inquiries.put("r", inquiry_by("bo"))) == rule
+  expect broken_by(office(), "ann", state => state.inquiries.remove("r")) == rule
 }
 
 test "records never change" {
+  rule = "records never change"
   other = Frozen.of(Records(["year"], []))
-  expect not is_allowed(office(), "sue", state => state.records.put("d", other))
-  expect not is_allowed(office(), "sue", state => state.records.remove("d"))
+  expect broken_by(office(), "sue", state => state.records.put("d", other)) == rule
+  expect broken_by(office(), "sue", state => state.records.remove("d")) == rule
 }
 
 // Al's answer to Ann, which counts this many students.
@@ -69,19 +93,20 @@ fn table_of(size: Int) -> Submission {
   }
 }
 
-fn may_save(before: State, user_id: Str, submission: Submission) -> Bool {
-  is_allowed(before, user_id, state => state.tables.put("t", submission))
+fn broken_by_saving(before: State, user_id: Str, submission: Submission) -> Text? {
+  broken_by(before, user_id, state => state.tables.put("t", submission))
 }
 
 test "a table is an analyst's answer to an open request" {
-  expect may_save(office(), "al", table_of(9))
-  expect not may_save(office(), "sue", table_of(9))
-  expect not may_save(office(), "sue", Submission { ..table_of(9), analyst: "sue" })
-  expect not may_save(office(), "al", Submission { ..table_of(9), requester: "bo" })
+  rule = "a table is an analyst's answer to an open request"
+  expect broken_by_saving(office(), "al", table_of(9)) is none
+  expect broken_by_saving(office(), "sue", table_of(9)) == rule
+  expect broken_by_saving(office(), "sue", Submission { ..table_of(9), analyst: "sue" }) == rule
+  expect broken_by_saving(office(), "al", Submission { ..table_of(9), requester: "bo" }) == rule
 
   var declined = office()
   declined.inquiries.put("r", Inquiry { ..inquiry_by("ann"), status: :declined })
-  expect not may_save(declined, "al", table_of(9))
+  expect broken_by_saving(declined, "al", table_of(9)) == rule
 }
 
 fn office_with(submission: Submission) -> State {
@@ -96,30 +121,46 @@ fn signed_by(steward: Str, submission: Submission) -> Submission {
   Submission { ..submission, steward_signature: signature_of(steward) }
 }
 
-test "a table can only be reviewed, and only while it's pending" {
-  signed = signed_by("sue", table_of(9))
-  rejected = Submission {
-    ..signed,
-    rejection: Rejection { by: "sue", at: Moment.epoch(), reason: "No" },
+fn rejected_by(member: Str, submission: Submission) -> Submission {
+  Submission { ..submission, rejection: Rejection { by: member, at: Moment.epoch(), reason: "No" } }
+}
+
+test "a table is rejected by one of its reviewers" {
+  rule = "a table is rejected by one of its reviewers"
+  state = office_with(table_of(9))
+  for member in ["al", "sue", "pat"] {
+    expect broken_by_saving(state, member, rejected_by(member, table_of(9))) is none
   }
 
-  expect may_save(office_with(signed), "sue", rejected)
-  expect not may_save(office_with(rejected), "sue", signed)
-  expect not may_save(office_with(signed), "sue", signed_by("sue", table_of(10)))
-  expect not may_save(office_with(signed), "sue", table_of(9))
-  expect not is_allowed(office_with(signed), "sue", state => state.tables.remove("t"))
+  for member in ["ann", "sam"] {
+    expect broken_by_saving(state, member, rejected_by(member, table_of(9))) == rule
+  }
+
+  expect broken_by_saving(state, "al", rejected_by("pat", table_of(9))) == rule
+}
+
+test "a table can only be reviewed, and only while it's pending" {
+  rule = "a table can only be reviewed, and only while it's pending"
+  signed = signed_by("sue", table_of(9))
+  rejected = rejected_by("sue", signed)
+  expect broken_by_saving(office_with(signed), "sue", rejected) is none
+  expect broken_by_saving(office_with(rejected), "sue", signed) == rule
+  expect broken_by_saving(office_with(signed), "sue", signed_by("sue", table_of(10))) == rule
+  expect broken_by_saving(office_with(signed), "sue", table_of(9)) == rule
+  expect broken_by(office_with(signed), "sue", state => state.tables.remove("t")) == rule
 }
 
 test "a steward signs for their own data, and not their own work" {
+  rule = "a steward signs for their own data, and not their own work"
   unsigned = table_of(9)
-  expect may_save(office_with(unsigned), "sue", signed_by("sue", unsigned))
-  expect not may_save(office_with(unsigned), "sam", signed_by("sam", unsigned))
-  expect not may_save(office_with(unsigned), "al", signed_by("sue", unsigned))
+  expect broken_by_saving(office_with(unsigned), "sue", signed_by("sue", unsigned)) is none
+  expect broken_by_saving(office_with(unsigned), "sam", signed_by("sam", unsigned)) == rule
+  expect broken_by_saving(office_with(unsigned), "al", signed_by("sue", unsigned)) == rule
   for own in [
     Submission { ..unsigned, analyst: "sue" },
     Submission { ..unsigned, requester: "sue" },
   ] {
-    expect not may_save(office_with(own), "sue", signed_by("sue", own))
+    expect broken_by_saving(office_with(own), "sue", signed_by("sue", own)) == rule
   }
 }
 
@@ -141,32 +182,35 @@ fn released_by(
 }
 
 test "a release takes an officer who has no other part in it" {
+  rule = "a release takes an officer who has no other part in it"
   signed = signed_by("sue", table_of(9))
-  expect may_save(office_with(signed), "pat", released_by("pat", signed))
-  expect not may_save(office_with(signed), "sam", released_by("sam", signed))
-  expect not may_save(office_with(signed), "sam", released_by("pat", signed))
+  expect broken_by_saving(office_with(signed), "pat", released_by("pat", signed)) is none
+  expect broken_by_saving(office_with(signed), "sam", released_by("sam", signed)) == rule
+  expect broken_by_saving(office_with(signed), "sam", released_by("pat", signed)) == rule
   for own in [
     Submission { ..signed, analyst: "pat" },
     Submission { ..signed, requester: "pat" },
     signed_by("pat", signed),
   ] {
-    expect not may_save(office_with(own), "pat", released_by("pat", own))
+    expect broken_by_saving(office_with(own), "pat", released_by("pat", own)) == rule
   }
 }
 
 test "a release is never changed or forgotten" {
+  rule = "a table can only be reviewed, and only while it's pending"
   signed = signed_by("sue", table_of(9))
   state = office_with(released_by("pat", signed))
-  expect not may_save(state, "pat", signed)
-  expect not is_allowed(state, "pat", it => it.tables.remove("t"))
+  expect broken_by_saving(state, "pat", signed) == rule
+  expect broken_by(state, "pat", it => it.tables.remove("t")) == rule
 }
 
 test "the officer accepts every near release, with a reason" {
+  rule = "the officer accepts every near release, with a reason"
   signed = signed_by("sue", table_of(9))
   var state = office_with(signed)
   state.tables.put("earlier", released_by("pat", signed_by("sue", table_of(13))))
   near = NearRelease { table: "earlier", differs_by: 4 }
-  expect may_save(state, "pat", released_by("pat", signed, [near], "It's safe"))
-  expect not may_save(state, "pat", released_by("pat", signed, [near]))
-  expect not may_save(state, "pat", released_by("pat", signed, [], "It's safe"))
+  expect broken_by_saving(state, "pat", released_by("pat", signed, [near], "It's safe")) is none
+  expect broken_by_saving(state, "pat", released_by("pat", signed, [near])) == rule
+  expect broken_by_saving(state, "pat", released_by("pat", signed, [], "It's safe")) == rule
 }
