@@ -85,6 +85,14 @@ pub fn release(state: State, viewer: Viewer, request: Str) -> Submission {
 
   claim if succeeds { result.requester == viewer.id and result.request == request }
 
+  // There's a table to collect just when the request's status says so.
+  claim if state.is_consistent() {
+    succeeds
+      == (state.inquiries.row(request) is some(it)
+        and it.requester == viewer.id
+        and it.status is :released)
+  }
+
   if inquiry(state, viewer, request).requester != viewer.id {
     fail error.forbidden("only its requester collects a table", code: "not_requester")
   }

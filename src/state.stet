@@ -1,4 +1,6 @@
 // The stored data, and the rules that every change to it follows.
+part consistency
+
 import error
 import server/saved_state { Tx }
 import server/store
@@ -220,6 +222,24 @@ pub State is saved_state.Stored {
 
     kept_near = tx.keeps_rule("the officer accepts every near release, with a reason", accepted)
     proved require kept_near
+
+    stays_final = inquiries.all_old_rows(before.inquiries, it => it.status is :open | :in_review)
+    tx.guard_rule("a released or declined request stays so", stays_final)
+
+    statuses_agree = inquiries.all_changes(before.inquiries, (id, _, _) => status_agrees(after, id))
+      and tables.all_changes(before.tables, (_, _, now) => {
+        now is some(submission) and status_agrees(after, submission.request)
+      })
+
+    tx.guard_rule("a request's status is that of its one table that isn't rejected", statuses_agree)
+
+    // Those two rest on rows that the change didn't touch, so they're proved from a fact that every
+    // change keeps true.
+    if not tx.skips_proof {
+      proved require if before.is_consistent() { after.is_consistent() }
+      proved require if before.is_consistent() { stays_final }
+      proved require if before.is_consistent() { statuses_agree }
+    }
   }
 }
 
@@ -266,6 +286,22 @@ fn is_rejected_by_reviewer(state: State, member: Str, submission: Submission) ->
       state.datasets.get(submission.dataset) is some(dataset) and dataset.steward == member
     :requester => false
   }
+}
+
+fn status_agrees(state: State, request: Str) -> Bool {
+  claim if state.is_consistent() and state.inquiries.row(request) is not none { result }
+
+  inquiry = state.inquiries.get(request) else return false
+  standing = state.tables
+    .all_with_key(it => it.request, request)
+    .to_list()
+    .filter(((_, it)) => it.rejection is none)
+  (first, submission) = standing.first() else return inquiry.status is :open | :declined
+  inquiry.status == request_status(submission) and standing.all(((id, _)) => id == first)
+}
+
+fn request_status(submission: Submission) -> InquiryStatus {
+  if submission.officer_signature is none { :in_review } else { :released }
 }
 
 fn accepts_near_releases(state: State, id: Str, submission: Submission) -> Bool {

@@ -93,8 +93,18 @@ fn table_of(size: Int) -> Submission {
   }
 }
 
+// Saves table "t", and gives its request the status that a route would.
+fn State.save(edit self, submission: Submission) {
+  @tables.put("t", submission)
+  @set_status("r", match submission.status() {
+    :awaiting_steward | :awaiting_officer => :in_review
+    :released => :released
+    :rejected => :open
+  })
+}
+
 fn broken_by_saving(before: State, user_id: Str, submission: Submission) -> Text? {
-  broken_by(before, user_id, state => state.tables.put("t", submission))
+  broken_by(before, user_id, state => state.save(submission))
 }
 
 test "a table is an analyst's answer to an open request" {
@@ -111,7 +121,7 @@ test "a table is an analyst's answer to an open request" {
 
 fn office_with(submission: Submission) -> State {
   var state = office()
-  state.tables.put("t", submission)
+  state.save(submission)
   state
 }
 
@@ -208,9 +218,54 @@ test "the officer accepts every near release, with a reason" {
   rule = "the officer accepts every near release, with a reason"
   signed = signed_by("sue", table_of(9))
   var state = office_with(signed)
-  state.tables.put("earlier", released_by("pat", signed_by("sue", table_of(13))))
+  earlier = Submission { ..table_of(13), request: "q" }
+  state.inquiries.put("q", Inquiry { ..inquiry_by("ann"), status: :released })
+  state.tables.put("earlier", released_by("pat", signed_by("sue", earlier)))
   near = NearRelease { table: "earlier", differs_by: 4 }
   expect broken_by_saving(state, "pat", released_by("pat", signed, [near], "It's safe")) is none
   expect broken_by_saving(state, "pat", released_by("pat", signed, [near])) == rule
   expect broken_by_saving(state, "pat", released_by("pat", signed, [], "It's safe")) == rule
+}
+
+test "a released or declined request stays so" {
+  rule = "a released or declined request stays so"
+  var declined = office()
+  declined.set_status("r", :declined)
+  released = office_with(released_by("pat", signed_by("sue", table_of(9))))
+  for before in [declined, released] {
+    expect broken_by(before, "al", state => state.set_status("r", :open)) == rule
+  }
+}
+
+const status_rule = "a request's status is that of its one table that isn't rejected"
+
+test "a request's status doesn't move without its table" {
+  for status in [InquiryStatus.in_review, :released] {
+    expect broken_by(office(), "al", state => state.set_status("r", status)) == status_rule
+  }
+
+  for status in [InquiryStatus.open, :released, :declined] {
+    expect broken_by(office_with(table_of(9)), "al", state => state.set_status("r", status))
+      == status_rule
+  }
+}
+
+test "a table doesn't move without its request's status" {
+  signed = signed_by("sue", table_of(9))
+  expect broken_by(office(), "al", state => state.tables.put("t", table_of(9))) == status_rule
+  for next in [released_by("pat", signed), rejected_by("pat", signed)] {
+    expect broken_by(office_with(signed), "pat", state => state.tables.put("t", next))
+      == status_rule
+  }
+}
+
+test "a request has one table in review at a time" {
+  expect broken_by(office(), "al", state => {
+    state.save(table_of(9))
+    state.tables.put("second", table_of(9))
+  }) == status_rule
+
+  var reopened = office()
+  reopened.tables.put("first", rejected_by("sue", table_of(9)))
+  expect broken_by_saving(reopened, "al", table_of(9)) is none
 }
