@@ -3,10 +3,24 @@
 part of state
 
 pub spec fn State.is_consistent(self) -> Bool {
-  @tables_match_requests() and @has_one_table_each() and @has_promised_tables()
+  @tables_match_records()
+    and @tables_match_requests()
+    and @has_one_table_each()
+    and @has_promised_tables()
 }
 
 pub proof fn new_state_is_consistent() { claim State {}.is_consistent() }
+
+// Each table's counts and population are what its own definition makes of its own dataset. Counting
+// again would take too long for a write, so this is proved and never checked.
+spec fn State.tables_match_records(self) -> Bool {
+  every id: Text {
+    if @tables.row(id) is some(table) {
+      @records.row(table.dataset) is some(records)
+        and is_table_of(table.built, records, table.definition)
+    }
+  }
+}
 
 // Each table answers a request of its requester's. That's in review while the table is pending, and
 // released once the table is.

@@ -245,6 +245,19 @@ test "an analyst's table is protected, and only the office sees it" with scenari
   })
 }
 
+test "each table is counted from the dataset that it names" with scenarios {
+  with_cast(cast => {
+    renamed = cast.steward.post("/datasets", census().replace("Math", "Music")).text_at("id")
+    kill()
+    start([])
+    for (dataset, major) in [(cast.dataset, "Math"), (renamed, "Music")] {
+      submitted = submit(cast.analyst, ask(cast.ann), dataset, everyone)
+      expect submitted.text_at("dataset") == dataset
+      expect submitted.json_at("sheet") == protected_census.replace("Math", major)
+    }
+  })
+}
+
 test "a table that's refused leaves its request open" with scenarios {
   with_cast(cast => {
     request = ask(cast.ann)

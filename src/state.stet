@@ -8,6 +8,7 @@ import ./population { Population, difference, small_difference }
 import ./prose { Prose }
 import ./records { Label, Records }
 import ./submission { NearRelease, Submission }
+import ./tabulation { is_table_of }
 
 // A member's job. Everyone starts as a requester, and the others work in the research office.
 pub type Role = requester | analyst | steward | privacy_officer
@@ -296,6 +297,14 @@ fn status_agrees(state: State, request: Str) -> Bool {
     .all_with_key(it => it.request, request)
     .to_list()
     .filter(((_, it)) => it.rejection is none)
+  prove every (id, it) in standing {
+    state.stands_for(id, request) and state.tables.row(id) == some(it)
+  }
+
+  prove every id: Text {
+    if state.stands_for(id, request) { not standing.is_empty() }
+  }
+
   (first, submission) = standing.first() else return inquiry.status is :open | :declined
   inquiry.status == request_status(submission) and standing.all(((id, _)) => id == first)
 }

@@ -9,7 +9,7 @@ import ./records { Label }
 import ./replies { review_of, summary_of, TableReview, TableSummary }
 import ./state { database, State }
 import ./submission { Submission, TableStatus }
-import ./tabulation { Definition, Filters }
+import ./tabulation { Built, Definition, Filters, Tabulated, is_table_of }
 
 pub fn add_routes(edit router: http.Router<Text>) {
   router.with(http.Options { cpu: 10s }, group => group.write("POST /requests/:id/tables", submit))
@@ -27,7 +27,7 @@ fn submit(caller: SignedIn<Text>, request: Request, id: Str, new: NewTable) -> R
     else fail error.bad_request("there's no such dataset", code: "unknown_dataset")
 
   definition = Definition { rows: new.rows, columns: new.columns, filters: new.filters }
-  built = request.compute(() => Frozen.of(tabulation.build(records, definition)))
+  table = request.compute(() => Tabulated(records, definition))
   database.write(request, caller, (state, tx) => {
     inquiry = access.inquiry_to_answer(state, access.viewer_for(state, tx.user_id), id)
     inquiry.check_open()
@@ -36,8 +36,8 @@ fn submit(caller: SignedIn<Text>, request: Request, id: Str, new: NewTable) -> R
       request: id,
       requester: inquiry.requester,
       dataset: new.dataset,
-      definition,
-      built,
+      definition: table.definition,
+      built: counts_for(state, new.dataset, table),
       analyst: tx.user_id,
       submitted_at: tx.now,
     }
@@ -46,6 +46,15 @@ fn submit(caller: SignedIn<Text>, request: Request, id: Str, new: NewTable) -> R
     state.set_status(id, :in_review)
     Created(review_of(state, table_id, submission)).respond()
   })
+}
+
+// The table was built before the write, so this checks that it's of the records that are stored.
+fn counts_for(state: State, dataset: Text, table: Tabulated) -> Frozen<Built> {
+  claim state.records.row(dataset) is some(records)
+    and is_table_of(result, records, table.definition)
+
+  if state.records.get(dataset) != table.records { panic("a dataset's records never change") }
+  table.built
 }
 
 data Wanted is http.Query {

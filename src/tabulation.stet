@@ -111,53 +111,60 @@ fn place(records: Records, definition: Definition, students: [Student]) -> List<
   })
 }
 
+// Whether `built` is the protected table that this definition makes of these records.
+pub spec fn is_table_of(built: Built, records: Records, definition: Definition) -> Bool {
+  opaque
+  sheet = built.sheet
+  (height, width) = (sheet.rows.size, sheet.columns.size)
+  (students, truth) = (counted(records, definition), true_counts(records, definition, sheet))
+
+  // No label comes twice, so each counted student has one row and one column.
+  places_everyone = is_ascending(sheet.rows)
+    and is_ascending(sheet.columns)
+    and every student in students {
+      sheet.rows.has(value_of(records, student, definition.rows))
+        and sheet.columns.has(column_of(records, definition, student))
+    }
+
+  is_exact = every r in 0..=height {
+    every c in 0..=width {
+      if sheet.cells[r][c] is some(shown) { shown == truth[r][c] }
+    }
+  }
+
+  hides_small_lines = every r in 0..=height {
+    every c in 0..=width {
+      if 1 <= truth[r][width] <= 4 or 1 <= truth[height][c] <= 4 { sheet.cells[r][c] is none }
+    }
+  }
+
+  has_no_empty_line = (every r in 0..height { truth[r][width] > 0 })
+    and (every c in 0..width { truth[height][c] > 0 })
+  hides_nothing = every r in 0..=height {
+    every c in 0..=width { sheet.cells[r][c] is not none }
+  }
+
+  has_small_count = any r in 0..=height {
+    any c in 0..=width { 1 <= truth[r][c] <= 4 }
+  }
+
+  has_own_population = every number: Int {
+    built.population.has(number) == students.any(it => it.number == number)
+  }
+
+  students.size >= 5
+    and places_everyone
+    and has_no_empty_line
+    and adds_up(truth, height, width)
+    and is_exact
+    and hides_small_lines
+    and conceals(sheet.cells, truth, height, width)
+    and (has_small_count or hides_nothing)
+    and has_own_population
+}
+
 pub fn build(records: Records, definition: Definition) -> Built {
-  // Every visible count is exact.
-  claim if succeeds {
-    sheet = result.sheet
-    every r in 0..=sheet.rows.size {
-      every c in 0..=sheet.columns.size {
-        if sheet.cells[r][c] is some(shown) {
-          shown == true_counts(records, definition, sheet)[r][c]
-        }
-      }
-    }
-  }
-
-  // Each counted student has one row and one column, since no label comes twice.
-  claim if succeeds {
-    sheet = result.sheet
-    is_ascending(sheet.rows)
-      and is_ascending(sheet.columns)
-      and every student in counted(records, definition) {
-        sheet.rows.has(value_of(records, student, definition.rows))
-          and sheet.columns.has(column_of(records, definition, student))
-      }
-  }
-
-  // So no group is left over when a line's cells are subtracted from its total.
-  claim if succeeds {
-    sheet = result.sheet
-    adds_up(true_counts(records, definition, sheet), sheet.rows.size, sheet.columns.size)
-  }
-
-  // No hidden cell can be worked out, or even shown to be small.
-  claim if succeeds {
-    sheet = result.sheet
-    conceals(
-      sheet.cells,
-      true_counts(records, definition, sheet),
-      sheet.rows.size,
-      sheet.columns.size,
-    )
-  }
-
-  // The population is just the students who were counted.
-  claim if succeeds {
-    every number: Int {
-      result.population.has(number) == counted(records, definition).any(it => it.number == number)
-    }
-  }
+  claim if succeeds { is_table_of(result, records, definition) }
 
   students = selected(records, definition.filters)
   placements = place(records, definition, students)
@@ -179,4 +186,17 @@ pub fn build(records: Records, definition: Definition) -> Built {
   prove every r in 0..=tab.rows.size { truth[r] == tab.counts[r] }
   prove truth == tab.counts
   Built { sheet, population: Population(students.map(it => it.number)) }
+}
+
+// A table with what it was built from, so that it can't be saved as that of anything else.
+pub type Tabulated {
+  pub readonly records: Frozen<Records>,
+  pub readonly definition: Definition,
+  pub readonly built: Frozen<Built>,
+}
+  claim is_table_of(@built, @records, @definition)
+
+pub fn Tabulated.new(take records: Frozen<Records>, take definition: Definition) -> Tabulated {
+  built = Frozen.of(build(records, definition))
+  Tabulated { records, definition, built }
 }
