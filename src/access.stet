@@ -84,13 +84,8 @@ pub fn release(state: State, viewer: Viewer, request: Str) -> Submission {
   }
 
   claim if succeeds { result.requester == viewer.id and result.request == request }
-
-  // There's a table to collect just when the request's status says so.
-  claim if state.is_consistent() {
-    succeeds
-      == (state.inquiries.row(request) is some(it)
-        and it.requester == viewer.id
-        and it.status is :released)
+  claim if succeeds {
+    any id: Text { state.tables.row(id) == some(result) }
   }
 
   if inquiry(state, viewer, request).requester != viewer.id {

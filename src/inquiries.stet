@@ -6,7 +6,7 @@ import ./access
 import ./paging { Listing, PageSize }
 import ./prose { Prose }
 import ./replies { ReleasedTable }
-import ./state { database, Inquiry, InquiryStatus }
+import ./state { database, Inquiry, InquiryStatus, State }
 
 pub fn add_routes(edit router: http.Router<Text>) {
   router.write("POST /requests", ask)
@@ -70,9 +70,37 @@ fn show(caller: SignedIn<Text>, id: Str) -> InquiryView {
 }
 
 fn collect(caller: SignedIn<Text>, request: Request, id: Str) -> ReleasedTable {
-  database.read(request, state => {
-    replies.released_table(state, access.release(state, access.viewer_for(state, caller.id), id))
-  })
+  claim if succeeds {
+    any collected(_, member, asked) returned table {
+      member == caller.id and asked == id and table == result
+    }
+  }
+
+  database.read(request, state => collected(state, caller.id, id))
+}
+
+pub fn collected(state: State, member: Str, request: Str) -> ReleasedTable {
+  // What's collected is the stored table that both signed, for this member's request.
+  claim if succeeds {
+    any id: Text {
+      state.tables.row(id) is some(table)
+        and table.request == request
+        and table.requester == member
+        and table.steward_signature is not none
+        and table.officer_signature is not none
+        and result.is_copy_of(state, table)
+    }
+  }
+
+  // There's a table to collect just when the request's status says so.
+  claim if state.is_consistent() {
+    succeeds
+      == (state.inquiries.row(request) is some(it)
+        and it.requester == member
+        and it.status is :released)
+  }
+
+  replies.released_table(state, access.release(state, access.viewer_for(state, member), request))
 }
 
 fn decline(caller: SignedIn<Text>, request: Request, id: Str) -> Response {

@@ -12,14 +12,18 @@ RowView is Json { writes_null = true }
 data SheetView { columns: List<Text>, rows: List<RowView>, column_totals: List<Int?>, total: Int? }
 SheetView is Json { writes_null = true }
 
-fn sheet_view(sheet: Sheet) -> SheetView {
-  // Each count goes out in its own place.
-  claim result.columns == sheet.columns and result.rows.size == sheet.rows.size
-  claim every r, row in result.rows {
-    row.label == sheet.rows[r] and row.counts + [row.total] == sheet.cells[r]
-  }
+// Each count goes out in its own place.
+spec fn SheetView.shows(self, sheet: Sheet) -> Bool {
+  @columns == sheet.columns
+    and @rows.size == sheet.rows.size
+    and (every r, row in @rows {
+      row.label == sheet.rows[r] and row.counts + [row.total] == sheet.cells[r]
+    })
+    and @column_totals + [@total] == sheet.cells[sheet.rows.size]
+}
 
-  claim result.column_totals + [result.total] == sheet.cells[sheet.rows.size]
+fn sheet_view(sheet: Sheet) -> SheetView {
+  claim result.shows(sheet)
 
   (height, width) = (sheet.rows.size, sheet.columns.size)
   SheetView {
@@ -51,6 +55,10 @@ pub data TableReview is Json {
 }
 
 pub fn review_of(state: State, id: Str, submission: Submission) -> TableReview {
+  // The signers are shown the table that the requester will get.
+  claim result.id == id and result.definition == submission.definition
+  claim result.sheet.shows(submission.built.sheet)
+
   TableReview {
     id,
     request: submission.request,
@@ -91,8 +99,22 @@ pub data ReleasedTable is Json {
   sheet: SheetView,
 }
 
+pub spec fn ReleasedTable.is_copy_of(self, state: State, submission: Submission) -> Bool {
+  @sheet.shows(submission.built.sheet)
+    and @definition == submission.definition
+    and submission.officer_signature?.at == @released_at
+    and state.datasets.row(submission.dataset) is some(dataset)
+    and dataset.name == @dataset
+}
+
+// The JSON loses nothing of a sheet, so a hidden count stays apart from a zero.
+pub proof fn sheet_reads_back(sheet: Sheet) {
+  claim json.try_decode<SheetView>(json.encode(sheet_view(sheet))) == sheet_view(sheet)
+}
+
 pub fn released_table(state: State, submission: Submission) -> ReleasedTable {
   proved require submission.officer_signature is not none
+  claim result.is_copy_of(state, submission)
 
   dataset = state.datasets.get(submission.dataset) else panic("a dataset is never removed")
   signature = submission.officer_signature else panic("the table has been released")
