@@ -5,7 +5,7 @@ import server/access_test { Customer }
 import server/request_search
 import server/scenarios { Reply, TestClient, anonymous, as_user, kill, start }
 import server/two_worlds
-import ./records { Student }
+import ./records { Label, Student }
 import ./submission { NearRelease }
 import ./tabulation { Filter }
 
@@ -546,6 +546,57 @@ test "until it's released, the requester learns nothing of a table" with scenari
     )
     expect sign_as_steward(steward, submitted.text_at("id")).status() == 200
   })
+}
+
+// Twelve students, six in each major and each year, whose table hides all four of its cells.
+fn twelve_students(art_juniors: Int, first_number: Int, kind: Label) -> Text {
+  students = List.filled_by(12, at => Student {
+    number: first_number + at,
+    values: [
+      if at < 6 { "Art" } else { "Law" },
+      if at < art_juniors or at >= 6 + art_juniors { "junior" } else { "senior" },
+      kind,
+    ],
+  })
+
+  dataset_of(["major", "year", "kind"], students)
+}
+
+// The two worlds' records differ in every hidden count, in the students' numbers and in a value
+// that no table shows. There's a table at each stage, and every role tries every route. The one
+// that's left out lets an analyst draft other tables, which do tell of the records.
+test "records and hidden counts stay out of every reply, before and after a release"
+    with scenarios {
+  set_time_limit(5m)
+  two_worlds.run(
+    with_server,
+    worlds => {
+      (ann, analyst, steward) = (sign_up("ann"), hire("al", "analyst"), hire("sue", "steward"))
+      (officer, drafter) = (hire("pat", "privacy_officer"), hire("amy", "analyst"))
+      uploaded = worlds.secretly_either(
+        owner: drafter,
+        outsiders: [ann, anonymous(), analyst, steward, officer, log_in("root")],
+        () => steward.post("/datasets", twelve_students(2, 7_000, "home")),
+        () => steward.post("/datasets", twelve_students(4, 8_000, "exchange")),
+      )
+
+      cast = Cast { ann, analyst, steward, officer, dataset: uploaded.text_at("id") }
+      released = cast.released_case(everyone)
+      expect collect(ann, released.request).json_at("sheet.rows.0")
+        == `{"label":"Art","counts":[null,null],"total":6}`
+      expect reject(officer, cast.open_case(everyone).table).status() == 200
+      expect sign_as_officer(officer, cast.signed_case(everyone).table, [released.table]).status()
+        == 200
+      expect sign_as_officer(officer, cast.signed_case(everyone).table).status() == 409
+      in_review = cast.open_case(everyone).request
+
+      // An analyst can tell the worlds apart by how a draft is refused, and nobody else can.
+      for member in [drafter, ann, steward, officer] {
+        _ = submit(member, in_review, cast.dataset, home_students)
+      }
+    },
+    except: ["POST /requests/:id/tables"],
+  )
 }
 
 // The office has one dataset, in which each customer's name is a major. Their tables then aren't
