@@ -6,7 +6,7 @@ import server/verbs { Verbs }
 import ./access
 import ./paging { Listing, PageSize }
 import ./records { Label, Records, Student }
-import ./state { database, Dataset }
+import ./state { database, Dataset, State }
 
 pub fn add_routes(edit router: http.Router<Text>) {
   router.with(http.Options { max_body: 16 << 20, memory: 1 << 30, cpu: 10s }, group => {
@@ -17,7 +17,7 @@ pub fn add_routes(edit router: http.Router<Text>) {
   router.write("PUT /datasets/:id/steward", hand_over)
 }
 
-data DatasetView is Json { id: Text, name: Text, steward: Text, attributes: List<Label> }
+pub data DatasetView is Json { id: Text, name: Text, steward: Text, attributes: List<Label> }
 
 fn view(id: Str, dataset: Dataset) -> DatasetView {
   DatasetView { id, name: dataset.name, steward: dataset.steward, attributes: dataset.attributes }
@@ -35,20 +35,21 @@ fn upload(caller: SignedIn<Text>, request: Request, body: http.Later<NewDataset>
     access.viewer_for(state, tx.user_id).permit(:keep_data)
     id = tx.new_id()
     dataset = Dataset { name, steward: tx.user_id, attributes: records.attributes }
-    state.datasets.insert(id, dataset)
-    state.records.insert(id, records)
+    state.add_dataset(id, dataset, records)
     Created(view(id, dataset)).respond()
   })
 }
 
-data Wanted is http.Query { from: Text = "", limit: PageSize = 50 }
+pub data Wanted is http.Query { from: Text = "", limit: PageSize = 50 }
 
 fn list(caller: SignedIn<Text>, request: Request, wanted: Wanted) -> Listing<DatasetView> {
-  database.read(request, state => {
-    access.viewer_for(state, caller.id).permit(:see_office_work)
-    page = state.datasets.all().page(wanted.from, wanted.limit, (id, dataset) => view(id, dataset))
-    Listing { items: page.items, next: page.next }
-  })
+  database.read(request, state => listing(state, caller.id, wanted))
+}
+
+pub fn listing(state: State, member: Str, wanted: Wanted) -> Listing<DatasetView> {
+  access.viewer_for(state, member).permit(:see_office_work)
+  page = state.datasets.all().page(wanted.from, wanted.limit, (id, dataset) => view(id, dataset))
+  Listing { items: page.items, next: page.next }
 }
 
 data NewSteward is Json { steward: Text }

@@ -17,7 +17,7 @@ pub fn add_routes(edit router: http.Router<Text>) {
 }
 
 // A requester sees this, so it says nothing of the tables that were tried.
-data InquiryView is Json {
+pub data InquiryView is Json {
   id: Text,
   requester: Text,
   question: Text,
@@ -42,31 +42,34 @@ fn ask(caller: SignedIn<Text>, request: Request, new: NewInquiry) -> Response {
   })
 }
 
-data Wanted is http.Query { status: InquiryStatus?, from: Text = "", limit: PageSize = 50 }
+pub data Wanted is http.Query { status: InquiryStatus?, from: Text = "", limit: PageSize = 50 }
 
 fn list(caller: SignedIn<Text>, request: Request, wanted: Wanted) -> Listing<InquiryView> {
-  database.read(request, state => {
-    viewer = access.viewer_for(state, caller.id)
-    page = if not viewer.may(:see_office_work) {
-      rows = state.inquiries.all_with_key(it => it.requester, viewer.id)
-      rows.page(wanted.from, wanted.limit, (id, inquiry) => {
-        if wanted.status is some(status) and inquiry.status != status { return none }
-        view(id, inquiry)
-      })
-    } else if wanted.status is some(status) {
-      rows = state.inquiries.all_with_key(it => it.status, status.name)
-      rows.page(wanted.from, wanted.limit, (id, inquiry) => view(id, inquiry))
-    } else {
-      state.inquiries.all().page(wanted.from, wanted.limit, (id, inquiry) => view(id, inquiry))
-    }
-
-    Listing { items: page.items, next: page.next }
-  })
+  database.read(request, state => listing(state, caller.id, wanted))
 }
 
-fn show(caller: SignedIn<Text>, id: Str) -> InquiryView {
-  state = database.state()
-  view(id, access.inquiry(state, access.viewer_for(state, caller.id), id))
+pub fn listing(state: State, member: Str, wanted: Wanted) -> Listing<InquiryView> {
+  viewer = access.viewer_for(state, member)
+  page = if not viewer.may(:see_office_work) {
+    rows = state.inquiries.all_with_key(it => it.requester, viewer.id)
+    rows.page(wanted.from, wanted.limit, (id, inquiry) => {
+      if wanted.status is some(status) and inquiry.status != status { return none }
+      view(id, inquiry)
+    })
+  } else if wanted.status is some(status) {
+    rows = state.inquiries.all_with_key(it => it.status, status.name)
+    rows.page(wanted.from, wanted.limit, (id, inquiry) => view(id, inquiry))
+  } else {
+    state.inquiries.all().page(wanted.from, wanted.limit, (id, inquiry) => view(id, inquiry))
+  }
+
+  Listing { items: page.items, next: page.next }
+}
+
+fn show(caller: SignedIn<Text>, id: Str) -> InquiryView { shown(database.state(), caller.id, id) }
+
+pub fn shown(state: State, member: Str, id: Str) -> InquiryView {
+  view(id, access.inquiry(state, access.viewer_for(state, member), id))
 }
 
 fn collect(caller: SignedIn<Text>, request: Request, id: Str) -> ReleasedTable {

@@ -12,6 +12,7 @@ import server/saved_state
 import ./accounts
 import ./datasets
 import ./inquiries
+import ./privacy
 import ./reviews
 import ./roles
 import ./state { admin_rank, database }

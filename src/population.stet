@@ -19,8 +19,6 @@ pub fn Population.new(numbers: [Int]) -> Population {
   Population { numbers: sorted }
 }
 
-pub fn Population.size(self) -> Size { @numbers.size }
-
 pub spec fn Population.has(self, number: Int) -> Bool { @numbers.has(number) }
 
 // How many students are in one population and not the other.

@@ -60,7 +60,7 @@ pub SubmissionIndexes is store.Indexes<Text, Submission> {
 pub type State {
   pub roles: store.Table<Text, Role> = store.Table(),
   pub datasets: store.Table<Text, Dataset> = store.Table(),
-  pub records: store.Table<Text, Frozen<Records>> = store.Table(),  // by their dataset's id
+  records: store.Table<Text, Frozen<Records>> = store.Table(),  // by their dataset's id
   pub inquiries: store.Table<Text, Inquiry, store.InMemory, InquiryIndexes> = store.Table(),
   pub tables: store.Table<Text, Submission, store.InMemory, SubmissionIndexes> = store.Table(),
 }
@@ -70,6 +70,18 @@ pub State is store.Tables
 pub const database = saved_state.Database<State>.new()
 
 pub fn State.role(self, member: Str) -> Role { @roles.get(member) else :requester }
+
+// This is the only way to the records, and package.stet says who may call it.
+pub fn State.records_of(self, dataset: Str) -> Frozen<Records>? { @records.get(dataset) }
+
+pub fn State.add_dataset(edit self, id: Str, take dataset: Dataset, take records: Frozen<Records>) {
+  @datasets.insert(id, dataset)
+  @records.insert(id, records)
+}
+
+pub spec fn State.differs_only_in_records(self, other: State) -> Bool {
+  identical(other, State { ..self, records: other.records })
+}
 
 pub fn State.is_steward_of(self, member: Str, dataset_id: Str) -> Bool {
   @role(member) is :steward
@@ -82,6 +94,11 @@ pub fn State.is_steward_of(self, member: Str, dataset_id: Str) -> Bool {
 pub fn State.near_releases(self, id: Str, students: Population) -> List<NearRelease> {
   claim every other: Text {
     result.any(it => it.table == other) == (other != id and @is_near_release(other, students))
+  }
+
+  claim every it in result {
+    @tables.row(it.table) is some(release)
+      and it.differs_by == difference(students, release.built.population)
   }
 
   var near = List<NearRelease>()

@@ -23,7 +23,7 @@ fn submit(caller: SignedIn<Text>, request: Request, id: Str, new: NewTable) -> R
   // A dataset's records never change, so the table can be built before the write.
   saved = database.state()
   access.viewer_for(saved, caller.id).permit(:answer)
-  records = saved.records.get(new.dataset)
+  records = saved.records_of(new.dataset)
     else fail error.bad_request("there's no such dataset", code: "unknown_dataset")
 
   definition = Definition { rows: new.rows, columns: new.columns, filters: new.filters }
@@ -50,14 +50,14 @@ fn submit(caller: SignedIn<Text>, request: Request, id: Str, new: NewTable) -> R
 
 // The table was built before the write, so this checks that it's of the records that are stored.
 fn counts_for(state: State, dataset: Text, table: Tabulated) -> Frozen<Built> {
-  claim state.records.row(dataset) is some(records)
+  claim state.records_of(dataset) is some(records)
     and is_table_of(result, records, table.definition)
 
-  if state.records.get(dataset) != table.records { panic("a dataset's records never change") }
+  if state.records_of(dataset) != table.records { panic("a dataset's records never change") }
   table.built
 }
 
-data Wanted is http.Query {
+pub data Wanted is http.Query {
   request: Text?,
   status: TableStatus?,
   from: Text = "",
@@ -65,22 +65,24 @@ data Wanted is http.Query {
 }
 
 fn list(caller: SignedIn<Text>, request: Request, wanted: Wanted) -> Listing<TableSummary> {
-  database.read(request, state => {
-    viewer = access.viewer_for(state, caller.id)
-    viewer.permit(:see_office_work)
-    page = if wanted.request is some(request_id) {
-      rows = state.tables.all_with_key(it => it.request, request_id)
-      rows.page(wanted.from, wanted.limit, (id, it) => listed(state, viewer, wanted, id, it))
-    } else if wanted.status is some(status) {
-      rows = state.tables.all_with_key(it => it.status, status.name)
-      rows.page(wanted.from, wanted.limit, (id, it) => listed(state, viewer, wanted, id, it))
-    } else {
-      state.tables.all()
-        .page(wanted.from, wanted.limit, (id, it) => listed(state, viewer, wanted, id, it))
-    }
+  database.read(request, state => listing(state, caller.id, wanted))
+}
 
-    Listing { items: page.items, next: page.next }
-  })
+pub fn listing(state: State, member: Str, wanted: Wanted) -> Listing<TableSummary> {
+  viewer = access.viewer_for(state, member)
+  viewer.permit(:see_office_work)
+  page = if wanted.request is some(request_id) {
+    rows = state.tables.all_with_key(it => it.request, request_id)
+    rows.page(wanted.from, wanted.limit, (id, it) => listed(state, viewer, wanted, id, it))
+  } else if wanted.status is some(status) {
+    rows = state.tables.all_with_key(it => it.status, status.name)
+    rows.page(wanted.from, wanted.limit, (id, it) => listed(state, viewer, wanted, id, it))
+  } else {
+    state.tables.all()
+      .page(wanted.from, wanted.limit, (id, it) => listed(state, viewer, wanted, id, it))
+  }
+
+  Listing { items: page.items, next: page.next }
 }
 
 fn listed(
@@ -95,7 +97,9 @@ fn listed(
 }
 
 fn show(caller: SignedIn<Text>, request: Request, id: Str) -> TableReview {
-  database.read(request, state => {
-    review_of(state, id, access.submission(state, access.viewer_for(state, caller.id), id))
-  })
+  database.read(request, state => shown(state, caller.id, id))
+}
+
+pub fn shown(state: State, member: Str, id: Str) -> TableReview {
+  review_of(state, id, access.submission(state, access.viewer_for(state, member), id))
 }
