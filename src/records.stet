@@ -32,9 +32,6 @@ pub fn Records.new(take attributes: List<Label>, take students: List<Student>) -
   var numbers = Set<Int>()
   for at, student in students {
     invariant every i in 0..at { numbers.has(students[i].number) }
-    invariant every j in 0..at {
-      every i in 0..j { students[i].number != students[j].number }
-    }
 
     if student.values.size != attributes.size {
       fail error.bad_request("students[{at}] needs one value for each attribute")

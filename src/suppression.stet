@@ -67,7 +67,6 @@ fn price(tab: CrossTab, hidden: [List<Bool>], row: Size, column: Size) -> Int {
   claim never panics
   claim 0 <= result <= 21 << 56
 
-  proof totals_are_largest(tab.counts, tab.rows.size, tab.columns.size, row, column)
   if hidden[row][column] or is_sensitive(tab, row, column) { return 0 }
   per_cell = 4 * tab.counts[tab.rows.size][tab.columns.size]
   is_total = row == tab.rows.size or column == tab.columns.size
