@@ -1,6 +1,12 @@
 # Notes
 
 ## Open questions about the spec
+- **Should a table be compared with the rows and cells of earlier releases?** The spec compares whole
+  populations, and so does the service. So once README's example has shown 14 students in Art, a
+  table of just the 12 juniors in Art isn't near it, though it gives away the 2 seniors. Only the
+  signers can stop that.
+- **May an analyst learn about small groups?** Here they may, by drafting tables and from how a draft
+  is refused. A refused draft leaves no record.
 - **How small is small, and how few is too few?** The spec gives no number. Both are "fewer than 5".
 - **Does the privacy officer sign every table, or only those near an earlier release?** The spec
   says both. Here they sign every table. For one that's near an earlier release, they also have to
@@ -14,13 +20,19 @@
 
 ## Rules that must always hold
 1. No table shows a count of 1 to 4 students, whether it's a cell or a total.
-2. No released row or column lets a lone hidden cell be recovered from its total.
-3. Every visible count is exact.
+2. No released row or column lets a lone hidden cell be recovered from its total. Nor can a hidden
+   cell be worked out from the whole table, or shown to be small.
+3. Every visible count is exact, for the table's own dataset and definition. Each counted student is
+   in one row and one column.
 4. A table whose population differs from an earlier release by too few students always goes to the
    privacy officer, who has to accept that release by name before the table goes out.
 5. Nobody collects a table until the data's steward and a privacy officer have both signed it, and
    then only the person who asked for it does.
 6. What's collected is the very table that was signed, and a release is never changed or forgotten.
+7. A request has one table in review at a time and at most one release, and it's `released` just when
+   there's a table to collect.
+8. No reply has a student's record or a hidden count, for any role, before or after a release. The
+   office does see by how many students a near release differs.
 
 ## Other rules
 - Two populations differ by the students who are in just one of them, so 2 who leave and 3 who join
@@ -33,8 +45,8 @@
 - A student has to pass every filter. A filter's value that nobody in the dataset has is refused.
 - A dataset is refused if a student's number or an attribute comes twice, or a value is missing or
   blank. To correct a dataset, upload another.
-- A request has one table in review at a time. Anyone in the office who can see a pending table may
-  reject it, which opens the request again. Declining is final, and only for an open request.
+- Anyone in the office who can see a pending table may reject it, which opens the request again.
+  Declining is final, and only for an open request.
 - A requester sees their request's status, but no reason for a rejection and no near release, since
   those may describe a small group.
 - A member has one role, and only requesters ask. Someone who later joins the office can't answer or

@@ -91,34 +91,65 @@ A list takes `?limit=` and `?from=`, and returns `items` and `next`, which is th
 `idempotency-key` header.
 
 ## What's proved
-For every table that's built:
-- No cell or total shows a count of 1 to 4.
-- No row or column has a lone hidden cell, totals included. More than that, each hidden cell is a
-  corner of a rectangle of hidden cells, so combining several rows and columns doesn't isolate it.
-- Every visible count is exactly the number of the dataset's records that pass the filters and have
-  that row's and column's labels, and it's in the same place in the reply's record.
-- A table with no small count has nothing hidden.
+The proofs assume that the store and sign-in work as their library says. They're about calls that
+return, unless one says otherwise.
+
+For every table that any route saves, as counted from its own dataset by its own definition:
+- It counts at least 5 records, and no cell or total shows a count of 1 to 4. An upload that has a
+  student's number twice is refused.
+- Each counted student has exactly one row and one column, and each line's cells add up to its
+  total. The labels are sorted, and no line is empty.
+- Every visible count is exactly the number of records that pass the filters and have that row's and
+  column's labels.
+- No row or column has a lone hidden cell, totals included.
+- No hidden cell can be worked out from the table's counts, or shown to be under 5, even by a reader
+  who knows that the cells with students in them aren't empty. There's always a table that adds up
+  and agrees with all that's shown in which that cell differs, and one in which it's 5 or more.
+- A row or a column of 1 to 4 students is hidden whole, zeros included. A table with no small count
+  has nothing hidden. Hiding cells always ends, and never panics.
 - The population that's compared is just the students who were counted.
 
-For every route, assuming that the store and sign-in work as their library says:
+Those aren't checked again as a table is saved, except that its records are the dataset's.
+
+For every route, and also checked on every write:
 - A table is released only if the officer's signature lists every other release whose population
   differs from it by fewer than 5 students, and gives a reason if there are any.
 - The first signature is from the dataset's steward, and the second from a privacy officer. They're
-  two people, and neither is the table's requester or its analyst.
+  two people, and neither is the table's requester or its analyst. A rejection is from an analyst,
+  an officer or the dataset's steward, in their own name.
 - A submitted table's counts never change. A released table is never changed or removed.
-- Only an admin changes a role or moves a dataset, and a dataset's records never change.
+- A request has one table in review at a time, and at most one release. Its status is `in_review`
+  just when it has a pending table, and `released` just when it has a release. Once it's released or
+  declined, it stays so.
+- Only an admin changes a role or moves a dataset. A dataset's records never change. No dataset or
+  request is removed, and only a dataset's steward and a request's status change.
 
-Those four are also checked on every write. Lastly, the function that finds a table to collect
-returns only one that has both signatures, and only to its requester.
+The proofs about a table's counts and a request's status start from an empty store, and follow each
+change. They don't look at rows that an earlier version saved.
+
+For what's sent:
+- The collect route returns only the stored table of the caller's own request, with both signatures.
+  Each count is in its place, as it is in the review that the signers see, and a sheet's JSON reads
+  back the same. The requester is refused just when the request isn't `released`.
+- No reply or refusal to a GET of datasets, requests or tables depends on the stored records, for
+  any role. That's proved of the functions that src/privacy.stet lists, which the handlers call.
+  Outside src/state, only src/tables can read the records.
+- A table's review, its entry in a list and its collected copy tell nothing of its students'
+  numbers, except through a pending table's `near_releases`. The signature of an officer who accepts
+  those keeps them, for the office to see. Each has the exact difference, which is under 5.
 
 ## What's only tested
-- That hidden cells can't be worked out from knowing that they aren't empty, as two cells that add
-  up to 2 could be, and that each might be 5 or more. A test plays the reader on generated tables.
-- That a small row's or column's zeros are hidden, that a rectangle can always be found, and that
-  not much more is hidden than has to be.
-- That valid work is accepted, that the submit route saves the table it built, that the other routes
-  show a requester nothing of a table or of other people's requests, and the JSON that's sent.
+- That valid work is accepted. A test compares generated runs of reviews with a plain model.
+- That an upload saves the records that were sent, and a submission the definition that was sent.
+- That not much more is hidden than has to be.
+- That records and hidden counts stay out of the replies to writes. A test has every role try every
+  route, on two datasets that differ only in what's hidden, with a table at each stage. It leaves
+  out an analyst's further drafts, and doesn't look at timing or the log.
+- That the other routes show a requester nothing of a table or of other people's requests, and the
+  names in the JSON.
 - Races between reviewers, crashes and disk faults.
+
+The limit of 100 open requests is checked on every write, and isn't proved.
 
 ## What it doesn't catch
 - Only whole populations are compared, two at a time. A row of one table may be near the whole of
@@ -126,8 +157,10 @@ returns only one that has both signatures, and only to its requester.
 - An officer may accept a near release, and the two tables may then give a small group away.
 - A small group's label is shown, though its counts aren't. A reader who knows how cells are chosen,
   or knows some of the students, may narrow down a hidden count.
-- The office is trusted. Its members can't read records or hidden counts, but they see drafts and
-  small differences. An admin could give roles to several accounts of their own.
+- The office is trusted. No route shows them records or hidden counts, but they see drafts and small
+  differences, from which a hidden count may follow. An analyst can draft any table, and a refused
+  draft, which isn't saved, tells them that a value is absent or that a group is under 5.
+- An admin could give roles to several accounts of their own.
 
 ## Size
 A dataset may be 16 MiB of JSON, which is about 400,000 students with two attributes. A table may

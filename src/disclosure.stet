@@ -6,7 +6,7 @@ import ./cross_tab { adds_up, is_grid }
 pub spec data Guess { counts: List<List<Int>> }
 
 // Whether a reader is unable to rule this guess out. It adds up and has every count that's shown.
-// The reader is also told which hidden cells aren't empty.
+// The reader also knows not to guess 0 for a cell that has students in it.
 pub spec fn is_possible(
   guess: Guess,
   cells: [[Int?]],
