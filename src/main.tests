@@ -332,6 +332,24 @@ test "whoever asked for a table or built it can't sign it as its new steward" wi
   })
 }
 
+test "a steward who has lost a table can't see it by repeating a write" with scenarios {
+  with_cast(cast => {
+    table = cast.open_case(everyone).table
+    (steward, is_signing) = (cast.steward.with_header("idempotency-key", "k"), each(true, false))
+    first = if is_signing { sign_as_steward(steward, table) } else { reject(steward, table) }
+    expect first.json_at("sheet") == protected_census
+
+    if each(true, false) {
+      expect hand_over(log_in("root"), cast.dataset, to: hire("sam", "steward")).status() == 200
+    } else {
+      set_role(cast.steward, "requester")
+    }
+
+    repeat = if is_signing { sign_as_steward(steward, table) } else { reject(steward, table) }
+    expect repeat.status() == 409 and repeat.text_at("error") == "already_done"
+  })
+}
+
 test "a rejection reopens the request, and the next table starts unsigned" with scenarios {
   with_cast(cast => {
     Case { request, table } = cast.open_case(everyone)
