@@ -51,6 +51,8 @@
   those may describe a small group.
 - A member has one role, and only requesters ask. Someone who later joins the office can't answer or
   sign their own request. A signature stands if its signer later loses their role or their dataset.
+- Once a member's role is set or their dataset is handed over, a repeat of one of their earlier writes
+  gets 409 `already_done`, and not its first reply.
 - Accounts, datasets, requests and tables are never deleted.
 - A requester can't ask again while they have 100 open requests. A question or a reason is at most
   4,000 bytes, and a name or a value in a dataset 200. A dataset has at most 100 attributes, and a

@@ -56,9 +56,10 @@ data NewSteward is Json { steward: Text }
 
 // Without this, a dataset's tables could never be signed once its steward had left.
 fn hand_over(admin: Staff<Text>, request: Request, id: Str, new: NewSteward) -> Response {
-  database.write(request, admin, (state, _) => {
+  database.write(request, admin, (state, tx) => {
     var dataset = error.found(state.datasets.get(id))
     error.check(access.viewer_for(state, new.steward).may(:keep_data), "that isn't a steward's id")
+    tx.withhold_stored_responses(dataset.steward)  // A repeated write mustn't show them its tables.
     dataset.steward = new.steward
     state.datasets.put(id, dataset)
     http.json_of(200, view(id, dataset))
