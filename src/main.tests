@@ -269,6 +269,13 @@ test "a table that's refused leaves its request open" with scenarios {
   })
 }
 
+test "a draft for no request doesn't tell whether a group is small" with scenarios {
+  with_cast(cast => {
+    exchange = Filter { attribute: "kind", values: ["exchange"] }
+    expect submit(cast.analyst, "nothing", cast.dataset, [exchange]).status() == 404
+  })
+}
+
 test "when two analysts answer one request at once, only one succeeds" with scenarios {
   with_cast(cast => {
     (request, analysts) = (ask(cast.ann), [cast.analyst, hire("amy", "analyst")])
