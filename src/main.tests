@@ -276,6 +276,43 @@ test "a draft for no request doesn't tell whether a group is small" with scenari
   })
 }
 
+// Among these are a group of two students, and a value that nobody has.
+table Trait | attribute: Label | value: Label {
+  art       | "major"          | "Art"
+  music     | "major"          | "Music"
+  senior    | "year"           | "senior"
+  exchange  | "kind"           | "exchange"
+}
+
+type Traits = List<Trait> where it.size <= 3
+
+test "a request that an analyst can't answer gets one refusal, whatever the records hold" (
+  traits: Traits,
+) with scenarios {
+  with_cast(cast => {
+    (own, declined, in_review) = (ask(cast.ann), ask(cast.ann), cast.open_case(everyone).request)
+    released = cast.released_case(everyone).request
+    expect cast.analyst.post("/requests/{declined}/decline", "").status() == 200
+    set_role(cast.ann, "analyst")
+
+    filters = traits.map(it => Filter { attribute: it.attribute, values: [it.value] })
+    expect submit(cast.analyst, "nothing", cast.dataset, filters).text_at("error") == "not_found"
+    expect submit(cast.ann, own, cast.dataset, filters).text_at("error") == "own_work"
+    for closed in [declined, in_review, released] {
+      expect submit(cast.analyst, closed, cast.dataset, filters).text_at("error") == "not_open"
+    }
+  })
+}
+
+test "a repeated submission gets its first reply, though its request is no longer open"
+    with scenarios {
+  with_cast(cast => {
+    (request, analyst) = (ask(cast.ann), cast.analyst.with_header("idempotency-key", "k"))
+    id = submit(analyst, request, cast.dataset, everyone).text_at("id")
+    expect submit(analyst, request, cast.dataset, everyone).text_at("id") == id
+  })
+}
+
 test "when two analysts answer one request at once, only one succeeds" with scenarios {
   with_cast(cast => {
     (request, analysts) = (ask(cast.ann), [cast.analyst, hire("amy", "analyst")])
