@@ -40,6 +40,8 @@
 - A table counts as released once the officer signs, whether or not it has been collected. Pending
   and rejected tables aren't compared. Near releases are worked out again as the officer signs.
 - A table of fewer than 5 students is refused.
+- A draft is refused for what the records hold only if its request is open, and the analyst may
+  answer it. Otherwise it gets the request's refusal.
 - A table has a row or a column only for the values that its students have, sorted by their bytes.
   Values are compared exactly, so "Law" and "law" are two. With no `columns`, its one column is "All".
 - A student has to pass every filter. A filter's value that nobody in the dataset has is refused.

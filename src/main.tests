@@ -795,11 +795,13 @@ test "records and hidden counts stay out of every reply, before and after a rele
       expect sign_as_officer(officer, cast.signed_case(everyone).table, [released.table]).status()
         == 200
       expect sign_as_officer(officer, cast.signed_case(everyone).table).status() == 409
-      in_review = cast.open_case(everyone).request
+      _ = cast.open_case(everyone)
 
       // An analyst can tell the worlds apart by how a draft is refused, and nobody else can.
+      request = ask(ann)
+      two_or_unknown = home_students + juniors + [Filter { attribute: "major", values: ["Art"] }]
       for member in [drafter, ann, steward, officer] {
-        _ = submit(member, in_review, cast.dataset, home_students)
+        _ = submit(member, request, cast.dataset, two_or_unknown)
       }
     },
     except: ["POST /requests/:id/tables"],

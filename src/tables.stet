@@ -22,12 +22,18 @@ data NewTable is Json { dataset: Text, rows: Label, columns: Label?, filters: Fi
 fn submit(caller: SignedIn<Text>, request: Request, id: Str, new: NewTable) -> Response {
   // A dataset's records never change, so the table can be built before the write.
   saved = database.state()
-  access.viewer_for(saved, caller.id).permit(:answer)
+  asked = access.inquiry_to_answer(saved, access.viewer_for(saved, caller.id), id)
   records = saved.records_of(new.dataset)
     else fail error.bad_request("there's no such dataset", code: "unknown_dataset")
 
   definition = Definition { rows: new.rows, columns: new.columns, filters: new.filters }
-  table = request.compute(() => Tabulated(records, definition))
+  table = request.compute(() => Tabulated(records, definition)) catch refusal {
+    // A refusal tells of the records, so it's only for a draft that would otherwise be on file.
+    // This can't be tested sooner, since a repeated write finds its request in review.
+    asked.check_open()
+    fail refusal
+  }
+
   database.write(request, caller, (state, tx) => {
     inquiry = access.inquiry_to_answer(state, access.viewer_for(state, tx.user_id), id)
     inquiry.check_open()
