@@ -477,6 +477,19 @@ test "a table near an earlier release needs the officer to accept it, with a rea
   })
 }
 
+fn major(name: Label) -> Filter { Filter { attribute: "major", values: [name] } }
+
+// The first release shows 14 students in Art, and hides its 12 juniors and 2 seniors. It hides
+// Law's 16 and 10 too, since the columns' totals would then tell Art's.
+test "a table that gives away an earlier release's hidden count is near it" with scenarios {
+  with_cast(cast => {
+    earlier = cast.released_case(everyone).table
+    table = cast.signed_case(each(juniors + [major("Art")], juniors, [major("Law")])).table
+    expect sign_as_officer(cast.officer, table).status() == 409
+    expect sign_as_officer(cast.officer, table, [earlier]).text_at("status") == "released"
+  })
+}
+
 test "releases are compared across datasets, requesters and restarts" with scenarios {
   with_cast(cast => {
     _ = cast.released_case(everyone)
