@@ -1,5 +1,5 @@
 // These tests run the real server on a simulated network, disk and clock.
-import json
+import json { Json }
 import tasks
 import server/access_test { Customer }
 import server/request_search
@@ -487,6 +487,104 @@ test "a table that gives away an earlier release's hidden count is near it" with
     table = cast.signed_case(each(juniors + [major("Art")], juniors, [major("Law")])).table
     expect sign_as_officer(cast.officer, table).status() == 409
     expect sign_as_officer(cast.officer, table, [earlier]).text_at("status") == "released"
+  })
+}
+
+// The next test plays a reader who has two tables, and knows whom each of their counts is about.
+// Its students have three attributes, each of which is "0" or "1".
+type Attribute = a | b | c
+type Bit = Int where 0 <= it <= 1
+type Headcount = Int where 0 <= it <= 8
+data Draft { rows: Attribute, columns: Attribute?, only: (Attribute, Bit)? }
+
+data SentRow is Json { label: Text, counts: List<Int?>, total: Int? }
+
+data SentSheet is Json {
+  columns: List<Text>,
+  rows: List<SentRow>,
+  column_totals: List<Int?>,
+  total: Int?,
+}
+
+// A cell or a total, and the numbers of its students.
+data Figure { shown: Int?, students: Set<Int> }
+
+fn Draft.submit(self, cast: Cast, dataset: Str) -> Reply {
+  var body = json.object().put("dataset", dataset).put("rows", @rows.name)
+  if @columns is some(columns) and columns != @rows { body = body.put("columns", columns.name) }
+  if @only is some((attribute, bit)) {
+    body = body.put("filters", [Filter { attribute: attribute.name, values: ["{bit}"] }])
+  }
+
+  cast.analyst.post("/requests/{ask(cast.ann)}/tables", body.finish())
+}
+
+fn Draft.figures(self, students: [Student], reply: Reply) -> List<Figure> {
+  sheet = json.decode<SentSheet>(reply.json_at("sheet"))
+  lines = sheet.rows.map(it => it.counts + [it.total]) + [sheet.column_totals + [sheet.total]]
+  var figures = List<Figure>()
+  for r, line in lines {
+    for c, shown in line {
+      (row, column) = (sheet.rows.get(r)?.label, sheet.columns.get(c))
+      inside = students.filter(it => {
+        if @only is some((attribute, bit)) and it.values[Int(attribute)] != "{bit}" { return false }
+        (row is none or row == it.values[Int(@rows)])
+          and (column is none | some("All") or column == it.values[Int(@columns else @rows)])
+      })
+
+      figures.push(Figure { shown, students: Set.of(inside.map(it => it.number)) })
+    }
+  }
+
+  figures
+}
+
+// Whether taking `part` from `whole` leaves a small group, or one of them is the other's hidden
+// count.
+fn is_telling(whole: Figure, part: Figure) -> Bool {
+  if part.students.is_empty() or not whole.students.has_all(part.students) { return false }
+  match (whole.shown, part.shown) {
+    (some(more), some(fewer)) => 1 <= more - fewer <= 4
+    (none, none) => false
+    else => whole.students == part.students
+  }
+}
+
+test "a table is near a release if the two expose a small or a hidden count" (
+  headcounts: [Headcount; 8],
+  first: Draft,
+) with scenarios {
+  set_time_limit(5m)
+  var students = List<Student>()
+  for kind, headcount in headcounts {
+    // The first and the last kind are large, so that every table counts enough students.
+    for _ in 0..headcount + (if kind is 0 | 7 { 9 } else { 0 }) {
+      values: List<Label> = ["{kind / 4}", "{kind / 2 % 2}", "{kind % 2}"]
+      students.push(Student { number: students.size, values })
+    }
+  }
+
+  with_cast(cast => {
+    dataset = cast.steward.post("/datasets", dataset_of(["a", "b", "c"], students)).text_at("id")
+    release = first.submit(cast, dataset)
+    expect sign_as_steward(cast.steward, release.text_at("id")).status() == 200
+    expect sign_as_officer(cast.officer, release.text_at("id")).status() == 200
+
+    earlier = first.figures(students, release)
+    for (rows, columns, filtered) in [
+      (Attribute.a, Attribute.b, Attribute.c),
+      (:b, :c, :a),
+      (:c, :a, :b),
+    ] {
+      for only in [none, some((filtered, Bit(0))), some((rows, Bit(1)))] {
+        second = Draft { rows, columns, only }
+        reply = second.submit(cast, dataset)
+        later = second.figures(students, reply)
+        if earlier.any(a => later.any(b => is_telling(a, b) or is_telling(b, a))) {
+          expect reply.int_at("near_releases.size") == 1
+        }
+      }
+    }
   })
 }
 
