@@ -1,10 +1,10 @@
 # Notes
 
 ## Open questions about the spec
-- **Should a table be compared with the rows and cells of earlier releases?** The spec compares whole
-  populations, and so does the service. So once README's example has shown 14 students in Art, a
-  table of just the 12 juniors in Art isn't near it, though it gives away the 2 seniors. Only the
-  signers can stop that.
+- **How much subtraction is "simple"?** Here it's one count against one count of an earlier release.
+  Sums of several aren't tried. So once README's example has shown 14 students in Art and 26 in Law,
+  a table by another attribute that totals 38 of those 40 may not be near it. Only the signers can
+  stop that. The alternative is to audit all releases together, as one set of equations.
 - **May an analyst learn about small groups?** Here they may, by drafting tables and from how a draft
   is refused. A refused draft leaves no record.
 - **How small is small, and how few is too few?** The spec gives no number. Both are "fewer than 5".
@@ -25,18 +25,22 @@
 3. Every visible count is exact, for the table's own dataset and definition. Each counted student is
    in one row and one column.
 4. A table whose population differs from an earlier release by too few students always goes to the
-   privacy officer, who has to accept that release by name before the table goes out.
+   privacy officer, who has to accept that release by name before the table goes out. So does one
+   with a count that, beside a count of that release, gives away a small group or a hidden cell.
 5. Nobody collects a table until the data's steward and a privacy officer have both signed it, and
    then only the person who asked for it does.
 6. What's collected is the very table that was signed, and a release is never changed or forgotten.
 7. A request has one table in review at a time and at most one release, and it's `released` just when
    there's a table to collect.
 8. No reply has a student's record or a hidden count, for any role, before or after a release. The
-   office does see by how many students a near release differs.
+   office does see by how many students a near release differs, and at which of the table's counts.
 
 ## Other rules
 - Two populations differ by the students who are in just one of them, so 2 who leave and 3 who join
   make 5. A student's number is an integer, and has to mean the same student in every dataset.
+- Two tables' counts, whether cells or totals, give something away if both are shown, they're unequal,
+  and their students differ by fewer than 5. So do a shown and a hidden count of the very same
+  students. The review names one such count for each release, though there may be more.
 - A table counts as released once the officer signs, whether or not it has been collected. Pending
   and rejected tables aren't compared. Near releases are worked out again as the officer signs.
 - A table of fewer than 5 students is refused.

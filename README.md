@@ -2,13 +2,14 @@
 
 An HTTP service that reviews tables of student counts before a university releases them. It hides
 counts of 1 to 4, and the further cells that would give them away. It also compares each table's
-students with those of every earlier release.
+students, and those of each of its counts, with every earlier release's.
 
 1. A **steward** uploads a dataset of made-up student records.
 2. A **requester**, such as a department or a reporter, asks a question.
 3. An **analyst** submits a table in answer. The service counts it and hides its cells.
-4. The dataset's steward signs it, and then a **privacy officer** does. If its students differ from
-   an earlier release's by fewer than 5, the officer has to accept that release, with a reason.
+4. The dataset's steward signs it, and then a **privacy officer** does. The officer has to accept each
+   **near release**, with a reason. That's one whose students differ from the table's by fewer than
+   5, or that has a count which, beside one of the table's, gives away a small group or a hidden cell.
 5. The requester collects it.
 
 Everyone joins as a requester, and an admin gives out the other roles. NOTES.md has the choices
@@ -61,6 +62,14 @@ The last reply has this `sheet`, in which null is a hidden count:
  "column_totals":[63,37],"total":100}
 ```
 
+A later table of juniors by major would show Art's 12, and so give away its 2 seniors. Its review
+lists the first table in `near_releases`, with the labels of the count that does it. A total has a
+null label, and there's no `cell` if the two tables' whole populations are near.
+
+```json
+[{"table":"…","differs_by":0,"cell":{"row":"Art","column":"All"}}]
+```
+
 ## Routes
 
 "Office" is analysts, stewards and privacy officers. A steward sees only their own datasets' tables.
@@ -107,13 +116,16 @@ For every table that any route saves, as counted from its own dataset by its own
   and agrees with all that's shown in which that cell differs, and one in which it's 5 or more.
 - A row or a column of 1 to 4 students is hidden whole, zeros included. A table with no small count
   has nothing hidden. Hiding cells always ends, and never panics.
-- The population that's compared is just the students who were counted.
+- The population that's compared is just the students who were counted, and the group that's
+  compared for each cell and total is just the students in it.
 
 Those aren't checked again as a table is saved, except that its records are the dataset's.
 
 For every route, and also checked on every write:
-- A table is released only if the officer's signature lists every other release whose population
-  differs from it by fewer than 5 students, and gives a reason if there are any.
+- A table is released only if the officer's signature lists every other release that's near it, and
+  gives a reason if there are any. A release is near if the two populations differ by fewer than 5
+  students, if each shows a count and those are unequal and their students differ by fewer than 5,
+  or if one shows a count of just the students of a cell that the other hides, and that isn't empty.
 - The first signature is from the dataset's steward, and the second from a privacy officer. They're
   two people, and neither is the table's requester or its analyst. A rejection is from an analyst,
   an officer or the dataset's steward, in their own name.
@@ -135,12 +147,15 @@ For what's sent:
   any role. That's proved of the functions that src/privacy.stet lists, which the handlers call.
   Outside src/state, only src/tables can read the records.
 - A table's review, its entry in a list and its collected copy tell nothing of its students'
-  numbers, except through a pending table's `near_releases`. The signature of an officer who accepts
-  those keeps them, for the office to see. Each has the exact difference, which is under 5.
+  numbers, or of who is in which cell, except through a pending table's `near_releases`. The
+  signature of an officer who accepts those keeps them, for the office to see.
 
 ## What's only tested
 - That valid work is accepted. A test compares generated runs of reviews with a plain model.
 - That an upload saves the records that were sent, and a submission the definition that was sent.
+- That a review shows its near releases, with the right `cell` and difference. A test plays a reader
+  who subtracts one table's counts from another's.
+- That tables which an earlier version saved are given their groups as the server starts.
 - That not much more is hidden than has to be.
 - That records and hidden counts stay out of the replies to writes. A test has every role try every
   route, on two datasets that differ only in what's hidden, with a table at each stage. It leaves
@@ -152,8 +167,8 @@ For what's sent:
 The limit of 100 open requests is checked on every write, and isn't proved.
 
 ## What it doesn't catch
-- Only whole populations are compared, two at a time. A row of one table may be near the whole of
-  another, or a third table may be nearly the sum of two. Those are left to the privacy officer.
+- Counts are compared two at a time. One may be nearly the sum of several others, or nearly a hidden
+  one. Those are left to the privacy officer.
 - An officer may accept a near release, and the two tables may then give a small group away.
 - A small group's label is shown, though its counts aren't. A reader who knows how cells are chosen,
   or knows some of the students, may narrow down a hidden count.
@@ -165,8 +180,17 @@ The limit of 100 open requests is checked on every write, and isn't proved.
 ## Size
 A dataset may be 16 MiB of JSON, which is about 400,000 students with two attributes. A table may
 have 10,000 cells. On a 4-core machine, the largest of each took under a second, and 100 filters on
-that many students took 2 s. Uploading the largest dataset took up to 600 MB of memory.
+that many students took 3 s. Uploading the largest dataset took up to 600 MB of memory.
 
-All data is kept in memory, and each table holds 8 bytes for each of its students. With 500 releases
-of the same 50,000 students, a signature took 0.1 s. That grows with both numbers, and a write gets
-about 1 s at most.
+All data is kept in memory, and each table holds about 40 bytes for each of its students. A table is
+compared with every release as it's submitted and signed, and a write gets about 1 s at most. Past
+that it gets 422 `over_cpu`, and the table can't be released. An officer's signature took:
+
+| Earlier releases | Students in each | Cells in each | Time |
+|-|-|-|-|
+| 500 | 45,000 | 100 | 0.1 s |
+| 100 | 175,000 | 10,000 | 0.6 s |
+| 172 | 175,000 | 10,000 | refused |
+
+The first start on data from before cells were compared takes up to 0.1 s more for each table, or
+as long as its filters took. That earlier version then refuses the data, so take a backup first.

@@ -11,13 +11,15 @@ pub spec fn State.is_consistent(self) -> Bool {
 
 pub proof fn new_state_is_consistent() { claim State {}.is_consistent() }
 
-// Each table's counts and population are what its own definition makes of its own dataset. Counting
-// again would take too long for a write, so this is proved and never checked.
+// Each table's counts, population and groups are what its own definition makes of its own dataset.
+// Counting again would take too long for a write, so this is proved and never checked.
 spec fn State.tables_match_records(self) -> Bool {
   every id: Text {
     if @tables.row(id) is some(table) {
       @records.row(table.dataset) is some(records)
         and is_table_of(table.built, records, table.definition)
+        and @groups.row(id) is some(groups)
+        and are_groups_of(groups.value, table.built.sheet, records, table.definition)
     }
   }
 }

@@ -3,15 +3,16 @@ import json { Json }
 import tasks
 import server/access_test { Customer }
 import server/request_search
+import server/rules
 import server/scenarios { Reply, TestClient, anonymous, as_user, kill, start }
 import server/two_worlds
 import ./records { Label, Student }
 import ./submission { NearRelease, TableStatus }
 import ./tabulation { Filter }
 
-fn with_server(scene: fn()) {
-  scenarios.run(main, settings: ["ADMIN_NAME=root", "ADMIN_PASSWORD=root password"], scene)
-}
+const admin_settings = ["ADMIN_NAME=root", "ADMIN_PASSWORD=root password"]
+
+fn with_server(scene: fn()) { scenarios.run(main, settings: admin_settings, scene) }
 
 fn enter(path: Str, name: Str) -> TestClient {
   as_user(name).with_login(anonymous().post(path, "name={name}&password={name}+password", :form))
@@ -197,18 +198,18 @@ data Cast {
   dataset: Text,
 }
 
-fn with_cast(scene: fn(Cast)) {
-  with_server(() => {
-    steward = hire("sue", "steward")
-    scene(Cast {
-      ann: sign_up("ann"),
-      analyst: hire("al", "analyst"),
-      steward,
-      officer: hire("pat", "privacy_officer"),
-      dataset: steward.post("/datasets", census()).text_at("id"),
-    })
-  })
+fn hire_cast() -> Cast {
+  steward = hire("sue", "steward")
+  Cast {
+    ann: sign_up("ann"),
+    analyst: hire("al", "analyst"),
+    steward,
+    officer: hire("pat", "privacy_officer"),
+    dataset: steward.post("/datasets", census()).text_at("id"),
+  }
 }
+
+fn with_cast(scene: fn(Cast)) { with_server(() => scene(hire_cast())) }
 
 const everyone: List<Filter> = []
 
@@ -432,6 +433,9 @@ fn Cast.released_case(self, filters: [Filter]) -> Case {
 const home_students: List<Filter> = [Filter { attribute: "kind", values: ["home"] }]
 const juniors: List<Filter> = [Filter { attribute: "year", values: ["junior"] }]
 
+// The whole census shows these 35 students too, so a table of them tells nothing new.
+const math_juniors: List<Filter> = juniors + [Filter { attribute: "major", values: ["Math"] }]
+
 test "an officer's signature follows the steward's, and is final" with scenarios {
   with_cast(cast => {
     Case { request, table } = cast.open_case(everyone)
@@ -462,7 +466,7 @@ test "a table near an earlier release needs the officer to accept it, with a rea
     with scenarios {
   with_cast(cast => {
     earlier = cast.released_case(everyone).table
-    _ = cast.released_case(juniors)
+    _ = cast.released_case(math_juniors)
     table = cast.signed_case(home_students).table
     near = json.encode([NearRelease { table: earlier, differs_by: 2 }])
     expect cast.officer.get("/tables/{table}").json_at("near_releases") == near
@@ -486,6 +490,43 @@ test "a table that gives away an earlier release's hidden count is near it" with
     earlier = cast.released_case(everyone).table
     table = cast.signed_case(each(juniors + [major("Art")], juniors, [major("Law")])).table
     expect sign_as_officer(cast.officer, table).status() == 409
+    expect sign_as_officer(cast.officer, table, [earlier]).text_at("status") == "released"
+  })
+}
+
+test "the review names the count that gives something away, whichever table came first"
+    with scenarios {
+  with_cast(cast => {
+    earlier = cast.released_case(juniors + [major("Art")]).table
+    reply = submit(cast.analyst, ask(cast.ann), cast.dataset, everyone)
+    expect reply.text_at("near_releases.0.table") == earlier
+    expect reply.json_at("near_releases.0.cell") == `{"row":"Art","column":"junior"}`
+    expect reply.int_at("near_releases.0.differs_by") == 0
+  })
+}
+
+// Starts the server on data like that of a version which didn't save groups.
+fn main_without_groups() -> u8 {
+  remove_groups() catch e { panic("{e}") }
+  main()
+}
+
+fn remove_groups() {
+  with saved_state.Store = database.open() {
+    database.change(rules.no_caller(), (state, _) => {
+      for id in state.groups.all().keys() { state.groups.remove(id) }
+    })
+  }
+}
+
+test "tables that were saved without their groups are compared too" with scenarios {
+  scenarios.run(main_without_groups, settings: admin_settings, () => {
+    cast = hire_cast()
+    earlier = cast.released_case(everyone).table
+    table = cast.signed_case(juniors).table
+    kill()
+    start([])
+    expect sign_as_officer(cast.officer, table).text_at("error") == "near_release"
     expect sign_as_officer(cast.officer, table, [earlier]).text_at("status") == "released"
   })
 }
@@ -722,7 +763,7 @@ test "when an answer and a refusal race, the request has a table only if the ans
 // also checks that all valid work is accepted. `advance` takes a request's next step, which lets a
 // short run reach a release. The others try any step on any table, in or out of turn.
 type Which = Int where 0 <= it <= 1
-type Cohort = all | home | junior
+type Cohort = all | home | junior | math_junior
 type Review = steward_signs | officer_signs | officer_accepts | rejects
 
 type Step =
@@ -751,6 +792,7 @@ fn Model.submit(edit self, cast: Cast, request: Which, cohort: Cohort) {
     :all => everyone
     :home => home_students
     :junior => juniors
+    :math_junior => math_juniors
   }
 
   reply = submit(cast.analyst, @requests[request], cast.dataset, filters)
@@ -763,9 +805,12 @@ fn Model.submit(edit self, cast: Cast, request: Which, cohort: Cohort) {
 fn Model.review(edit self, cast: Cast, at: Int, review: Review) {
   ModelTable { id, cohort, status, .. } = @tables[at]
 
-  // All the students and the home students differ by two.
+  // All the students and the home students differ by two, and the juniors' table shows what theirs
+  // hide.
   near = @tables
-    .filter(it => it.status is :released and (it.cohort is :junior) == (cohort is :junior))
+    .filter(
+      it => it.status is :released and (it.cohort is :math_junior) == (cohort is :math_junior)
+    )
     .map(it => it.id)
 
   next: TableStatus? = match (review, status) {

@@ -21,6 +21,11 @@ pub fn Population.new(numbers: [Int]) -> Population {
 
 pub spec fn Population.has(self, number: Int) -> Bool { @numbers.has(number) }
 
+pub fn Population.size(self) -> Size { @numbers.size }
+
+// Two populations that are too near, and have a student in common, have one among these.
+pub fn Population.lowest(self) -> [Int] { @numbers.first_items(smallest_difference) }
+
 // How many students are in one population and not the other.
 pub spec fn difference(a: Population, b: Population) -> Int {
   a.numbers.count(it => not b.numbers.has(it)) + b.numbers.count(it => not a.numbers.has(it))
@@ -55,4 +60,34 @@ pub fn small_difference(a: Population, b: Population) -> Int? {
   }
 
   count
+}
+
+pub proof fn no_difference_means_same_size(a: Population, b: Population) {
+  require difference(a, b) == 0
+  claim a.size() == b.size()
+
+  count_range(a.numbers, it => not b.numbers.has(it))
+  count_range(b.numbers, it => not a.numbers.has(it))
+  same_members_sorted(a.numbers, b.numbers, (x, y) => x < y)
+}
+
+// Every student before the first one in common adds to the difference, so there are at most 4.
+pub proof fn near_ones_share_a_lowest(a: Population, b: Population) {
+  require difference(a, b) < 5, any number: Int { a.has(number) and b.has(number) }
+  claim any number in b.lowest() { a.lowest().has(number) }
+
+  (left, right) = (a.numbers, b.numbers)
+  if left.find_where(it => right.has(it)) is some(i) and right.find(left[i]) is some(j) {
+    prove every k in 0..j { not left.has(right[k]) }
+    missing_prefix(left, right, i)
+    missing_prefix(right, left, j)
+    prove a.lowest()[i] == b.lowest()[j]
+  }
+}
+
+proof fn missing_prefix(numbers: [Int], others: [Int], size: Size) {
+  require size <= numbers.size, every k in 0..size { not others.has(numbers[k]) }
+  claim numbers.count(it => not others.has(it)) >= size
+
+  count_join(numbers[..size], numbers[size..], it => not others.has(it))
 }

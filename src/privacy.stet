@@ -1,7 +1,7 @@
 // Proves that replies don't depend on what has to stay hidden. Nothing calls this code.
 //
-// A hidden count isn't stored, so it could only come from a dataset's records, or from a table's
-// population, which is its students' numbers.
+// A sheet doesn't hold its hidden counts, so one could only come from a dataset's records, or from
+// a table's population or groups, which are its students' numbers.
 import error
 import ./datasets { DatasetView }
 import ./inquiries { InquiryView }
@@ -55,19 +55,45 @@ pub fn records_change_no_reply(state: State, other: State, member: Str, get: Get
   proof_only(if state.differs_only_in_records(other) { identical(first, second) })
 }
 
+// Nor do the groups change any, apart from a table's review, which is covered below.
+pub fn groups_change_no_reply(state: State, other: State, member: Str, get: Get) -> ProofOnly<Bool>
+    fails nothing {
+  claim result
+
+  (first, second) = (outcome_of(state, member, get), outcome_of(other, member, get))
+  proof_only(
+    if state.differs_only_in_groups(other) {
+      identical(first, second) or (first is :table(_) and second is :table(_))
+    }
+  )
+}
+
 fn with_population(submission: Submission, population: Population) -> Submission {
   Submission { ..submission, built: Frozen.of(Built { ..submission.built.value, population }) }
 }
 
-// All that's sent of a table's population is the list of its near releases, while it's pending.
+// A table's entry in a list and its collected copy tell nothing of its population.
 pub proof fn population_stays_hidden(state: State, id: Str, table: Submission, other: Population) {
   claim summary_of(id, with_population(table, other)) == summary_of(id, table)
   claim if table.officer_signature is not none and state.datasets.has(table.dataset) {
     released_table(state, with_population(table, other)) == released_table(state, table)
   }
+}
 
-  claim if not table.is_pending()
-      or state.near_releases(id, other) == state.near_releases(id, table.built.population) {
-    review_of(state, id, with_population(table, other)) == review_of(state, id, table)
-  }
+// A table's population, and every table's groups, reach its review only through its near releases.
+pub fn students_stay_out_of_review(
+  state: State,
+  other: State,
+  id: Str,
+  table: Submission,
+  population: Population,
+) -> ProofOnly<Bool> fails nothing {
+  claim result
+
+  first = review_of(state, id, table)
+  second = review_of(other, id, with_population(table, population))
+  proof_only(
+    second == TableReview { ..first, near_releases: second.near_releases }
+      and (table.is_pending() or second.near_releases is none)
+  )
 }

@@ -4,11 +4,12 @@ part consistency
 import error
 import server/saved_state { Tx }
 import server/store
+import ./groups { Group, GroupIndex, gives_away }
 import ./population { Population, difference, small_difference }
 import ./prose { Prose }
 import ./records { Label, Records }
 import ./submission { NearRelease, Submission }
-import ./tabulation { is_table_of }
+import ./tabulation { are_groups_of, is_table_of }
 
 // A member's job. Everyone starts as a requester, and the others work in the research office.
 pub type Role = requester | analyst | steward | privacy_officer
@@ -63,6 +64,7 @@ pub type State {
   records: store.Table<Text, Frozen<Records>> = store.Table(),  // by their dataset's id
   pub inquiries: store.Table<Text, Inquiry, store.InMemory, InquiryIndexes> = store.Table(),
   pub tables: store.Table<Text, Submission, store.InMemory, SubmissionIndexes> = store.Table(),
+  pub groups: store.Table<Text, Frozen<List<Group>>> = store.Table(),  // by their table's id
 }
 
 pub State is store.Tables
@@ -83,40 +85,65 @@ pub spec fn State.differs_only_in_records(self, other: State) -> Bool {
   identical(other, State { ..self, records: other.records })
 }
 
+pub spec fn State.differs_only_in_groups(self, other: State) -> Bool {
+  identical(other, State { ..self, groups: other.groups })
+}
+
 pub fn State.is_steward_of(self, member: Str, dataset_id: Str) -> Bool {
   @role(member) is :steward
     and @datasets.get(dataset_id) is some(dataset)
     and dataset.steward == member
 }
 
-// Returns the releases, other than table `id`, that are too near its population. They may be of
-// any dataset and for any requester, since releases get passed around.
+// Returns the releases, other than table `id`, that are too near its population, or that give
+// something away together with it. They may be of any dataset and for any requester, since releases
+// get passed around.
 pub fn State.near_releases(self, id: Str, students: Population) -> List<NearRelease> {
   claim every other: Text {
-    result.any(it => it.table == other) == (other != id and @is_near_release(other, students))
+    result.any(it => it.table == other) == @is_near_release(other, id, students)
   }
 
   claim every it in result {
     @tables.row(it.table) is some(release)
-      and it.differs_by == difference(students, release.built.population)
+      and (it.cell is none) == (difference(students, release.built.population) < 5)
+      and (if it.cell is none {
+        it.differs_by == difference(students, release.built.population)
+      })
   }
 
+  own = GroupIndex(@groups_of(id))
   var near = List<NearRelease>()
   for row in @tables.all() {
-    submission = row.value()
-    if row.key() == id or submission.officer_signature is none { continue }
+    invariant every it in near { @is_near_release(it.table, id, students) }
+
+    (table, submission) = (row.key(), row.value())
+    if table == id or submission.officer_signature is none { continue }
     if small_difference(students, submission.built.population) is some(differs_by) {
-      near.push(NearRelease { table: row.key(), differs_by })
+      near.push(NearRelease { table, differs_by })
+    } else if own.giveaway_with(@groups_of(table).value) is some(found) {
+      near.push(NearRelease { table, differs_by: found.differs_by, cell: found.cell })
     }
   }
 
   near
 }
 
-spec fn State.is_near_release(self, id: Text, students: Population) -> Bool {
-  @tables.row(id) is some(it)
+fn State.groups_of(self, id: Str) -> Frozen<List<Group>> {
+  @groups.get(id) else panic("every table has its groups")
+}
+
+// Whether `other` is a release that's near table `id`, whose population is `students`.
+spec fn State.is_near_release(self, other: Text, id: Text, students: Population) -> Bool {
+  other != id
+    and @tables.row(other) is some(it)
     and it.officer_signature is not none
-    and difference(students, it.built.population) < 5
+    and (difference(students, it.built.population) < 5 or @give_each_other_away(id, other))
+}
+
+spec fn State.give_each_other_away(self, id: Text, other: Text) -> Bool {
+  @groups.row(id) is some(own) and @groups.row(other) is some(others) and any a in own.value {
+    any b in others.value { gives_away(a, b) }
+  }
 }
 
 pub fn State.set_status(edit self, request: Str, status: InquiryStatus) {
@@ -132,7 +159,7 @@ pub State is saved_state.Stored {
   // Each `proved require` says that no route can break its rule.
   fn rules(before: State, after: State, edit tx: Tx) {
     // A new table won't compile until it's listed here.
-    State { roles, datasets, records, inquiries, tables } = after
+    State { roles, datasets, records, inquiries, tables, groups: _ } = after
 
     set_by_admin = roles.all_changes(before.roles, (_, _, _) => tx.role >= admin_rank)
     kept_roles = tx.keeps_rule("only an admin changes a role", set_by_admin)
@@ -333,7 +360,7 @@ fn request_status(submission: Submission) -> InquiryStatus {
 fn accepts_near_releases(state: State, id: Str, submission: Submission) -> Bool {
   claim result
     == (submission.officer_signature is some(officer) and every other: Text {
-      if other != id and state.is_near_release(other, submission.built.population) {
+      if state.is_near_release(other, id, submission.built.population) {
         officer.accepted.any(it => it.table == other) and officer.reason is not none
       }
     })

@@ -2,7 +2,7 @@
 // would notice if a rule were weakened or removed.
 import ./records { Student }
 import ./submission { Clearance, Rejection, Signature }
-import ./tabulation { Definition }
+import ./tabulation { Definition, Tabulated }
 
 // Returns the first rule that `user_id` would break by this edit. The tests name it, since an edit
 // that another rule refuses says nothing of theirs.
@@ -78,16 +78,20 @@ test "records never change" {
   expect broken_by(office(), "sue", state => state.records.remove("d")) == rule
 }
 
+fn art_students(size: Int) -> Tabulated {
+  students = List.filled_by(size, number => Student { number, values: ["Art"] })
+  Tabulated(Frozen.of(Records(["major"], students)), Definition { rows: "major" })
+}
+
 // Al's answer to Ann, which counts this many students.
 fn table_of(size: Int) -> Submission {
-  students = List.filled_by(size, number => Student { number, values: ["Art"] })
-  definition = Definition { rows: "major" }
+  table = art_students(size)
   Submission {
     request: "r",
     requester: "ann",
     dataset: "d",
-    definition,
-    built: Frozen.of(tabulation.build(Records(["major"], students), definition)),
+    definition: table.definition,
+    built: table.built,
     analyst: "al",
     submitted_at: Moment.epoch(),
   }
@@ -96,6 +100,7 @@ fn table_of(size: Int) -> Submission {
 // Saves table "t", and gives its request the status that a route would.
 fn State.save(edit self, submission: Submission) {
   @tables.put("t", submission)
+  @groups.put("t", art_students(submission.built.population.size()).groups)
   @set_status("r", match submission.status() {
     :awaiting_steward | :awaiting_officer => :in_review
     :released => :released

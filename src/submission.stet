@@ -1,14 +1,17 @@
 // A table that an analyst has submitted in answer to a request, and how far its review has come.
 import error
 import json { Json }
+import ./groups { Cell }
 import ./prose { Prose }
 import ./tabulation { Built, Definition }
 
 pub data Signature is Json { by: Text, at: Moment }
 pub data Rejection is Json { by: Text, at: Moment, reason: Prose }
 
-// An earlier release whose population differs from a table's by too few students.
-pub data NearRelease is Json { table: Text, differs_by: Int }
+// An earlier release whose population differs from a table's by too few students. If it's near only
+// because two of their counts give something away, `cell` is the table's, and the difference is
+// theirs.
+pub data NearRelease is Json { table: Text, differs_by: Int, cell: Cell? = none }
 
 // A privacy officer's signature, which releases the table.
 pub data Clearance is Json { by: Text, at: Moment, accepted: List<NearRelease>, reason: Prose? }

@@ -2,6 +2,7 @@
 import error
 import json { Json }
 import server/http { Created, Reply, Request, Response, SignedIn }
+import server/rules
 import server/verbs { Verbs }
 import ./access { Viewer }
 import ./paging { Listing, PageSize }
@@ -49,6 +50,7 @@ fn submit(caller: SignedIn<Text>, request: Request, id: Str, new: NewTable) -> R
     }
 
     state.tables.insert(table_id, submission)
+    state.groups.insert(table_id, table.groups)
     state.set_status(id, :in_review)
     Created(review_of(state, table_id, submission)).respond()
   })
@@ -61,6 +63,18 @@ fn counts_for(state: State, dataset: Text, table: Tabulated) -> Frozen<Built> {
 
   if state.records_of(dataset) != table.records { panic("a dataset's records never change") }
   table.built
+}
+
+// An earlier version saved tables without their groups, and those have to be compared too.
+pub fn add_missing_groups() {
+  saved = database.state()
+  for id in saved.tables.all().keys() {
+    if saved.groups.has(id) { continue }
+    table = saved.tables.get(id) else panic("it was just listed")
+    records = saved.records_of(table.dataset) else panic("a dataset is never removed")
+    groups = Frozen.of(tabulation.groups_of(table.built.sheet, records, table.definition))
+    database.change(rules.no_caller(), (state, _) => state.groups.insert(id, groups))
+  }
 }
 
 pub data Wanted is http.Query {

@@ -3,6 +3,7 @@ import error
 import json { Json }
 import ./cross_tab { Placement, adds_up, belongs, is_ascending }
 import ./disclosure { conceals }
+import ./groups { Group, groups_in }
 import ./population { Population }
 import ./records { Label, Records, Student }
 import ./suppression { Sheet, smallest_group }
@@ -163,10 +164,10 @@ pub spec fn is_table_of(built: Built, records: Records, definition: Definition) 
     and has_own_population
 }
 
-pub fn build(records: Records, definition: Definition) -> Built {
+fn build(records: Records, definition: Definition, students: [Student]) -> Built {
+  proved require students == counted(records, definition)
   claim if succeeds { is_table_of(result, records, definition) }
 
-  students = selected(records, definition.filters)
   placements = place(records, definition, students)
 
   // With every count hidden, the labels alone would still describe these few students.
@@ -188,15 +189,58 @@ pub fn build(records: Records, definition: Definition) -> Built {
   Built { sheet, population: Population(students.map(it => it.number)) }
 }
 
+// Whether `groups` has each of the sheet's cells and totals, row by row, with just its students.
+pub spec fn are_groups_of(
+  groups: [Group],
+  sheet: Sheet,
+  records: Records,
+  definition: Definition,
+) -> Bool {
+  opaque
+  width = sheet.columns.size + 1
+  groups.size == (sheet.rows.size + 1) * width and every at, group in groups {
+    group.is_at(sheet, at / width, at % width) and every number: Int {
+      group.has(number) == counted(records, definition).any(it => {
+        it.number == number
+          and belongs(sheet.rows, at / width, value_of(records, it, definition.rows))
+          and belongs(sheet.columns, at % width, column_of(records, definition, it))
+      })
+    }
+  }
+}
+
+fn group(
+  sheet: Sheet,
+  records: Records,
+  definition: Definition,
+  students: [Student],
+) -> List<Group> {
+  proved require students == counted(records, definition)
+  claim if succeeds { are_groups_of(result, sheet, records, definition) }
+
+  groups_in(sheet, place(records, definition, students), students.map(it => it.number))
+}
+
+// Finds the groups of a table that has already been built.
+pub fn groups_of(sheet: Sheet, records: Records, definition: Definition) -> List<Group> {
+  claim if succeeds { are_groups_of(result, sheet, records, definition) }
+
+  group(sheet, records, definition, selected(records, definition.filters))
+}
+
 // A table with what it was built from, so that it can't be saved as that of anything else.
 pub type Tabulated {
   pub readonly records: Frozen<Records>,
   pub readonly definition: Definition,
   pub readonly built: Frozen<Built>,
+  pub readonly groups: Frozen<List<Group>>,
 }
   claim is_table_of(@built, @records, @definition)
+  claim are_groups_of(@groups.value, @built.sheet, @records, @definition)
 
 pub fn Tabulated.new(take records: Frozen<Records>, take definition: Definition) -> Tabulated {
-  built = Frozen.of(build(records, definition))
-  Tabulated { records, definition, built }
+  students = selected(records, definition.filters)
+  built = Frozen.of(build(records, definition, students))
+  groups = Frozen.of(group(built.sheet, records, definition, students))
+  Tabulated { records, definition, built, groups }
 }

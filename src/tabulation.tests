@@ -14,20 +14,24 @@ fn census() -> Records {
   records_of([("Law", "1", 6), ("Law", "2", 7), ("Art", "1", 8), ("Art", "2", 9), ("Math", "2", 4)])
 }
 
+fn built_from(records: Records, definition: Definition) -> Built {
+  Tabulated(Frozen.of(records), definition).built.value
+}
+
 fn refusal(records: Records, definition: Definition) -> Text {
-  _ = build(records, definition) catch e { return "{e.status} {e.client_code()}" }
+  _ = built_from(records, definition) catch e { return "{e.status} {e.client_code()}" }
   "none"
 }
 
 test "a table counts the students who pass every filter" {
   majors = Filter { attribute: "major", values: ["Law", "Art"] }
-  both = build(census(), Definition { rows: "year", columns: "major", filters: [majors] })
+  both = built_from(census(), Definition { rows: "year", columns: "major", filters: [majors] })
   expect both.sheet.rows == ["1", "2"] and both.sheet.columns == ["Art", "Law"]
   expect json.encode(both.sheet.cells) == "[[8,6,14],[9,7,16],[17,13,30]]"
   expect both.population == Population(List.filled_by(30, n => n))
 
   filters: Filters = [majors, Filter { attribute: "year", values: ["2"] }]
-  second_year = build(census(), Definition { rows: "major", filters })
+  second_year = built_from(census(), Definition { rows: "major", filters })
   expect second_year.sheet.columns == ["All"]
   expect json.encode(second_year.sheet.cells) == "[[9,9],[7,7],[16,16]]"
 }
@@ -54,23 +58,23 @@ test "a table of more than 10,000 cells is refused" {
   expect refusal(records, Definition { rows: "major", columns: "year" }) == "422 too_many_cells"
 }
 
-// The rest compares `build` with counting by hand, on records that come in any order.
+// The rest compares `Tabulated` with counting by hand, on records that come in any order.
 type Value = Int where 0 <= it < 12
-type GroupSize = Int where 1 <= it <= 9
-data Group { major: Value, year: Value, size: GroupSize }
+type ClassSize = Int where 1 <= it <= 9
+data Class { major: Value, year: Value, size: ClassSize }
 
 test "each counted student is in one cell, and nobody else is" (
-  groups: List<Group>,
+  classes: List<Class>,
   dropped: Value,
 ) {
-  // The first group makes the table large enough, and keeps the filter from being empty.
+  // The first class makes the table large enough, and keeps the filter from being empty.
   records = records_of(
-    [("Law", "1", 5)] + groups.map<(Label, Label, Int)>(it => ("{it.major}", "{it.year}", it.size))
+    [("Law", "1", 5)] + classes.map<(Label, Label, Int)>(it => ("{it.major}", "{it.year}", it.size))
   )
 
   students = records.students.filter(it => it.values[0] != "{dropped}")
   filter = Filter { attribute: "major", values: students.map(it => it.values[0]) }
-  built = build(records, Definition { rows: "major", columns: "year", filters: [filter] })
+  built = built_from(records, Definition { rows: "major", columns: "year", filters: [filter] })
   (rows, columns) = (built.sheet.rows, built.sheet.columns)
   expect rows == Set.of(students.map<Text>(it => it.values[0])).keys().sorted()
   expect columns == Set.of(students.map<Text>(it => it.values[1])).keys().sorted()

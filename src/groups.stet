@@ -1,0 +1,193 @@
+// The students behind each of a table's counts, and whether two tables' counts give each other
+// away.
+import json { Json }
+import server/store
+import ./cross_tab { Placement, belongs }
+import ./population { Population, difference, small_difference, smallest_difference }
+import ./suppression { Sheet }
+
+// Where a count is in its table. A total has no label on the side that it adds up.
+pub data Cell { row: Text?, column: Text? }
+pub Cell is Json { writes_null = true }
+
+// The students of one cell or total. They're private, since they'd tell a hidden count.
+pub type Group { pub readonly cell: Cell, is_shown: Bool, students: Population }
+pub Group is store.Row
+
+pub spec fn Group.has(self, number: Int) -> Bool { @students.has(number) }
+
+// Whether this is the group of the count in row `r` and column `c`, as far as the sheet can tell.
+pub spec fn Group.is_at(self, sheet: Sheet, r: Int, c: Int) -> Bool {
+  0 <= r <= sheet.rows.size
+    and 0 <= c <= sheet.columns.size
+    and @cell.row == sheet.rows.get(r)
+    and @cell.column == sheet.columns.get(c)
+    and @is_shown == (sheet.cells[r][c] is not none)
+}
+
+spec fn Cell.holds(self, student: Placement) -> Bool {
+  (@row is none or @row == student.row) and (@column is none or @column == student.column)
+}
+
+// Returns the numbers of the students in each cell and total that has any.
+fn members_by_cell(students: [Placement], numbers: [Int]) -> Map<Cell, List<Int>> {
+  require students.size == numbers.size
+  claim every cell: Cell {
+    every number: Int {
+      (result.get(cell) is some(members) and members.has(number))
+        == any at in 0..students.size { numbers[at] == number and cell.holds(students[at]) }
+    }
+  }
+
+  var members = Map<Cell, List<Int>>()
+  for at, student in students {
+    (row, column) = (student.row, student.column)
+    members.get_or_insert(Cell { row, column }, []).push(numbers[at])
+    members.get_or_insert(Cell { row, column: none }, []).push(numbers[at])
+    members.get_or_insert(Cell { row: none, column }, []).push(numbers[at])
+    members.get_or_insert(Cell { row: none, column: none }, []).push(numbers[at])
+  }
+
+  members
+}
+
+// Returns a group for each of the sheet's counts, row by row. `numbers` has each student's number.
+pub fn groups_in(sheet: Sheet, students: [Placement], numbers: [Int]) -> List<Group> {
+  require students.size == numbers.size
+  claim result.size == (sheet.rows.size + 1) * (sheet.columns.size + 1)
+  claim every at, group in result {
+    (r, c) = (at / (sheet.columns.size + 1), at % (sheet.columns.size + 1))
+    group.is_at(sheet, r, c) and every number: Int {
+      group.has(number) == any i in 0..students.size {
+        numbers[i] == number
+          and belongs(sheet.rows, r, students[i].row)
+          and belongs(sheet.columns, c, students[i].column)
+      }
+    }
+  }
+
+  members = members_by_cell(students, numbers)
+  width = sheet.columns.size + 1
+  List.filled_by((sheet.rows.size + 1) * width, at => {
+    (r, c) = (at / width, at % width)
+    cell = Cell { row: sheet.rows.get(r), column: sheet.columns.get(c) }
+    students_in_cell = Population(members.get(cell) else [])
+    Group { cell, is_shown: sheet.cells[r][c] is not none, students: students_in_cell }
+  })
+}
+
+// Whether a reader who has both counts learns a small one by subtracting, or is shown a hidden one.
+pub spec fn gives_away(a: Group, b: Group) -> Bool {
+  opaque
+  (any number: Int { a.has(number) and b.has(number) })
+    and if a.is_shown and b.is_shown {
+      a.students.size() != b.students.size() and difference(a.students, b.students) < 5
+    } else {
+      (a.is_shown or b.is_shown) and difference(a.students, b.students) == 0
+    }
+}
+
+// Returns how many students two groups with one in common differ by, if they give anything away.
+fn telling_difference(a: Group, b: Group) -> Int? {
+  proved require any number: Int { a.has(number) and b.has(number) }
+  claim (result is not none) == gives_away(a, b)
+  claim if result is some(count) { count == difference(a.students, b.students) }
+
+  prove if difference(a.students, b.students) == 0 { a.students.size() == b.students.size() } by {
+    population.no_difference_means_same_size(a.students, b.students)
+  }
+
+  // Sizes come first, since it takes a pass over two groups to find that they're the same.
+  is_same_size = a.students.size() == b.students.size()
+  if a.is_shown and b.is_shown {
+    if is_same_size { none } else { small_difference(a.students, b.students) }
+  } else if (a.is_shown or b.is_shown) and is_same_size {
+    if small_difference(a.students, b.students) == 0 { 0 } else { none }
+  } else {
+    none
+  }
+}
+
+// A count in one table that gives something away, together with a count in another.
+pub data Giveaway { cell: Cell, differs_by: Int }
+
+// One table's groups, ready to be compared with those of many others. Two groups that are nearly
+// the same share one of their lowest few numbers, so no other pair needs to be looked at.
+pub type GroupIndex { pub readonly groups: Frozen<List<Group>>, by_number: Map<Int, List<Size>> }
+  claim every at, group in @groups {
+    every number in group.students.lowest() {
+      @by_number.get(number) is some(positions) and positions.has(at)
+    }
+  }
+  claim every number, positions in @by_number {
+    every at in positions { at < @groups.size and @groups[at].has(number) }
+  }
+
+pub fn GroupIndex.new(take groups: Frozen<List<Group>>) -> GroupIndex {
+  var by_number = Map<Int, List<Size>>()
+  for at, group in groups.value {
+    for number in group.students.lowest() { by_number.get_or_insert(number, []).push(at) }
+  }
+
+  GroupIndex { groups, by_number }
+}
+
+// Returns one of this table's counts that gives something away with one of `others`, if any does.
+pub fn GroupIndex.giveaway_with(self, others: [Group]) -> Giveaway? {
+  claim (result is not none) == any own in @groups.value {
+    any other in others { gives_away(own, other) }
+  }
+
+  claim if result is some(found) {
+    any own in @groups.value {
+      own.cell == found.cell and any other in others {
+        gives_away(own, other) and found.differs_by == difference(own.students, other.students)
+      }
+    }
+  }
+
+  for other in others {
+    if @giveaway_with_one(other) is some(found) { return found }
+  }
+
+  none
+}
+
+fn GroupIndex.giveaway_with_one(self, other: Group) -> Giveaway? {
+  claim if result is none {
+    every own in @groups.value { not gives_away(own, other) }
+  }
+
+  claim if result is some(found) {
+    any own in @groups.value {
+      own.cell == found.cell
+        and gives_away(own, other)
+        and found.differs_by == difference(own.students, other.students)
+    }
+  }
+
+  lowest = other.students.lowest()
+  prove every own in @groups.value {
+    if gives_away(own, other) {
+      any number in lowest { own.students.lowest().has(number) }
+    }
+  } by {
+    population.near_ones_share_a_lowest(own.students, other.students)
+  }
+
+  for done, number in lowest {
+    invariant every earlier in lowest[..done] {
+      if @by_number.get(earlier) is some(positions) {
+        every at in positions { not gives_away(@groups[at], other) }
+      }
+    }
+
+    for at in @by_number.get(number) else continue {
+      if telling_difference(@groups[at], other) is some(differs_by) {
+        return Giveaway { cell: @groups[at].cell, differs_by }
+      }
+    }
+  }
+
+  none
+}
