@@ -129,6 +129,8 @@ For every route, and also checked on every write:
 - The first signature is from the dataset's steward, and the second from a privacy officer. They're
   two people, and neither is the table's requester or its analyst. A rejection is from an analyst,
   an officer or the dataset's steward, in their own name.
+- A dataset is uploaded by its own steward. A request is answered or declined by an analyst who
+  didn't ask it.
 - A submitted table's counts never change. A released table is never changed or removed.
 - A request has one table in review at a time, and at most one release. Its status is `in_review`
   just when it has a pending table, and `released` just when it has a release. Once it's released or

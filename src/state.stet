@@ -174,6 +174,13 @@ pub State is saved_state.Stored {
     )
     proved require kept_stewards
 
+    own_upload = datasets.all_changes(before.datasets, (_, was, now) => {
+      was is not none or (now is some(dataset) and dataset.steward == tx.user_id)
+    })
+
+    kept_uploads = tx.keeps_rule("a dataset is uploaded by its own steward", own_upload)
+    proved require kept_uploads
+
     // A release is sent with its dataset's name.
     only_moved = datasets.all_changes(before.datasets, (_, was, now) => {
       was is none
@@ -206,7 +213,16 @@ pub State is saved_state.Stored {
       tx.keeps_rule("a request is never removed, and only its status changes", only_status)
     proved require kept_inquiries
 
-    // Anyone may join, so this keeps one stranger from filling the store.
+    by_analyst = inquiries.all_changes(before.inquiries, (_, _, now) => {
+      now?.status is not some(:declined)
+        or (before.role(tx.user_id) is :analyst and now?.requester != some(tx.user_id))
+    })
+
+    kept_declines =
+      tx.keeps_rule("a request is declined by an analyst who didn't ask it", by_analyst)
+    proved require kept_declines
+
+    // Anyone may join, so this limits what one account can store.
     within_quota = inquiries.all_changes(before.inquiries, (_, was, _) => {
       was is not none or inquiries.count_by(it => it.open_by, tx.user_id) <= 100
     })
@@ -290,6 +306,7 @@ pub State is saved_state.Stored {
 
 fn is_answer(state: State, member: Str, submission: Submission) -> Bool {
   submission.analyst == member
+    and submission.requester != member
     and state.role(member) is :analyst
     and state.inquiries.get(submission.request) is some(inquiry)
     and inquiry.status is :open

@@ -55,6 +55,14 @@ test "a dataset goes to a steward, and only an admin moves it" {
   })) == rule
 }
 
+test "a dataset is uploaded by its own steward" {
+  rule = "a dataset is uploaded by its own steward"
+  dataset = Dataset { name: "Census", steward: "sam", attributes: ["major"] }
+  for member in ["ann", "sue", "root"] {
+    expect broken_by(office(), member, state => state.datasets.put("e", dataset)) == rule
+  }
+}
+
 test "a dataset is never removed, and only its steward changes" {
   rule = "a dataset is never removed, and only its steward changes"
   renamed = Dataset { name: "Survey", steward: "sue", attributes: ["major"] }
@@ -69,6 +77,20 @@ test "a request is never removed, and only its status changes" {
   expect broken_by(office(), "ann", state => state.inquiries.put("r", reworded)) == rule
   expect broken_by(office(), "bo", state => state.inquiries.put("r", inquiry_by("bo"))) == rule
   expect broken_by(office(), "ann", state => state.inquiries.remove("r")) == rule
+}
+
+// Ann has since become an analyst.
+fn office_with_ann() -> State {
+  var state = office()
+  state.roles.put("ann", :analyst)
+  state
+}
+
+test "a request is declined by an analyst who didn't ask it" {
+  rule = "a request is declined by an analyst who didn't ask it"
+  for member in ["ann", "bo", "sue", "pat"] {
+    expect broken_by(office_with_ann(), member, state => state.set_status("r", :declined)) == rule
+  }
 }
 
 test "records never change" {
@@ -118,6 +140,8 @@ test "a table is an analyst's answer to an open request" {
   expect broken_by_saving(office(), "sue", table_of(9)) == rule
   expect broken_by_saving(office(), "sue", Submission { ..table_of(9), analyst: "sue" }) == rule
   expect broken_by_saving(office(), "al", Submission { ..table_of(9), requester: "bo" }) == rule
+  expect broken_by_saving(office_with_ann(), "ann", Submission { ..table_of(9), analyst: "ann" })
+    == rule
 
   var declined = office()
   declined.inquiries.put("r", Inquiry { ..inquiry_by("ann"), status: :declined })
