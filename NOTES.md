@@ -5,6 +5,15 @@
   Sums of several aren't tried. So once README's example has shown 14 students in Art and 26 in Law,
   a table by another attribute that totals 38 of those 40 may not be near it. Only the signers can
   stop that. The alternative is to audit all releases together, as one set of equations.
+- **Must a hidden cell be safe from a reader who knows how cells are chosen?** Here it isn't. Rows of
+  8, 8 and 4 students come out as hidden, 8 and hidden, with a total of 20, and no other counts do.
+  The alternative is to choose covers at random, which hides more and larger cells.
+- **Should a small group's label be hidden?** Here it's shown. So with an attribute that names each
+  student, a draft lists the students who pass its filters. The alternative is to merge small rows
+  and columns into "Other", or to refuse such attributes.
+- **Who may join?** Here anyone may, at 600 accounts an hour from one address. Those can store 240 MB
+  of questions, which are never deleted, and a full store refuses signatures too. The alternative is
+  to have an admin approve each account.
 - **May an analyst learn about small groups?** Here they may, by drafting tables and from how a draft
   is refused. A refused draft leaves no record.
 - **How small is small, and how few is too few?** The spec gives no number. Both are "fewer than 5".
@@ -32,8 +41,9 @@
 6. What's collected is the very table that was signed, and a release is never changed or forgotten.
 7. A request has one table in review at a time and at most one release, and it's `released` just when
    there's a table to collect.
-8. No reply has a student's record or a hidden count, for any role, before or after a release. The
-   office does see by how many students a near release differs, and at which of the table's counts.
+8. No reply has a student's record or a hidden count, for any role, before or after a release. A
+   table's labels are values from the records. The office also sees by how many students a near
+   release differs, and at which of the table's counts.
 
 ## Other rules
 - Two populations differ by the students who are in just one of them, so 2 who leave and 3 who join

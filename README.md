@@ -162,6 +162,8 @@ For what's sent:
 - That records and hidden counts stay out of the replies to writes. A test has every role try every
   route, on two datasets that differ only in what's hidden, with a table at each stage. It leaves
   out an analyst's further drafts, and doesn't look at timing or the log.
+- That a draft for a request which the analyst can't answer tells nothing of the records, and that a
+  repeated write doesn't show a table to someone who has lost it.
 - That the other routes show a requester nothing of a table or of other people's requests, and the
   names in the JSON.
 - Races between reviewers, crashes and disk faults.
@@ -172,11 +174,14 @@ The limit of 100 open requests is checked on every write, and isn't proved.
 - Counts are compared two at a time. One may be nearly the sum of several others, or nearly a hidden
   one. Those are left to the privacy officer.
 - An officer may accept a near release, and the two tables may then give a small group away.
-- A small group's label is shown, though its counts aren't. A reader who knows how cells are chosen,
-  or knows some of the students, may narrow down a hidden count.
+- A small group's label is shown, though its counts aren't. So a dataset shouldn't have an attribute
+  that names a student.
+- A reader who knows how cells are chosen, or knows some of the students, may work out a hidden count
+  exactly. The proofs leave such readers out.
 - The office is trusted. No route shows them records or hidden counts, but they see drafts and small
   differences, from which a hidden count may follow. An analyst can draft any table, and a refused
   draft, which isn't saved, tells them that a value is absent or that a group is under 5.
+- The limit on open requests is for each account, so a stranger with many can fill the store.
 - An admin could give roles to several accounts of their own.
 
 ## Size
