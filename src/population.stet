@@ -66,8 +66,6 @@ pub proof fn no_difference_means_same_size(a: Population, b: Population) {
   require difference(a, b) == 0
   claim a.size() == b.size()
 
-  count_range(a.numbers, it => not b.numbers.has(it))
-  count_range(b.numbers, it => not a.numbers.has(it))
   same_members_sorted(a.numbers, b.numbers, (x, y) => x < y)
 }
 
@@ -81,13 +79,10 @@ pub proof fn near_ones_share_a_lowest(a: Population, b: Population) {
     prove every k in 0..j { not left.has(right[k]) }
     missing_prefix(left, right, i)
     missing_prefix(right, left, j)
-    prove a.lowest()[i] == b.lowest()[j]
   }
 }
 
 proof fn missing_prefix(numbers: [Int], others: [Int], size: Size) {
   require size <= numbers.size, every k in 0..size { not others.has(numbers[k]) }
   claim numbers.count(it => not others.has(it)) >= size
-
-  count_join(numbers[..size], numbers[size..], it => not others.has(it))
 }
