@@ -305,6 +305,16 @@ test "a request that an analyst can't answer gets one refusal, whatever the reco
   })
 }
 
+test "a draft under a used key gets one refusal, whatever the records hold" (traits: Traits)
+    with scenarios {
+  with_cast(cast => {
+    analyst = cast.analyst.with_header("idempotency-key", "k")
+    expect submit(analyst, ask(cast.ann), cast.dataset, everyone).status() == 201
+    filters = traits.map(it => Filter { attribute: it.attribute, values: [it.value] })
+    expect submit(analyst, ask(cast.ann), cast.dataset, filters).text_at("error") == "key_reused"
+  })
+}
+
 test "a repeated submission gets its first reply, though its request is no longer open"
     with scenarios {
   with_cast(cast => {
