@@ -6,7 +6,7 @@ import server/rules
 import server/verbs { Verbs }
 import ./access { Viewer }
 import ./paging { Listing, PageSize }
-import ./records { Label }
+import ./records { Label, Records }
 import ./replies { review_of, summary_of, TableReview, TableSummary }
 import ./state { database, State }
 import ./submission { Submission, TableStatus }
@@ -20,24 +20,32 @@ pub fn add_routes(edit router: http.Router<Text>) {
 
 data NewTable is Json { dataset: Text, rows: Label, columns: Label?, filters: Filters = [] }
 
+type Draft = built(Tabulated) | refused(error.Error)
+
+fn draft_of(records: Frozen<Records>, definition: Definition) -> Draft {
+  Draft.built(Tabulated(records, definition)) catch refusal { :refused(refusal) }
+}
+
 fn submit(caller: SignedIn<Text>, request: Request, id: Str, new: NewTable) -> Response {
   // A dataset's records never change, so the table can be built before the write.
   saved = database.state()
-  asked = access.inquiry_to_answer(saved, access.viewer_for(saved, caller.id), id)
+  access.viewer_for(saved, caller.id).permit(:answer)
   records = saved.records_of(new.dataset)
     else fail error.bad_request("there's no such dataset", code: "unknown_dataset")
 
   definition = Definition { rows: new.rows, columns: new.columns, filters: new.filters }
-  table = request.compute(() => Tabulated(records, definition)) catch refusal {
-    // A refusal tells of the records, so it's only for a draft that would otherwise be on file.
-    // This can't be tested sooner, since a repeated write finds its request in review.
-    asked.check_open()
-    fail refusal
-  }
-
+  draft = request.compute(() => draft_of(records, definition))
   database.write(request, caller, (state, tx) => {
     inquiry = access.inquiry_to_answer(state, access.viewer_for(state, tx.user_id), id)
     inquiry.check_open()
+
+    // This refusal tells of the records, so it comes last, for a draft that would otherwise be
+    // saved.
+    table = match draft {
+      :built(built) => built
+      :refused(refusal) => fail refusal
+    }
+
     table_id = tx.new_id()
     submission = Submission {
       request: id,
