@@ -1,31 +1,7 @@
 # Notes
 
 ## Open questions about the spec
-- **How much subtraction is "simple"?** Here it's one count against one count of an earlier release.
-  Sums of several aren't tried. So once README's example has shown 14 students in Art and 26 in Law,
-  a table by another attribute that totals 38 of those 40 may not be near it. Only the signers can
-  stop that. The alternative is to audit all releases together, as one set of equations.
-- **Must a hidden cell be safe from a reader who knows how cells are chosen?** Here it isn't. Rows of
-  8, 8 and 4 students come out as hidden, 8 and hidden, with a total of 20, and no other counts do.
-  The alternative is to choose covers at random, which hides more and larger cells.
-- **Should a small group's label be hidden?** Here it's shown. So with an attribute that names each
-  student, a draft lists the students who pass its filters. The alternative is to merge small rows
-  and columns into "Other", or to refuse such attributes.
-- **Who may join?** Here anyone may, at 600 accounts an hour from one address. Those can store 240 MB
-  of questions, which are never deleted, and a full store refuses signatures too. The alternative is
-  to have an admin approve each account.
-- **May an analyst learn about small groups?** Here they may, by drafting tables and from how a draft
-  is refused. A refused draft leaves no record.
-- **How small is small, and how few is too few?** The spec gives no number. Both are "fewer than 5".
-- **Does the privacy officer sign every table, or only those near an earlier release?** The spec
-  says both. Here they sign every table. For one that's near an earlier release, they also have to
-  name each such release and give a reason.
-- **Is a difference of no students too few?** Here it is. Two tables of the same students can fill
-  in each other's hidden cells.
-- **Is zero a small count?** Here it's shown, except in a row or a column whose total is small,
-  where the zeros would tell which cell its few students are in.
-- **Does the analyst send counts, or records?** Neither. The steward uploads the records, and the
-  analyst names what to count, so that the service knows the true counts and who is in them.
+None.
 
 ## Rules that must always hold
 1. No table shows a count of 1 to 4 students, whether it's a cell or a total.
@@ -43,14 +19,39 @@
    there's a table to collect.
 8. No reply has a student's record or a hidden count, for any role, before or after a release. A
    table's labels are values from the records. The office also sees by how many students a near
-   release differs, and at which of the table's counts.
+   release differs, at which of the table's counts, and which counts are its `giveaways`.
+9. A protected table is never released while it shows a telling count.
+10. A reader who knows a protected table's public counts, and which of its cells are empty, can't work
+    out its small or telling counts by adding and subtracting rows and columns, unless they could even
+    with everything hidden. That's as of its submission.
+
+Rules 1 to 8 hold for protected tables and for `giveaways` too.
 
 ## Other rules
+- A count is small, and a difference is too few, if it's under 5. A difference of no students is too
+  few, since two tables of the same students can fill in each other's hidden cells.
+- Zero is shown, except in a row or a column whose total is small, where the zeros would tell which
+  cell its few students are in.
+- The steward uploads the records, and the analyst only names what to count.
+- The privacy officer signs every table. For one that's near an earlier release, they also have to
+  name each such release and give a reason.
 - Two populations differ by the students who are in just one of them, so 2 who leave and 3 who join
   make 5. A student's number is an integer, and has to mean the same student in every dataset.
 - Two tables' counts, whether cells or totals, give something away if both are shown, they're unequal,
   and their students differ by fewer than 5. So do a shown and a hidden count of the very same
-  students. The review names one such count for each release, though there may be more.
+  students. A near release names one such count, though there may be more.
+- A count is public if it has students, and some release shows a count of exactly those. It's telling
+  if it isn't public and, when shown, gives something away beside a count of some release.
+- A pending table's `giveaways` are its shown counts that are telling and its hidden counts that are
+  public, as of now. A released or rejected table has none in its review, and requesters never see
+  them, or whether a table was protected.
+- A protected table hides its small counts and lines, its telling counts, and what rules 2 and 10
+  then need. It hides a public count only if rule 2 needs one. Otherwise it prefers to keep totals,
+  then to hide few cells, then few students. It chooses for one count at a time, so the whole may
+  hide more than the least that would do. With no small or telling count, it hides nothing.
+- While a protected table's `giveaways` has a count that it didn't have on submission, the officer's
+  signature gets 409 `protection_outdated`. That comes after the refusals for role and status, and
+  before those for near releases.
 - A table counts as released once the officer signs, whether or not it has been collected. Pending
   and rejected tables aren't compared. Near releases are worked out again as the officer signs.
 - A table of fewer than 5 students is refused.
@@ -73,3 +74,16 @@
 - A requester can't ask again while they have 100 open requests. A question or a reason is at most
   4,000 bytes, and a name or a value in a dataset 200. A dataset has at most 100 attributes, and a
   table 100 filters.
+
+The owner has accepted these limits:
+- One count is compared with one count of an earlier release, and sums of several aren't tried. So
+  once README's example has shown 14 students in Art and 26 in Law, a table by another attribute that
+  totals 38 of those 40 may not be near it, or telling. Only the signers can stop that.
+- A hidden cell needn't be safe from a reader who knows how cells are chosen. Rows of 8, 8 and 4
+  students come out as hidden, 8 and hidden, with a total of 20, and no other counts do.
+- A small group's label is shown. So with an attribute that names each student, a draft lists the
+  students who pass its filters.
+- Anyone may join, at 600 accounts an hour from one address. Those can store 240 MB of questions,
+  which are never deleted, and a full store refuses signatures too.
+- An analyst may learn about small groups, by drafting tables and from how a draft is refused. A
+  refused draft leaves no record.
