@@ -3,6 +3,7 @@
 import json { Json }
 import server/store
 import ./cross_tab { Placement, belongs }
+import ./exposure { Exposure, is_giveaway }
 import ./population { Population, difference, small_difference, smallest_difference }
 import ./suppression { Sheet }
 
@@ -190,4 +191,53 @@ fn GroupIndex.giveaway_with_one(self, other: Group) -> Giveaway? {
   }
 
   none
+}
+
+// Returns the positions of this table's groups that may be nearly the same as `other`.
+fn GroupIndex.candidates(self, other: Group) -> List<Size> {
+  var found = List<Size>()
+  for number in other.students.lowest() {
+    for at in @by_number.get(number) else continue { found.push_unique(at) }
+  }
+
+  found
+}
+
+// Returns the exposure of `own`, once `other` has been released too. They have a student in common.
+fn exposure_beside(own: Group, so_far: Exposure, other: Group) -> Exposure {
+  // Comparing takes a pass over both groups, so it's left out where it could change nothing.
+  if so_far is :public { return :public }
+  if other.is_shown and own.students == other.students { return :public }
+  if so_far is :telling { return :telling }
+  is_telling = if other.is_shown {
+    own.students.size() != other.students.size()
+      and small_difference(own.students, other.students) is not none
+  } else {
+    own.students == other.students
+  }
+
+  if is_telling { :telling } else { :unexposed }
+}
+
+// Adds what one more release tells to `exposures`, which has an item for each of these groups.
+pub fn GroupIndex.expose(self, edit exposures: [Exposure], release: [Group]) {
+  require exposures.size == @groups.size
+
+  for other in release {
+    for at in @candidates(other) {
+      exposures[at] = exposure_beside(@groups[at], exposures[at], other)
+    }
+  }
+}
+
+// Returns the shown counts that are telling and the hidden ones that are public, row by row.
+pub fn giveaways(groups: [Group], exposures: [Exposure]) -> List<Cell> {
+  require exposures.size == groups.size
+
+  var cells = List<Cell>()
+  for at, group in groups {
+    if is_giveaway(exposures[at], group.is_shown) { cells.push(group.cell) }
+  }
+
+  cells
 }

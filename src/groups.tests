@@ -36,3 +36,26 @@ test "a hidden count is given away by a shown one of the same students" {
 }
 
 test "an empty cell gives nothing away" { expect giveaway(hidden(1, 0), shown(1, 0)) is none }
+
+fn exposure(own: Group, released: [Group]) -> Exposure {
+  var exposures = [Exposure.unexposed]
+  GroupIndex(Frozen.of<List<Group>>([own])).expose(edit exposures, released)
+  exposures[0]
+}
+
+test "a count is telling if it would give something away when shown, even if it's hidden" {
+  own = group(1, 50, is_shown: each(true, false))
+  expect exposure(own, [shown(5, 50)]) is :telling
+  expect exposure(own, [hidden(1, 50)]) is :telling
+  expect exposure(own, [shown(6, 50), shown(2, 51), hidden(1, 49)]) is :unexposed
+}
+
+test "a count that a release shows is public and not telling, whichever came first" {
+  other = each(shown(1, 49), hidden(1, 50))
+  expect exposure(shown(1, 50), [shown(1, 50), other]) is :public
+  expect exposure(hidden(1, 50), [other, shown(1, 50)]) is :public
+}
+
+test "an empty cell is neither public nor telling" {
+  expect exposure(hidden(1, 0), [shown(1, 0), hidden(1, 0), shown(1, 5)]) is :unexposed
+}

@@ -6,6 +6,7 @@ import server/request_search
 import server/rules
 import server/scenarios { Reply, TestClient, anonymous, as_user, kill, start }
 import server/two_worlds
+import ./groups { Cell }
 import ./records { Label, Student }
 import ./submission { NearRelease, TableStatus }
 import ./tabulation { Filter }
@@ -515,6 +516,67 @@ test "the review names the count that gives something away, whichever table came
   })
 }
 
+// The bodies of two submissions, apart from their dataset.
+fn by_major() -> json.Writer { json.object().put("rows", "major") }
+
+fn by_year() -> json.Writer { by_major().put("columns", "year") }
+
+fn the_juniors() -> json.Writer { by_major().put("filters", juniors) }
+
+// Submits a table for a new request of Ann's, and returns its review.
+fn Cast.draft(self, take body: json.Writer) -> Reply {
+  @analyst.post("/requests/{ask(@ann)}/tables", body.put("dataset", @dataset).finish())
+}
+
+// Has both sign the table in this review, and returns its id.
+fn Cast.release(self, review: Reply, accepted: [Text] = []) -> Text {
+  table = review.text_at("id")
+  expect sign_as_steward(@steward, table).status() == 200
+  expect sign_as_officer(@officer, table, accepted).text_at("status") == "released"
+  table
+}
+
+fn lines_of(reply: Reply) -> List<List<Int?>> {
+  sheet = json.decode<SentSheet>(reply.json_at("sheet"))
+  sheet.rows.map(it => it.counts + [it.total]) + [sheet.column_totals + [sheet.total]]
+}
+
+// A reply's sheet, with an x for each hidden count and a slash between rows.
+fn counts_in(reply: Reply) -> Text {
+  lines_of(reply).map(line => line.map(cell => cell.map(n => "{n}") else "x").join(" ")).join(" / ")
+}
+
+const junior_giveaways = `[{"row":"Art","column":"All"},{"row":"Art","column":null},`
+  + `{"row":"Law","column":"All"},{"row":"Law","column":null}]`
+
+test "a review lists each shown count that's telling, while the table is pending" with scenarios {
+  with_cast(cast => {
+    first = cast.draft(by_year())
+    review = cast.draft(the_juniors())
+    expect first.json_at("giveaways") == "[]" and review.json_at("giveaways") == "[]"
+
+    earlier = cast.release(first)
+    table = review.text_at("id")
+    expect counts_in(review) == "12 12 / 16 16 / 35 35 / 63 63"
+    expect cast.officer.get("/tables/{table}").json_at("giveaways") == junior_giveaways
+    expect sign_as_steward(cast.steward, table).json_at("giveaways") == junior_giveaways
+
+    released = sign_as_officer(cast.officer, table, [earlier])
+    expect released.text_at("status") == "released" and not released.contains("giveaways")
+  })
+}
+
+test "a review lists each hidden count that's public" with scenarios {
+  with_cast(cast => {
+    _ = cast.release(cast.draft(the_juniors()))
+    review = cast.draft(by_year())
+    expect review.json_at("sheet") == protected_census
+    expect review.json_at("giveaways")
+      == `[{"row":"Art","column":"junior"},{"row":"Art","column":null},`
+        + `{"row":"Law","column":"junior"}]`
+  })
+}
+
 // Starts the server on data like that of a version which didn't save groups.
 fn main_without_groups() -> u8 {
   remove_groups() catch e { panic("{e}") }
@@ -558,7 +620,7 @@ data SentSheet is Json {
 }
 
 // A cell or a total, and the numbers of its students.
-data Figure { shown: Int?, students: Set<Int> }
+data Figure { cell: Cell, shown: Int?, students: Set<Int> }
 
 fn Draft.submit(self, cast: Cast, dataset: Str) -> Reply {
   var body = json.object().put("dataset", dataset).put("rows", @rows.name)
@@ -572,9 +634,8 @@ fn Draft.submit(self, cast: Cast, dataset: Str) -> Reply {
 
 fn Draft.figures(self, students: [Student], reply: Reply) -> List<Figure> {
   sheet = json.decode<SentSheet>(reply.json_at("sheet"))
-  lines = sheet.rows.map(it => it.counts + [it.total]) + [sheet.column_totals + [sheet.total]]
   var figures = List<Figure>()
-  for r, line in lines {
+  for r, line in lines_of(reply) {
     for c, shown in line {
       (row, column) = (sheet.rows.get(r)?.label, sheet.columns.get(c))
       inside = students.filter(it => {
@@ -583,7 +644,8 @@ fn Draft.figures(self, students: [Student], reply: Reply) -> List<Figure> {
           and (column is none | some("All") or column == it.values[Int(@columns else @rows)])
       })
 
-      figures.push(Figure { shown, students: Set.of(inside.map(it => it.number)) })
+      numbers = Set.of(inside.map(it => it.number))
+      figures.push(Figure { cell: Cell { row, column }, shown, students: numbers })
     }
   }
 
@@ -601,11 +663,7 @@ fn is_telling(whole: Figure, part: Figure) -> Bool {
   }
 }
 
-test "a table is near a release if the two expose a small or a hidden count" (
-  headcounts: [Headcount; 8],
-  first: Draft,
-) with scenarios {
-  set_time_limit(5m)
+fn students_of(headcounts: [Headcount]) -> List<Student> {
   var students = List<Student>()
   for kind, headcount in headcounts {
     // The first and the last kind are large, so that every table counts enough students.
@@ -615,6 +673,15 @@ test "a table is near a release if the two expose a small or a hidden count" (
     }
   }
 
+  students
+}
+
+test "a table is near a release if the two expose a small or a hidden count" (
+  headcounts: [Headcount; 8],
+  first: Draft,
+) with scenarios {
+  set_time_limit(5m)
+  students = students_of(headcounts)
   with_cast(cast => {
     dataset = cast.steward.post("/datasets", dataset_of(["a", "b", "c"], students)).text_at("id")
     release = first.submit(cast, dataset)
@@ -635,6 +702,49 @@ test "a table is near a release if the two expose a small or a hidden count" (
           expect reply.int_at("near_releases.size") == 1
         }
       }
+    }
+  })
+}
+
+// These follow the words of the rules, and compare every pair of counts.
+fn Figure.is_public(self, released: [Figure]) -> Bool {
+  not @students.is_empty() and released.any(it => it.shown is not none and it.students == @students)
+}
+
+fn Figure.is_telling(self, released: [Figure]) -> Bool {
+  not @students.is_empty() and not @is_public(released) and released.any(it => {
+    apart = @students.difference(it.students).size + it.students.difference(@students).size
+    if it.shown is some(count) {
+      count != @students.size and apart < 5 and @students.has_any(it.students)
+    } else {
+      apart == 0
+    }
+  })
+}
+
+fn giveaways_among(figures: [Figure], released: [Figure]) -> List<Cell> {
+  figures
+    .filter(it => if it.shown is none { it.is_public(released) } else { it.is_telling(released) })
+    .map(it => it.cell)
+}
+
+fn near_ids(review: Reply) -> List<Text> {
+  json.decode<List<NearRelease>>(review.json_at("near_releases")).map(it => it.table)
+}
+
+test "giveaways agree with a plain model" (headcounts: [Headcount; 8], drafts: [Draft; 4])
+    with scenarios {
+  set_time_limit(5m)
+  students = students_of(headcounts)
+  with_cast(cast => {
+    dataset = cast.steward.post("/datasets", dataset_of(["a", "b", "c"], students)).text_at("id")
+    var released = List<Figure>()
+    for draft in drafts {
+      review = draft.submit(cast, dataset)
+      figures = draft.figures(students, review)
+      expect review.json_at("giveaways") == json.encode(giveaways_among(figures, released))
+      _ = cast.release(review, near_ids(review))
+      released += figures
     }
   })
 }

@@ -80,7 +80,8 @@ pub proof fn population_stays_hidden(state: State, id: Str, table: Submission, o
   }
 }
 
-// A table's population, and every table's groups, reach its review only through its near releases.
+// A table's population, and every table's groups, reach its review only through its near releases
+// and its giveaways.
 pub fn students_stay_out_of_review(
   state: State,
   other: State,
@@ -93,7 +94,8 @@ pub fn students_stay_out_of_review(
   first = review_of(state, id, table)
   second = review_of(other, id, with_population(table, population))
   proof_only(
-    second == TableReview { ..first, near_releases: second.near_releases }
-      and (table.is_pending() or second.near_releases is none)
+    second
+        == TableReview { ..first, near_releases: second.near_releases, giveaways: second.giveaways }
+      and (table.is_pending() or (second.near_releases is none and second.giveaways is none))
   )
 }

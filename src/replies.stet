@@ -1,5 +1,6 @@
 // How tables are sent.
 import json { Json }
+import ./groups { Cell }
 import ./state { State }
 import ./submission { Clearance, NearRelease, Rejection, Signature, Submission, TableStatus }
 import ./suppression { Sheet }
@@ -51,6 +52,7 @@ pub data TableReview is Json {
   officer_signature: Clearance?,
   rejection: Rejection?,
   near_releases: List<NearRelease>?,  // as of now, while the table is pending
+  giveaways: List<Cell>?,             // likewise
   sheet: SheetView,
 }
 
@@ -75,6 +77,7 @@ pub fn review_of(state: State, id: Str, submission: Submission) -> TableReview {
     } else {
       none
     },
+    giveaways: if submission.is_pending() { state.giveaways(id) } else { none },
     sheet: sheet_view(submission.built.sheet),
   }
 }

@@ -4,7 +4,8 @@ part consistency
 import error
 import server/saved_state { Tx }
 import server/store
-import ./groups { Group, GroupIndex, gives_away }
+import ./exposure { Exposure }
+import ./groups { Cell, Group, GroupIndex, gives_away }
 import ./population { Population, difference, small_difference }
 import ./prose { Prose }
 import ./records { Label, Records }
@@ -126,6 +127,25 @@ pub fn State.near_releases(self, id: Str, students: Population) -> List<NearRele
   }
 
   near
+}
+
+// Returns what the releases, other than table `id`, tell of each of these groups.
+pub fn State.exposures(self, id: Str, take own: Frozen<List<Group>>) -> List<Exposure> {
+  var exposures = List.filled(own.size, Exposure.unexposed)
+  index = GroupIndex(own)
+  for row in @tables.all() {
+    (table, submission) = (row.key(), row.value())
+    if table == id or submission.officer_signature is none { continue }
+    index.expose(edit exposures, @groups_of(table).value)
+  }
+
+  exposures
+}
+
+pub fn State.giveaways(self, id: Str) -> List<Cell> {
+  own = @groups_of(id)
+  exposures = @exposures(id, copy own)
+  groups.giveaways(own.value, exposures)
 }
 
 fn State.groups_of(self, id: Str) -> Frozen<List<Group>> {

@@ -1,0 +1,13 @@
+// What the releases have told a reader about one of a table's counts.
+
+// A count is public if it has students, and some release shows a count of exactly those. It's
+// telling if it isn't public and, when shown, gives something away beside a count of some release.
+pub type Exposure = unexposed | telling | public
+
+// Showing a telling count leaks something. Hiding a public one conceals nothing, and tells a reader
+// one of the table's hidden counts.
+pub table is_giveaway(exposure: Exposure, is_shown: Bool) -> Bool {
+  :telling | true  => true
+  :public  | false => true
+  _        | _     => false
+}
