@@ -224,12 +224,12 @@ fn submit(analyst: TestClient, request: Str, dataset: Str, filters: [Filter]) ->
   analyst.post("/requests/{request}/tables", body.finish())
 }
 
-const protected_census = `{"columns":["junior","senior"],"rows":[`
+const census_sheet = `{"columns":["junior","senior"],"rows":[`
   + `{"label":"Art","counts":[null,null],"total":14},`
   + `{"label":"Law","counts":[null,null],"total":26},`
   + `{"label":"Math","counts":[35,25],"total":60}],"column_totals":[63,37],"total":100}`
 
-test "an analyst's table is protected, and only the office sees it" with scenarios {
+test "an analyst's table has its cells hidden, and only the office sees it" with scenarios {
   with_cast(cast => {
     request = ask(cast.ann)
     for member in [cast.ann, cast.steward, cast.officer] {
@@ -239,7 +239,7 @@ test "an analyst's table is protected, and only the office sees it" with scenari
     id = submit(cast.analyst, request, cast.dataset, everyone).text_at("id")
     expect cast.ann.get("/requests/{request}").text_at("status") == "in_review"
     for member in [cast.analyst, cast.steward, cast.officer] {
-      expect member.get("/tables/{id}").json_at("sheet") == protected_census
+      expect member.get("/tables/{id}").json_at("sheet") == census_sheet
     }
 
     expect cast.ann.get("/tables/{id}").status() == 403
@@ -255,7 +255,7 @@ test "each table is counted from the dataset that it names" with scenarios {
     for (dataset, major) in [(cast.dataset, "Math"), (renamed, "Music")] {
       submitted = submit(cast.analyst, ask(cast.ann), dataset, everyone)
       expect submitted.text_at("dataset") == dataset
-      expect submitted.json_at("sheet") == protected_census.replace("Math", major)
+      expect submitted.json_at("sheet") == census_sheet.replace("Math", major)
     }
   })
 }
@@ -393,7 +393,7 @@ test "a steward who has lost a table can't see it by repeating a write" with sce
     table = cast.open_case(everyone).table
     (steward, is_signing) = (cast.steward.with_header("idempotency-key", "k"), each(true, false))
     first = if is_signing { sign_as_steward(steward, table) } else { reject(steward, table) }
-    expect first.json_at("sheet") == protected_census
+    expect first.json_at("sheet") == census_sheet
 
     if each(true, false) {
       expect hand_over(log_in("root"), cast.dataset, to: hire("sam", "steward")).status() == 200
@@ -570,7 +570,7 @@ test "a review lists each hidden count that's public" with scenarios {
   with_cast(cast => {
     _ = cast.release(cast.draft(the_juniors()))
     review = cast.draft(by_year())
-    expect review.json_at("sheet") == protected_census
+    expect review.json_at("sheet") == census_sheet
     expect review.json_at("giveaways")
       == `[{"row":"Art","column":"junior"},{"row":"Art","column":null},`
         + `{"row":"Law","column":"junior"}]`
@@ -789,7 +789,7 @@ test "only the requester collects a table, and only after both signatures" with 
     expect sign_as_steward(cast.steward, table).status() == 200
     expect collect(cast.ann, request).text_at("error") == "not_released"
     expect sign_as_officer(cast.officer, table).status() == 200
-    expect collect(cast.ann, request).json_at("sheet") == protected_census
+    expect collect(cast.ann, request).json_at("sheet") == census_sheet
     expect collect(sign_up("bo"), request).status() == 404
     expect collect(cast.analyst, request).status() == 403
   })
@@ -805,7 +805,7 @@ test "the requester gets the table that was signed, and nothing of its review" w
     expect sign_as_officer(cast.officer, second, [earlier]).status() == 200
 
     collected = collect(cast.ann, request)
-    expect collected.json_at("sheet") == protected_census
+    expect collected.json_at("sheet") == census_sheet
     for secret in [earlier, "differs_by", "singled out", "singles out"] {
       expect not collected.contains(secret)
     }

@@ -222,8 +222,8 @@ fn cells_to_hide(tab: CrossTab) -> List<List<Bool>> {
   hidden
 }
 
-pub fn protect(tab: CrossTab) -> Sheet {
-  // Every table can be protected.
+pub fn suppress(tab: CrossTab) -> Sheet {
+  // No table is too hard.
   claim never panics
   claim terminates
 

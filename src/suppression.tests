@@ -14,7 +14,7 @@ fn tab_of(counts: [List<Int>]) -> CrossTab {
 
 // The released table, with an x for each hidden cell and a slash between rows.
 fn shown(counts: [List<Int>]) -> Text {
-  lines = protect(tab_of(counts)).cells
+  lines = suppress(tab_of(counts)).cells
   lines.map(line => line.map(cell => cell.map(n => "{n}") else "x").join(" ")).join(" / ")
 }
 
@@ -111,7 +111,7 @@ test "no hidden cell can be worked out, or even shown to be small" (
 ) {
   tab = tab_of(List.filled_by(height, r => List.filled_by<Int>(width, c => drawn[4 * r + c])))
   if tab.rows.is_empty() { return }
-  sheet = protect(tab)
+  sheet = suppress(tab)
   possible = possible_tables(tab, sheet)
   expect possible.has(tab.counts)
   for r, line in tab.counts {

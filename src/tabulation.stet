@@ -1,4 +1,4 @@
-// Builds a protected table from a dataset's records and an analyst's definition.
+// Builds a table, with its cells hidden, from a dataset's records and an analyst's definition.
 import error
 import json { Json }
 import ./cross_tab { Placement, adds_up, belongs, is_ascending }
@@ -112,7 +112,7 @@ fn place(records: Records, definition: Definition, students: [Student]) -> List<
   })
 }
 
-// Whether `built` is the protected table that this definition makes of these records.
+// Whether `built` is the table that this definition makes of these records.
 pub spec fn is_table_of(built: Built, records: Records, definition: Definition) -> Bool {
   opaque
   sheet = built.sheet
@@ -178,7 +178,7 @@ fn build(records: Records, definition: Definition, students: [Student]) -> Built
   tab = cross_tab.tally(placements)
     else fail error.new(422, "a table can have at most 10,000 cells", code: "too_many_cells")
 
-  sheet = suppression.protect(tab)
+  sheet = suppression.suppress(tab)
   spec truth = true_counts(records, definition, sheet)
   prove every r in 0..=tab.rows.size {
     every c in 0..=tab.columns.size { truth[r][c] == tab.counts[r][c] }
