@@ -1,0 +1,54 @@
+const corner = Step { row: 0, column: 0, leaves_row: true }
+
+// The cheapest cycle through the top left count, where each holds this many students. A zero can't
+// be stepped on.
+fn cycle_in(counts: [List<Int>], first: Step = corner) -> Cycle? {
+  cheapest_cycle(first, counts.size, counts[0].size, step => {
+    students = counts[step.row][step.column]
+    if students == 0 { none } else { Price { students } }
+  })
+}
+
+fn places(counts: [List<Int>]) -> Text? {
+  cycle_in(counts).map(cycle => cycle.steps.map(it => "{it.row}{it.column}").join(" "))
+}
+
+test "the cheapest cycle may be a rectangle, or longer" {
+  expect places([[1, 9, 2], [2, 9, 2], [9, 9, 9]]) == "02 12 10 00"
+  expect places([[1, 0, 2], [2, 2, 9], [0, 2, 2]]) == "02 22 21 11 10 00"
+}
+
+test "a count isn't its own way back" { expect places([[1, 1], [1, 0]]) is none }
+
+test "one dearer kind of loss outweighs any number of the next" {
+  expect Price { last_resorts: 1 } > Price { tight_spots: 999 }
+    and Price { tight_spots: 1 } > Price { totals: 999 }
+    and Price { totals: 1 } > Price { cells: 999 }
+    and Price { cells: 1 } > Price { students: 999 }
+}
+
+type Count = Int where 0 <= it <= 6
+
+test "the price is the least of any set of counts that makes a cycle" (
+  drawn: [Count; 12],
+  leaves_row: Bool,
+) {
+  counts = List.filled_by(3, r => List.filled_by<Int>(4, c => drawn[4 * r + c]))
+  var least: Int? = none
+  for set in 0..1 << 11 {
+    others = List.filled_by(11, at => at + 1).filter(at => (set >> (at - 1)) & 1 == 1)
+    chosen = others + [0]
+    is_closed = every line in 0..4 {
+      chosen.count(at => at / 4 == line) % 2 == 0 and chosen.count(at => at % 4 == line) % 2 == 0
+    }
+
+    price = others.sum(at => Int(drawn[at]))
+    if is_closed and others.all(at => drawn[at] > 0) { least = min(least else price, price) }
+  }
+
+  found = cycle_in(counts, Step { ..corner, leaves_row })
+  expect found?.price.students == least
+  if found is some(cycle) {
+    expect cycle.steps.sum(it => counts[it.row][it.column]) == cycle.price.students + counts[0][0]
+  }
+}
