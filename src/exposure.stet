@@ -11,3 +11,8 @@ pub table is_giveaway(exposure: Exposure, is_shown: Bool) -> Bool {
   :public  | false => true
   _        | _     => false
 }
+
+// A table's exposures come row by row, like its groups. `width` leaves out the column of totals.
+pub fn exposure_at(exposures: [Exposure], width: Size, row: Size, column: Size) -> Exposure {
+  exposures[row * (width + 1) + column]
+}
