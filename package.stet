@@ -8,5 +8,5 @@ limits src/main.stet
   may edit ($DATA or data) including $MORE_DATA
   // The proofs about stored data leave out any change that calls this.
   nobody may use saved_state.Tx.skip_proof
-  // A requester or a reviewer is only ever sent what `tabulation.build` makes of the records.
+  // A requester or a reviewer is only ever sent what `tabulation.Tabulated` makes of the records.
   only src/tables may use src/state.State.records_of

@@ -77,6 +77,14 @@ pub fn groups_in(sheet: Sheet, students: [Placement], numbers: [Int]) -> List<Gr
   })
 }
 
+// Returns the same groups, for a sheet that hides other counts of their table.
+pub fn shown_as(groups: [Group], sheet: Sheet) -> List<Group> {
+  width = sheet.columns.size + 1
+  List.filled_by(groups.size, at => {
+    Group { ..groups[at], is_shown: sheet.cells[at / width][at % width] is not none }
+  })
+}
+
 // Whether a reader who has both counts learns a small one by subtracting, or is shown a hidden one.
 pub spec fn gives_away(a: Group, b: Group) -> Bool {
   opaque

@@ -546,6 +546,9 @@ fn counts_in(reply: Reply) -> Text {
   lines_of(reply).map(line => line.map(cell => cell.map(n => "{n}") else "x").join(" ")).join(" / ")
 }
 
+const all_juniors = "12 12 / 16 16 / 35 35 / 63 63"
+const protected_juniors = "x x / x x / 35 35 / 63 63"
+
 const junior_giveaways = `[{"row":"Art","column":"All"},{"row":"Art","column":null},`
   + `{"row":"Law","column":"All"},{"row":"Law","column":null}]`
 
@@ -557,7 +560,7 @@ test "a review lists each shown count that's telling, while the table is pending
 
     earlier = cast.release(first)
     table = review.text_at("id")
-    expect counts_in(review) == "12 12 / 16 16 / 35 35 / 63 63"
+    expect counts_in(review) == all_juniors and review.json_at("protect") == "false"
     expect cast.officer.get("/tables/{table}").json_at("giveaways") == junior_giveaways
     expect sign_as_steward(cast.steward, table).json_at("giveaways") == junior_giveaways
 
@@ -574,6 +577,120 @@ test "a review lists each hidden count that's public" with scenarios {
     expect review.json_at("giveaways")
       == `[{"row":"Art","column":"junior"},{"row":"Art","column":null},`
         + `{"row":"Law","column":"junior"}]`
+  })
+}
+
+fn Cast.protect(self, take body: json.Writer) -> Reply { @draft(body.put("protect", true)) }
+
+fn is_clear(review: Reply) -> Bool {
+  review.json_at("giveaways") == "[]" and review.json_at("near_releases") == "[]"
+}
+
+test "only the review says that a table is protected" with scenarios {
+  with_cast(cast => {
+    expect cast.draft(by_year().put("protect", "yes")).status() == 400
+    review = cast.protect(by_year())
+    expect review.json_at("sheet") == census_sheet and review.json_at("protect") == "true"
+    expect is_clear(review)
+
+    table = cast.release(review)
+    expect cast.officer.get("/tables/{table}").json_at("protect") == "true"
+    collected = collect(cast.ann, review.text_at("request"))
+    expect json.parse(collected.body).root().entries().map(it => "{it.name}")
+      == ["dataset", "definition", "released_at", "sheet"]
+    expect not collected.body.contains("protect") and not collected.body.contains("giveaways")
+  })
+}
+
+test "a protected table hides its telling counts" with scenarios {
+  with_cast(cast => {
+    _ = cast.release(cast.draft(by_year()))
+    review = cast.protect(the_juniors())
+    expect counts_in(review) == protected_juniors and is_clear(review)
+
+    table = review.text_at("id")
+    expect sign_as_steward(cast.steward, table).status() == 200
+    expect cast.officer.post("/tables/{table}/officer-signature", `{}`).status() == 200
+    expect counts_in(collect(cast.ann, review.text_at("request"))) == protected_juniors
+  })
+}
+
+test "a protected table shows the counts that an accepted release made public" with scenarios {
+  with_cast(cast => {
+    first = cast.release(cast.draft(by_year()))
+    second = cast.release(cast.draft(the_juniors()), [first])
+    review = cast.protect(the_juniors())
+    expect counts_in(review) == all_juniors and review.json_at("giveaways") == "[]"
+    expect near_ids(review) == [first, second]
+    _ = cast.release(review, [first, second])
+  })
+}
+
+test "a protected table takes its covers from the counts that aren't public" with scenarios {
+  with_cast(cast => {
+    _ = cast.release(cast.draft(the_juniors()))
+    review = cast.protect(by_year())
+    expect counts_in(review) == "12 x x / 16 x x / 35 25 60 / 63 37 100" and is_clear(review)
+  })
+}
+
+// The same cast, with a dataset of 150 students by major, less those who have left.
+fn Cast.in_term(self, left_art: Int, left_nursing: Int) -> Cast {
+  var students = List<Student>()
+  for at, (major, count) in [
+    ("Art", 20 - left_art),
+    ("Law", 30),
+    ("Math", 40),
+    ("Nursing", 60 - left_nursing),
+  ] {
+    for n in 0..count {
+      students.push(Student { number: 100 * at + n, values: [major] })
+    }
+  }
+
+  Cast {
+    ..self,
+    dataset: @steward.post("/datasets", dataset_of(["major"], students)).text_at("id"),
+  }
+}
+
+test "a row that has changed is hidden in place of a smaller one that's public" with scenarios {
+  with_cast(cast => {
+    _ = cast.release(cast.in_term(0, 0).draft(by_major()))
+    expect counts_in(cast.in_term(2, 10).protect(by_major()))
+      == "x x / 30 30 / 40 40 / x x / 138 138"
+  })
+}
+
+test "the grand total may be hidden, and a near release still has to be accepted" with scenarios {
+  with_cast(cast => {
+    fall = cast.release(cast.in_term(0, 0).draft(by_major()))
+    review = cast.in_term(2, 0).protect(by_major())
+    expect counts_in(review) == "x x / 30 30 / 40 40 / 60 60 / x x"
+    expect review.json_at("giveaways") == "[]"
+    expect review.json_at("near_releases")
+      == json.encode([NearRelease { table: fall, differs_by: 2 }])
+
+    table = review.text_at("id")
+    expect sign_as_steward(cast.steward, table).status() == 200
+    refused = cast.officer.post("/tables/{table}/officer-signature", `{}`)
+    expect refused.status() == 409 and refused.text_at("error") == "near_release"
+    expect sign_as_officer(cast.officer, table, [fall]).text_at("status") == "released"
+  })
+}
+
+test "a table is protected against a release that goes out while it's being built" with scenarios {
+  with_cast(cast => {
+    (earlier, request) = (cast.signed_case(everyone).table, ask(cast.ann))
+    body = the_juniors().put("dataset", cast.dataset).put("protect", true).finish()
+    replies = simulate(only: [], () => tasks.map_index(2, i => {
+      if i == 0 { return cast.analyst.post("/requests/{request}/tables", body) }
+      sign_as_officer(cast.officer, earlier)
+    }))
+
+    // Whichever was saved first, the review of a new protected table has no telling count.
+    expect replies[1].status() == 200 and is_clear(replies[0])
+    expect [all_juniors, protected_juniors].has(counts_in(replies[0]))
   })
 }
 
@@ -1126,6 +1243,9 @@ fn set_up_customer(name: Str) -> Customer {
   released = submit(analyst, ask(requester), dataset, filters + juniors).text_at("id")
   _ = sign_as_steward(steward, released)
   _ = sign_as_officer(officer, released)
+  protected = by_year().put("dataset", dataset).put("filters", filters).put("protect", true)
+  reply = analyst.post("/requests/{ask(requester)}/tables", protected.finish())
+  _ = sign_as_steward(steward, reply.text_at("id"))
   Customer {
     people: [requester],
     staff: [admin, analyst, steward, officer],

@@ -45,6 +45,7 @@ pub data TableReview is Json {
   request: Text,
   dataset: Text,
   definition: Definition,
+  protect: Bool,
   analyst: Text,
   submitted_at: Moment,
   status: TableStatus,
@@ -66,6 +67,7 @@ pub fn review_of(state: State, id: Str, submission: Submission) -> TableReview {
     request: submission.request,
     dataset: submission.dataset,
     definition: submission.definition,
+    protect: submission.is_protected(),
     analyst: submission.analyst,
     submitted_at: submission.submitted_at,
     status: submission.status(),

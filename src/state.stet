@@ -129,13 +129,14 @@ pub fn State.near_releases(self, id: Str, students: Population) -> List<NearRele
   near
 }
 
-// Returns what the releases, other than table `id`, tell of each of these groups.
-pub fn State.exposures(self, id: Str, take own: Frozen<List<Group>>) -> List<Exposure> {
+// Returns what the releases, other than table `id`, tell of each of these groups. A draft has no
+// id.
+pub fn State.exposures(self, id: Text?, take own: Frozen<List<Group>>) -> List<Exposure> {
   var exposures = List.filled(own.size, Exposure.unexposed)
   index = GroupIndex(own)
   for row in @tables.all() {
     (table, submission) = (row.key(), row.value())
-    if table == id or submission.officer_signature is none { continue }
+    if id == table or submission.officer_signature is none { continue }
     index.expose(edit exposures, @groups_of(table).value)
   }
 

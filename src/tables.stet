@@ -18,12 +18,26 @@ pub fn add_routes(edit router: http.Router<Text>) {
   router.read("GET /tables/:id", show)
 }
 
-data NewTable is Json { dataset: Text, rows: Label, columns: Label?, filters: Filters = [] }
+data NewTable is Json {
+  dataset: Text,
+  rows: Label,
+  columns: Label?,
+  filters: Filters = [],
+  protect: Bool = false,
+}
 
 type Draft = built(Tabulated) | refused(error.Error)
 
-fn draft_of(records: Frozen<Records>, definition: Definition) -> Draft {
-  Draft.built(Tabulated(records, definition)) catch refusal { :refused(refusal) }
+fn draft_of(state: State, records: Frozen<Records>, new: NewTable) -> Draft {
+  definition = Definition { rows: new.rows, columns: new.columns, filters: new.filters }
+  table = Tabulated(records, definition) catch refusal { return :refused(refusal) }
+  :built(if new.protect { protected(state, table) } else { table })
+}
+
+// Protects a table against this state's releases, unless it already is.
+fn protected(state: State, table: Tabulated) -> Tabulated {
+  exposures = state.exposures(none, table.groups)
+  if table.built.exposures == exposures { table } else { table.protected(exposures) }
 }
 
 fn submit(caller: SignedIn<Text>, request: Request, id: Str, new: NewTable) -> Response {
@@ -33,8 +47,7 @@ fn submit(caller: SignedIn<Text>, request: Request, id: Str, new: NewTable) -> R
   records = saved.records_of(new.dataset)
     else fail error.bad_request("there's no such dataset", code: "unknown_dataset")
 
-  definition = Definition { rows: new.rows, columns: new.columns, filters: new.filters }
-  draft = request.compute(() => draft_of(records, definition))
+  draft = request.compute(() => draft_of(saved, records, new))
   database.write(request, caller, (state, tx) => {
     inquiry = access.inquiry_to_answer(state, access.viewer_for(state, tx.user_id), id)
     inquiry.check_open()
@@ -42,7 +55,8 @@ fn submit(caller: SignedIn<Text>, request: Request, id: Str, new: NewTable) -> R
     // This refusal tells of the records, so it comes last, for a draft that would otherwise be
     // saved.
     table = match draft {
-      :built(built) => built
+      // Another table may have been released meanwhile.
+      :built(built) => if new.protect { protected(state, built) } else { built }
       :refused(refusal) => fail refusal
     }
 

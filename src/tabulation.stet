@@ -1,9 +1,10 @@
 // Builds a table, with its cells hidden, from a dataset's records and an analyst's definition.
 import error
 import json { Json }
-import ./cross_tab { Placement, adds_up, belongs, is_ascending }
+import ./cross_tab { CrossTab, Placement, adds_up, belongs, is_ascending }
 import ./disclosure { conceals }
-import ./groups { Group, groups_in }
+import ./exposure { Exposure }
+import ./groups { Group, groups_in, shown_as }
 import ./population { Population }
 import ./records { Label, Records, Student }
 import ./suppression { Sheet, smallest_group }
@@ -16,7 +17,8 @@ pub type Filters = List<Filter> where it.size <= 100, "can't be more than 100"
 // Names the attributes along a table's sides. With no `columns`, it has one column of everyone.
 pub data Definition is Json { rows: Label, columns: Label? = none, filters: Filters = [] }
 
-pub data Built { sheet: Sheet, population: Population }
+// A protected table keeps the exposures that its counts had as it was submitted.
+pub data Built { sheet: Sheet, population: Population, exposures: List<Exposure>? = none }
 
 // What a Definition means, for the claims below.
 spec fn value_of(records: Records, student: Student, attribute: Str) -> Str {
@@ -164,10 +166,7 @@ pub spec fn is_table_of(built: Built, records: Records, definition: Definition) 
     and has_own_population
 }
 
-fn build(records: Records, definition: Definition, students: [Student]) -> Built {
-  proved require students == counted(records, definition)
-  claim if succeeds { is_table_of(result, records, definition) }
-
+fn count(records: Records, definition: Definition, students: [Student]) -> CrossTab {
   placements = place(records, definition, students)
 
   // With every count hidden, the labels alone would still describe these few students.
@@ -175,18 +174,8 @@ fn build(records: Records, definition: Definition, students: [Student]) -> Built
     fail error.new(422, "a table has to count at least 5 students", code: "too_few_students")
   }
 
-  tab = cross_tab.tally(placements)
+  cross_tab.tally(placements)
     else fail error.new(422, "a table can have at most 10,000 cells", code: "too_many_cells")
-
-  sheet = suppression.suppress(tab)
-  spec truth = true_counts(records, definition, sheet)
-  prove every r in 0..=tab.rows.size {
-    every c in 0..=tab.columns.size { truth[r][c] == tab.counts[r][c] }
-  }
-
-  prove every r in 0..=tab.rows.size { truth[r] == tab.counts[r] }
-  prove truth == tab.counts
-  Built { sheet, population: Population(students.map(it => it.number)) }
 }
 
 // Whether `groups` has each of the sheet's cells and totals, row by row, with just its students.
@@ -234,13 +223,23 @@ pub type Tabulated {
   pub readonly definition: Definition,
   pub readonly built: Frozen<Built>,
   pub readonly groups: Frozen<List<Group>>,
+  tab: Frozen<CrossTab>,
 }
   claim is_table_of(@built, @records, @definition)
   claim are_groups_of(@groups.value, @built.sheet, @records, @definition)
 
 pub fn Tabulated.new(take records: Frozen<Records>, take definition: Definition) -> Tabulated {
   students = selected(records, definition.filters)
-  built = Frozen.of(build(records, definition, students))
+  tab = Frozen.of(count(records, definition, students))
+  population = Population(students.map(it => it.number))
+  built = Frozen.of(Built { sheet: suppression.suppress(tab), population })
   groups = Frozen.of(group(built.sheet, records, definition, students))
-  Tabulated { records, definition, built, groups }
+  Tabulated { records, definition, built, groups, tab }
+}
+
+// Returns the same table, with its cells hidden against what the releases tell of them.
+pub fn Tabulated.protected(self, take exposures: List<Exposure>) -> Tabulated {
+  sheet = suppression.protect(@tab, exposures)
+  groups = Frozen.of(shown_as(@groups.value, sheet))
+  Tabulated { ..self, built: Frozen.of(Built { ..@built.value, sheet, exposures }), groups }
 }
