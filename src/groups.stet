@@ -249,3 +249,13 @@ pub fn giveaways(groups: [Group], exposures: [Exposure]) -> List<Cell> {
 
   cells
 }
+
+// Whether a protected table has a giveaway that it didn't have on submission, when its only ones
+// were public counts that had to be hidden.
+pub fn has_new_giveaway(groups: [Group], on_submission: [Exposure], now: [Exposure]) -> Bool {
+  require on_submission.size == groups.size, now.size == groups.size
+
+  any at, group in groups {
+    is_giveaway(now[at], group.is_shown) and (group.is_shown or on_submission[at] is not :public)
+  }
+}

@@ -694,6 +694,92 @@ test "a table is protected against a release that goes out while it's being buil
   })
 }
 
+fn is_outdated(reply: Reply) -> Bool {
+  reply.status() == 409 and reply.text_at("error") == "protection_outdated"
+}
+
+test "a protected table that a later release makes telling has to be submitted again"
+    with scenarios {
+  with_cast(cast => {
+    review = cast.protect(the_juniors())
+    (request, table) = (review.text_at("request"), review.text_at("id"))
+    expect counts_in(review) == all_juniors and sign_as_steward(cast.steward, table).status() == 200
+    later = cast.release(cast.draft(by_year()))
+    kill()
+    start([])
+
+    stale = cast.officer.get("/tables/{table}")
+    expect counts_in(stale) == all_juniors and stale.json_at("giveaways") == junior_giveaways
+    expect is_outdated(cast.officer.post("/tables/{table}/officer-signature", `{}`))
+    expect is_outdated(sign_as_officer(cast.officer, table, [later]))
+    expect cast.officer.get("/tables/{table}").body == stale.body
+    expect stale.text_at("status") == "awaiting_officer"
+
+    expect reject(cast.officer, table).status() == 200
+    body = the_juniors().put("dataset", cast.dataset).put("protect", true).finish()
+    again = cast.analyst.post("/requests/{request}/tables", body)
+    expect counts_in(again) == protected_juniors and is_clear(again)
+    _ = cast.release(again)
+  })
+}
+
+test "refusals for role and status come before the one for outdated protection" with scenarios {
+  with_cast(cast => {
+    table = cast.protect(the_juniors()).text_at("id")
+    _ = cast.release(cast.draft(by_year()))
+    expect sign_as_officer(cast.officer, table).text_at("error") == "wrong_status"
+    expect sign_as_steward(cast.steward, table).status() == 200
+    expect sign_as_officer(cast.analyst, table).text_at("error") == "wrong_role"
+    expect reject(cast.officer, table).status() == 200
+    expect sign_as_officer(cast.officer, table).text_at("error") == "wrong_status"
+  })
+}
+
+test "a protected table is outdated only while its new giveaways last" with scenarios {
+  with_cast(cast => {
+    (shown, first) =
+      (cast.protect(the_juniors()).text_at("id"), cast.release(cast.draft(by_year())))
+    hiding = cast.protect(the_juniors()).text_at("id")
+    for table in [shown, hiding] { expect sign_as_steward(cast.steward, table).status() == 200 }
+    expect is_outdated(sign_as_officer(cast.officer, shown, [first]))
+
+    // This makes the counts public, both where they're shown and where they're hidden.
+    second = cast.release(cast.draft(the_juniors()), [first])
+    expect is_outdated(sign_as_officer(cast.officer, hiding, [first, second]))
+    expect sign_as_officer(cast.officer, shown, [first, second]).status() == 200
+  })
+}
+
+test "a giveaway that a protected table had on submission doesn't outdate it" with scenarios {
+  with_cast(cast => {
+    // Every other count is public, so the table alone needs one of those to cover Art's.
+    first = cast.release(cast.draft(by_year()))
+    _ = cast.release(cast.draft(by_major().put("filters", juniors + [major("Law")])), [first])
+    review = cast.protect(the_juniors())
+    expect counts_in(review) == protected_juniors
+    expect review.json_at("giveaways")
+      == `[{"row":"Law","column":"All"},{"row":"Law","column":null}]`
+    _ = cast.release(review, near_ids(review))
+  })
+}
+
+test "when two officers sign at once, a protected table goes out only if it's first"
+    with scenarios {
+  with_cast(cast => {
+    (protected, plain) =
+      (cast.protect(the_juniors()).text_at("id"), cast.signed_case(everyone).table)
+    expect sign_as_steward(cast.steward, protected).status() == 200
+    pia = hire("pia", "privacy_officer")
+    replies = simulate(only: [], () => tasks.map_index(2, i => {
+      if i == 0 { return sign_as_officer(cast.officer, protected, [plain]) }
+      sign_as_officer(pia, plain, [protected])
+    }))
+
+    was_first = replies[1].int_at("officer_signature.accepted.size") == 1
+    expect if was_first { replies[0].status() == 200 } else { is_outdated(replies[0]) }
+  })
+}
+
 // Starts the server on data like that of a version which didn't save groups.
 fn main_without_groups() -> u8 {
   remove_groups() catch e { panic("{e}") }
@@ -725,7 +811,7 @@ test "tables that were saved without their groups are compared too" with scenari
 type Attribute = a | b | c
 type Bit = Int where 0 <= it <= 1
 type Headcount = Int where 0 <= it <= 8
-data Draft { rows: Attribute, columns: Attribute?, only: (Attribute, Bit)? }
+data Draft { rows: Attribute, columns: Attribute?, only: (Attribute, Bit)?, protect: Bool = false }
 
 data SentRow is Json { label: Text, counts: List<Int?>, total: Int? }
 
@@ -740,7 +826,7 @@ data SentSheet is Json {
 data Figure { cell: Cell, shown: Int?, students: Set<Int> }
 
 fn Draft.submit(self, cast: Cast, dataset: Str) -> Reply {
-  var body = json.object().put("dataset", dataset).put("rows", @rows.name)
+  var body = json.object().put("dataset", dataset).put("rows", @rows.name).put("protect", @protect)
   if @columns is some(columns) and columns != @rows { body = body.put("columns", columns.name) }
   if @only is some((attribute, bit)) {
     body = body.put("filters", [Filter { attribute: attribute.name, values: ["{bit}"] }])
@@ -849,19 +935,39 @@ fn near_ids(review: Reply) -> List<Text> {
   json.decode<List<NearRelease>>(review.json_at("near_releases")).map(it => it.table)
 }
 
-test "giveaways agree with a plain model" (headcounts: [Headcount; 8], drafts: [Draft; 4])
-    with scenarios {
+// The first two drafts are submitted together, and so are the last two. So the second of each pair
+// may be outdated by the time that it's signed.
+test "giveaways and outdated protection agree with a plain model" (
+  headcounts: [Headcount; 8],
+  drafts: [Draft; 4],
+) with scenarios {
   set_time_limit(5m)
   students = students_of(headcounts)
   with_cast(cast => {
     dataset = cast.steward.post("/datasets", dataset_of(["a", "b", "c"], students)).text_at("id")
     var released = List<Figure>()
-    for draft in drafts {
-      review = draft.submit(cast, dataset)
-      figures = draft.figures(students, review)
-      expect review.json_at("giveaways") == json.encode(giveaways_among(figures, released))
-      _ = cast.release(review, near_ids(review))
-      released += figures
+    for pair in drafts.chunks(2) {
+      (reviews, on_submission) = (pair.map(it => it.submit(cast, dataset)), copy released)
+      for at, draft in pair {
+        (table, figures) = (reviews[at].text_at("id"), draft.figures(students, reviews[at]))
+        (listed, now) =
+          (giveaways_among(figures, on_submission), giveaways_among(figures, released))
+        expect reviews[at].json_at("giveaways") == json.encode(listed)
+        expect figures.all(it => it.shown is none or it.shown == it.students.size)
+
+        signed = sign_as_steward(cast.steward, table)
+        expect signed.json_at("giveaways") == json.encode(now)
+        reply = sign_as_officer(cast.officer, table, near_ids(signed))
+        if draft.protect and not now.all(it => listed.has(it)) {
+          expect is_outdated(reply)
+          continue
+        }
+
+        expect reply.status() == 200
+        expect not draft.protect
+          or figures.all(it => it.shown is none or not it.is_telling(released))
+        released += figures
+      }
     }
   })
 }
@@ -1189,6 +1295,7 @@ test "records and hidden counts stay out of every reply, before and after a rele
         == 200
       expect sign_as_officer(officer, cast.signed_case(everyone).table).status() == 409
       _ = cast.open_case(everyone)
+      expect cast.protect(by_year()).status() == 201
 
       // An analyst can tell the worlds apart by how a draft is refused, and nobody else can.
       request = ask(ann)

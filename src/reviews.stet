@@ -37,7 +37,9 @@ fn sign_as_officer(
     viewer = access.viewer_for(state, tx.user_id)
     var submission = access.submission_to_sign(state, viewer, id, :sign_as_officer)
     near = state.near_releases(id, submission.built.population)
-    submission.sign_as_officer(Signature { by: tx.user_id, at: tx.now }, judgment, near)
+    is_outdated = state.is_outdated(id, submission)
+    signature = Signature { by: tx.user_id, at: tx.now }
+    submission.sign_as_officer(signature, judgment, near, is_outdated)
     state.tables.put(id, submission)
     state.set_status(submission.request, :released)
     http.json_of(200, review_of(state, id, submission))

@@ -149,6 +149,14 @@ pub fn State.giveaways(self, id: Str) -> List<Cell> {
   groups.giveaways(own.value, exposures)
 }
 
+// Whether table `id` is protected, and a later release has given it a new giveaway.
+pub fn State.is_outdated(self, id: Str, submission: Submission) -> Bool {
+  on_submission = submission.built.exposures else return false
+  own = @groups_of(id)
+  now = @exposures(id, copy own)
+  groups.has_new_giveaway(own.value, on_submission, now)
+}
+
 fn State.groups_of(self, id: Str) -> Frozen<List<Group>> {
   @groups.get(id) else panic("every table has its groups")
 }
@@ -304,6 +312,15 @@ pub State is saved_state.Stored {
 
     kept_near = tx.keeps_rule("the officer accepts every near release, with a reason", accepted)
     proved require kept_near
+
+    up_to_date = tables.all_changes(before.tables, (id, _, now) => {
+      now?.officer_signature is none
+        or (now is some(submission) and not after.is_outdated(id, submission))
+    })
+
+    kept_protection =
+      tx.keeps_rule("a protected table isn't released once it's outdated", up_to_date)
+    proved require kept_protection
 
     stays_final = inquiries.all_old_rows(before.inquiries, it => it.status is :open | :in_review)
     tx.guard_rule("a released or declined request stays so", stays_final)

@@ -256,6 +256,21 @@ test "the officer accepts every near release, with a reason" {
   expect broken_by_saving(state, "pat", released_by("pat", signed, [], "It's safe")) == rule
 }
 
+test "a protected table isn't released once it's outdated" {
+  rule = "a protected table isn't released once it's outdated"
+  protected = art_students(9).protected(List.filled(4, Exposure.unexposed)).built
+  signed = signed_by("sue", Submission { ..table_of(9), built: protected })
+  near = NearRelease { table: "earlier", differs_by: 4 }
+  for (size, broken) in [(13, some(rule)), (14, none), (9, none)] {
+    var state = office_with(signed)
+    earlier = Submission { ..table_of(size), request: "q" }
+    state.inquiries.put("q", Inquiry { ..inquiry_by("ann"), status: :released })
+    state.tables.put("earlier", released_by("pat", signed_by("sue", earlier)))
+    state.groups.put("earlier", art_students(size).groups)
+    expect broken_by_saving(state, "pat", released_by("pat", signed, [near], "It's safe")) == broken
+  }
+}
+
 test "a released or declined request stays so" {
   rule = "a released or declined request stays so"
   var declined = office()

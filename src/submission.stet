@@ -55,17 +55,26 @@ pub fn Submission.sign_as_steward(edit self, take signature: Signature) {
   @steward_signature = signature
 }
 
-// `near` has to be worked out in the same change, since another table may just have been released.
+// `near` and `is_outdated` have to be worked out in the same change, since another table may just
+// have been released.
 pub fn Submission.sign_as_officer(
   edit self,
   signature: Signature,
   judgment: Judgment,
   near: [NearRelease],
+  is_outdated: Bool,
 ) {
   // The officer has named each near release themselves.
   claim if succeeds { near.all(release => judgment.accepted.has(release.table)) }
 
   if @status() is not :awaiting_officer { fail @wrong_status() }
+  if is_outdated {
+    fail error.conflict(
+      "a release has gone out since the table was protected, so reject it and submit it again",
+      code: "protection_outdated",
+    )
+  }
+
   accepted = Set.of(judgment.accepted)
   if not near.all(release => accepted.has(release.table)) {
     fail error.conflict(
