@@ -12,6 +12,8 @@ pub data Price is Ordered {
   students: Int = 0,
 }
 
+pub const free = Price {}
+
 fn Price.plus(self, other: Price) -> Price {
   Price {
     last_resorts: @last_resorts + other.last_resorts,
@@ -48,18 +50,40 @@ data Way { price: Price, last: Step }
 // `steps` goes backward around the cycle, and ends with the one that it was sought for.
 pub data Cycle { steps: List<Step>, price: Price }
 
-// Returns the cheapest cycle that takes the step `first`, which is free, in a grid of this size.
-// `price_of` is none for a step that can't be taken. This is Dijkstra's algorithm, over the lines.
+// Returns a rectangle through `first` that costs nothing. There often is one where much is hidden,
+// and it's far quicker to find than by a search.
+fn free_rectangle(first: Step, rows: Size, columns: Size, price_of: fn(Step) -> Price?) -> Cycle? {
+  Step { row, column, leaves_row } = first
+  for r in 0..rows {
+    below = Step { row: r, column, leaves_row: not leaves_row }
+    if r == row or price_of(below) != free { continue }
+    for c in 0..columns {
+      beside = Step { row, column: c, leaves_row: not leaves_row }
+      opposite = Step { row: r, column: c, leaves_row }
+      if c == column or price_of(beside) != free or price_of(opposite) != free { continue }
+      (last, second) = if leaves_row { (beside, below) } else { (below, beside) }
+      return Cycle { steps: [last, opposite, second, first], price: free }
+    }
+  }
+
+  none
+}
+
+// Returns the cheapest cycle that takes the step `first`, in a grid of this size. That step is
+// free. `price_of` is none for a step that can't be taken. This is Dijkstra's algorithm, over the
+// lines.
 pub fn cheapest_cycle(
   first: Step,
   rows: Size,
   columns: Size,
   price_of: fn(Step) -> Price?,
 ) -> Cycle? {
+  if free_rectangle(first, rows, columns, price_of) is some(cycle) { return cycle }
+
   var ways = List.filled<Way?>(2 * max(rows, columns), none)
   var waiting = Heap<(Price, Size)>()
-  ways[first.to()] = Way { price: Price {}, last: first }
-  waiting.push((Price {}, first.to()), (a, b) => a < b)
+  ways[first.to()] = Way { price: free, last: first }
+  waiting.push((free, first.to()), (a, b) => a < b)
   while waiting.pop((a, b) => a < b) is some((so_far, line)) {
     if ways[first.from()] is some(best) and best.price <= so_far { break }
     if ways[line] is some(best) and best.price < so_far { continue }

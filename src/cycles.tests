@@ -1,11 +1,11 @@
 const corner = Step { row: 0, column: 0, leaves_row: true }
 
-// The cheapest cycle through the top left count, where each holds this many students. A zero can't
-// be stepped on.
+// The cheapest cycle through the top left count, where each costs this many students. A zero can't
+// be stepped on, and a six is free.
 fn cycle_in(counts: [List<Int>], first: Step = corner) -> Cycle? {
   cheapest_cycle(first, counts.size, counts[0].size, step => {
     students = counts[step.row][step.column]
-    if students == 0 { none } else { Price { students } }
+    if students == 0 { none } else { Price { students: students % 6 } }
   })
 }
 
@@ -14,8 +14,9 @@ fn places(counts: [List<Int>]) -> Text? {
 }
 
 test "the cheapest cycle may be a rectangle, or longer" {
-  expect places([[1, 9, 2], [2, 9, 2], [9, 9, 9]]) == "02 12 10 00"
-  expect places([[1, 0, 2], [2, 2, 9], [0, 2, 2]]) == "02 22 21 11 10 00"
+  expect places([[1, 5, 2], [2, 5, 2], [5, 5, 5]]) == "02 12 10 00"
+  expect places([[1, 0, 1], [1, 1, 5], [0, 1, 1]]) == "02 22 21 11 10 00"
+  expect places([[1, 1, 6], [1, 1, 1], [6, 1, 6]]) == "02 22 20 00"
 }
 
 test "a count isn't its own way back" { expect places([[1, 1], [1, 0]]) is none }
@@ -42,13 +43,14 @@ test "the price is the least of any set of counts that makes a cycle" (
       chosen.count(at => at / 4 == line) % 2 == 0 and chosen.count(at => at % 4 == line) % 2 == 0
     }
 
-    price = others.sum(at => Int(drawn[at]))
+    price = others.sum(at => drawn[at] % 6)
     if is_closed and others.all(at => drawn[at] > 0) { least = min(least else price, price) }
   }
 
   found = cycle_in(counts, Step { ..corner, leaves_row })
   expect found?.price.students == least
   if found is some(cycle) {
-    expect cycle.steps.sum(it => counts[it.row][it.column]) == cycle.price.students + counts[0][0]
+    expect cycle.steps.sum(it => counts[it.row][it.column] % 6)
+      == cycle.price.students + counts[0][0] % 6
   }
 }

@@ -175,26 +175,9 @@ fn GroupIndex.giveaway_with_one(self, other: Group) -> Giveaway? {
     }
   }
 
-  lowest = other.students.lowest()
-  prove every own in @groups.value {
-    if gives_away(own, other) {
-      any number in lowest { own.students.lowest().has(number) }
-    }
-  } by {
-    population.near_ones_share_a_lowest(own.students, other.students)
-  }
-
-  for done, number in lowest {
-    invariant every earlier in lowest[..done] {
-      if @by_number.get(earlier) is some(positions) {
-        every at in positions { not gives_away(@groups[at], other) }
-      }
-    }
-
-    for at in @by_number.get(number) else continue {
-      if telling_difference(@groups[at], other) is some(differs_by) {
-        return Giveaway { cell: @groups[at].cell, differs_by }
-      }
+  for at in @candidates(other) {
+    if telling_difference(@groups[at], other) is some(differs_by) {
+      return Giveaway { cell: @groups[at].cell, differs_by }
     }
   }
 

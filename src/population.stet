@@ -37,23 +37,25 @@ pub fn small_difference(a: Population, b: Population) -> Int? {
   claim if result is some(count) { count == difference(a, b) }
 
   (left, right) = (a.numbers, b.numbers)
-  var i = 0, j = 0, count = 0
-  while i < left.size or j < right.size {
+  var i = left.size, j = right.size, count = 0
+
+  // This starts from the highest numbers, since groups that get here already share a low one.
+  while i > 0 or j > 0 {
     invariant 0 <= i <= left.size and 0 <= j <= right.size and count < smallest_difference
     invariant count
-      == left[..i].count(it => not right.has(it)) + right[..j].count(it => not left.has(it))
-    invariant if i > 0 and j < right.size { left[i - 1] < right[j] }
-    invariant if j > 0 and i < left.size { right[j - 1] < left[i] }
+      == left[i..].count(it => not right.has(it)) + right[j..].count(it => not left.has(it))
+    invariant if i < left.size and j > 0 { right[j - 1] < left[i] }
+    invariant if j < right.size and i > 0 { left[i - 1] < right[j] }
 
-    if j == right.size or (i < left.size and left[i] < right[j]) {
-      i += 1
+    if j == 0 or (i > 0 and left[i - 1] > right[j - 1]) {
+      i -= 1
       count += 1
-    } else if i == left.size or right[j] < left[i] {
-      j += 1
+    } else if i == 0 or right[j - 1] > left[i - 1] {
+      j -= 1
       count += 1
     } else {
-      i += 1
-      j += 1
+      i -= 1
+      j -= 1
     }
 
     if count == smallest_difference { return none }

@@ -22,7 +22,7 @@ fn is_telling(tab: CrossTab, exposures: [Exposure], row: Size, column: Size) -> 
 }
 
 fn hiding_price(tab: CrossTab, marks: [List<Mark>], step: Step) -> Price {
-  if marks[step.row][step.column] is not :shown { return Price {} }
+  if marks[step.row][step.column] is not :shown { return free }
   students = tab.counts[step.row][step.column]
   is_total = step.row == tab.rows.size or step.column == tab.columns.size
   if is_total { Price { totals: 1, students } } else { Price { cells: 1, students } }
@@ -39,7 +39,7 @@ fn cycle_through(
   (height, width) = (tab.rows.size, tab.columns.size)
   up = Step { row, column, leaves_row: (row == height) == (column == width) }
   rising = try cheapest_cycle(up, height + 1, width + 1, price_of)
-  if not may_fall or rising.price == Price {} { return rising }
+  if not may_fall or rising.price == free { return rising }
   down = Step { ..up, leaves_row: not up.leaves_row }
   falling = cheapest_cycle(down, height + 1, width + 1, price_of) else return rising
   if falling.price < rising.price { falling } else { rising }
@@ -80,15 +80,17 @@ fn move_around(tab: CrossTab, edit guess: List<List<Int>>, steps: [Step], wanted
 }
 
 // Hides enough that, for all that the table alone says, this count may hold another number than it
-// does, and 5 or more. `guess` is a table in which it does.
+// does, and 5 or more. `guess` starts as the true counts, becomes a table in which it does, and is
+// then put back, since a copy for each count would be slow.
 fn conceal(
   tab: CrossTab,
   exposures: [Exposure],
   edit marks: List<List<Mark>>,
+  edit guess: List<List<Int>>,
   row: Size,
   column: Size,
 ) {
-  var guess = copy tab.counts
+  var moved = List<Step>()
   while marks[row][column] is not :concealed {
     shortfall = max(smallest_group - guess[row][column], 1)
     may_fall = tab.counts[row][column] >= smallest_group
@@ -97,6 +99,7 @@ fn conceal(
     }) else panic("a count can always rise along with its totals")
 
     move_around(tab, edit guess, cycle.steps, shortfall)
+    moved.extend(cycle.steps)
     for step in cycle.steps {
       (count, guessed) = (tab.counts[step.row][step.column], guess[step.row][step.column])
 
@@ -109,12 +112,19 @@ fn conceal(
       }
     }
   }
+
+  for step in moved {
+    guess[step.row][step.column] = tab.counts[step.row][step.column]
+  }
 }
 
 fn conceal_all(tab: CrossTab, exposures: [Exposure], edit marks: List<List<Mark>>) {
+  var guess = copy tab.counts
   for row in 0..tab.rows.size + 1 {
     for column in 0..tab.columns.size + 1 {
-      if marks[row][column] is :hidden { conceal(tab, exposures, edit marks, row, column) }
+      if marks[row][column] is :hidden {
+        conceal(tab, exposures, edit marks, edit guess, row, column)
+      }
     }
   }
 }

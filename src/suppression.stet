@@ -8,7 +8,7 @@ part suppression_proof, protection
 
 import server/store
 import ./cross_tab { CrossTab, adds_up, column_sum, is_grid, totals_are_largest }
-import ./cycles { Cycle, Price, Step, cheapest_cycle }
+import ./cycles { Cycle, Price, Step, cheapest_cycle, free }
 import ./disclosure { Guess, conceals, is_concealed, is_possible }
 import ./exposure { Exposure, exposure_at }
 
