@@ -28,12 +28,18 @@ fn Price.plus(self, other: Price) -> Price {
 pub data Step { row: Size, column: Size, leaves_row: Bool }
 
 // Rows and columns are both lines. Rows have the even numbers, and columns the odd ones.
-fn Step.from(self) -> Int {
+pub fn Step.from(self) -> Int {
   if @leaves_row { 2 * @row } else { 2 * @column + 1 }
 }
 
-fn Step.to(self) -> Int {
+pub fn Step.to(self) -> Int {
   if @leaves_row { 2 * @column + 1 } else { 2 * @row }
+}
+
+pub fn Step.is_at(self, row: Int, column: Int) -> Bool { @row == row and @column == column }
+
+pub spec fn Step.is_within(self, rows: Int, columns: Int) -> Bool {
+  @row < rows and @column < columns
 }
 
 fn step_from(line: Size, across: Size) -> Step {
@@ -50,9 +56,35 @@ data Way { price: Price, last: Step }
 // `steps` goes backward around the cycle, and ends with the one that it was sought for.
 pub data Cycle { steps: List<Step>, price: Price }
 
+// Each step starts where the one after it ends, and no count comes twice.
+pub spec fn is_path(steps: [Step], rows: Int, columns: Int) -> Bool {
+  steps.size > 0
+    and (every it in steps { it.is_within(rows, columns) })
+    and (every i in 1..steps.size { steps[i - 1].from() == steps[i].to() })
+    and every j in 0..steps.size {
+      every i in 0..j { not steps[i].is_at(steps[j].row, steps[j].column) }
+    }
+}
+
+pub spec fn is_cycle(steps: [Step], rows: Int, columns: Int) -> Bool {
+  is_path(steps, rows, columns) and steps[steps.size - 1].from() == steps[0].to()
+}
+
+// The lines that a search has reached.
+pub spec data Reach { lines: List<Bool> }
+
+pub spec fn Reach.has(self, line: Int) -> Bool { @lines.get(line) == some(true) }
+
 // Returns a rectangle through `first` that costs nothing. There often is one where much is hidden,
 // and it's far quicker to find than by a search.
 fn free_rectangle(first: Step, rows: Size, columns: Size, price_of: fn(Step) -> Price?) -> Cycle? {
+  proved require first.is_within(rows, columns)
+  claim if result is some(cycle) {
+    is_cycle(cycle.steps, rows, columns)
+      and cycle.steps[cycle.steps.size - 1] == first
+      and every it in cycle.steps { it == first or price_of(it) is not none }
+  }
+
   Step { row, column, leaves_row } = first
   for r in 0..rows {
     below = Step { row: r, column, leaves_row: not leaves_row }
@@ -78,31 +110,123 @@ pub fn cheapest_cycle(
   columns: Size,
   price_of: fn(Step) -> Price?,
 ) -> Cycle? {
+  proved require first.is_within(rows, columns)
+  claim if result is some(cycle) {
+    is_cycle(cycle.steps, rows, columns)
+      and cycle.steps[cycle.steps.size - 1] == first
+      and every it in cycle.steps { it == first or price_of(it) is not none }
+  }
+
+  // If there's none, the lines fall into two sets, and only `first` leads from one to the other.
+  claim if result is none {
+    any reach: Reach {
+      reach.has(first.to()) and not reach.has(first.from()) and every step: Step {
+        if step.is_within(rows, columns)
+            and not step.is_at(first.row, first.column)
+            and price_of(step) is not none
+            and reach.has(step.from()) {
+          reach.has(step.to())
+        }
+      }
+    }
+  }
+
   if free_rectangle(first, rows, columns, price_of) is some(cycle) { return cycle }
+  ways = ways_after(first, rows, columns, price_of)
+  spec reach = Reach { lines: ways.map(it => it is not none) }
+  prove every line in 0..ways.size { reach.has(line) == (ways[line] is not none) }
+  closing = try ways[first.from()]
+  var steps: List<Step> = [closing.last], step = closing.last
+  while step != first {
+    invariant is_path(steps, rows, columns) and steps[steps.size - 1] == step
+    invariant steps[0].to() == first.from()
+    invariant every it in steps { it == first or price_of(it) is not none }
+
+    step = ways[step.from()]?.last else panic("a step starts from a line that was reached")
+    if steps.any(it => it.is_at(step.row, step.column)) { panic("a cheapest way has no loop") }
+    steps.push(step)
+  }
+
+  Cycle { steps, price: closing.price }
+}
+
+// Whether each line's way ends with a step into it that can be taken.
+spec fn are_ways(
+  ways: [Way?],
+  first: Step,
+  rows: Int,
+  columns: Int,
+  price_of: fn(Step) -> Price?,
+) -> Bool {
+  ways.size == 2 * max(rows, columns) and ways[first.to()] is not none and every line, way in ways {
+    if way is some(it) {
+      it.last.to() == line
+        and it.last.is_within(rows, columns)
+        and (it.last == first or price_of(it.last) is not none)
+    }
+  }
+}
+
+// Whether there's a way to the end of this step, unless it can't be taken.
+spec fn is_tried(ways: [Way?], first: Step, step: Step, price_of: fn(Step) -> Price?) -> Bool {
+  step.is_at(first.row, first.column)
+    or price_of(step) is none
+    or ways.get(step.to()) is some(some(_))
+}
+
+// Finds the cheapest way to each line from the end of `first`, until it has the one back to its
+// start. This is Dijkstra's algorithm.
+fn ways_after(first: Step, rows: Size, columns: Size, price_of: fn(Step) -> Price?) -> List<Way?> {
+  proved require first.is_within(rows, columns)
+  claim are_ways(result, first, rows, columns, price_of)
+  claim result[first.from()] is not none or every step: Step {
+    if step.is_within(rows, columns) and result[step.from()] is not none {
+      is_tried(result, first, step, price_of)
+    }
+  }
 
   var ways = List.filled<Way?>(2 * max(rows, columns), none)
-  var waiting = Heap<(Price, Size)>()
+  var is_done = List.filled(ways.size, false), waiting = Heap<(Price, Size)>()
   ways[first.to()] = Way { price: free, last: first }
   waiting.push((free, first.to()), (a, b) => a < b)
-  while waiting.pop((a, b) => a < b) is some((so_far, line)) {
+  while not waiting.is_empty() {
+    invariant are_ways(ways, first, rows, columns, price_of) and is_done.size == ways.size
+    invariant every it in waiting.items() { it.1 < ways.size and ways[it.1] is not none }
+    invariant every at, way in ways {
+      way is none or is_done[at] or any it in waiting.items() { it.1 == at }
+    }
+
+    invariant every it: Step {
+      if it.is_within(rows, columns) and is_done[it.from()] { is_tried(ways, first, it, price_of) }
+    }
+
+    (so_far, line) = waiting.pop((a, b) => a < b) else panic("it isn't empty")
     if ways[first.from()] is some(best) and best.price <= so_far { break }
-    if ways[line] is some(best) and best.price < so_far { continue }
+    if is_done[line] { continue }
     for across in 0..(if line % 2 == 0 { columns } else { rows }) {
+      invariant are_ways(ways, first, rows, columns, price_of)
+      invariant every it in waiting.items() { it.1 < ways.size and ways[it.1] is not none }
+      invariant every at, way in ways {
+        way is none or is_done[at] or at == line or any it in waiting.items() { it.1 == at }
+      }
+
+      invariant every it: Step {
+        if it.is_within(rows, columns)
+            and (is_done[it.from()] or (it.from() == line and it.to() / 2 < across)) {
+          is_tried(ways, first, it, price_of)
+        }
+      }
+
       step = step_from(line, across)
-      if step.row == first.row and step.column == first.column { continue }
+      if step.is_at(first.row, first.column) { continue }
       price = so_far.plus(price_of(step) else continue)
       if ways[step.to()] is some(best) and best.price <= price { continue }
       ways[step.to()] = Way { price, last: step }
       waiting.push((price, step.to()), (a, b) => a < b)
     }
+
+    is_done[line] = true
   }
 
-  closing = try ways[first.from()]
-  var steps: List<Step> = [closing.last], step = closing.last
-  while step != first {
-    step = ways[step.from()]?.last else panic("a step starts from a line that was reached")
-    steps.push(step)
-  }
-
-  Cycle { steps, price: closing.price }
+  ways
 }

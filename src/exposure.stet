@@ -13,6 +13,13 @@ pub table is_giveaway(exposure: Exposure, is_shown: Bool) -> Bool {
 }
 
 // A table's exposures come row by row, like its groups. `width` leaves out the column of totals.
+pub spec fn exposure_in(exposures: [Exposure], width: Int, row: Int, column: Int) -> Exposure {
+  opaque
+  exposures.get(row * (width + 1) + column) else :unexposed
+}
+
 pub fn exposure_at(exposures: [Exposure], width: Size, row: Size, column: Size) -> Exposure {
+  claim result == exposure_in(exposures, width, row, column)
+
   exposures[row * (width + 1) + column]
 }

@@ -17,6 +17,10 @@ pub Group is store.Row
 
 pub spec fn Group.has(self, number: Int) -> Bool { @students.has(number) }
 
+pub spec fn Group.population(self) -> Population { @students }
+
+pub spec fn Group.shows(self) -> Bool { @is_shown }
+
 // Whether this is the group of the count in row `r` and column `c`, as far as the sheet can tell.
 pub spec fn Group.is_at(self, sheet: Sheet, r: Int, c: Int) -> Bool {
   0 <= r <= sheet.rows.size
@@ -79,6 +83,12 @@ pub fn groups_in(sheet: Sheet, students: [Placement], numbers: [Int]) -> List<Gr
 
 // Returns the same groups, for a sheet that hides other counts of their table.
 pub fn shown_as(groups: [Group], sheet: Sheet) -> List<Group> {
+  claim result.size == groups.size and every at, group in result {
+    (r, c) = (at / (sheet.columns.size + 1), at % (sheet.columns.size + 1))
+    r <= sheet.rows.size
+      and group == Group { ..groups[at], is_shown: sheet.cells[r][c] is not none }
+  }
+
   width = sheet.columns.size + 1
   List.filled_by(groups.size, at => {
     Group { ..groups[at], is_shown: sheet.cells[at / width][at % width] is not none }
@@ -103,7 +113,7 @@ fn telling_difference(a: Group, b: Group) -> Int? {
   claim if result is some(count) { count == difference(a.students, b.students) }
 
   prove if difference(a.students, b.students) == 0 { a.students.size() == b.students.size() } by {
-    population.no_difference_means_same_size(a.students, b.students)
+    population.no_difference_means_equal(a.students, b.students)
   }
 
   // Sizes come first, since it takes a pass over two groups to find that they're the same.
@@ -184,18 +194,84 @@ fn GroupIndex.giveaway_with_one(self, other: Group) -> Giveaway? {
   none
 }
 
+spec fn are_near(a: Population, b: Population) -> Bool {
+  (any number: Int { a.has(number) and b.has(number) }) and difference(a, b) < 5
+}
+
 // Returns the positions of this table's groups that may be nearly the same as `other`.
 fn GroupIndex.candidates(self, other: Group) -> List<Size> {
+  claim every at in result {
+    at < @groups.size and any number: Int { @groups[at].has(number) and other.has(number) }
+  }
+
+  claim every at, own in @groups.value {
+    if are_near(own.students, other.students) { result.has(at) }
+  }
+
+  lowest = other.students.lowest()
+  prove every own in @groups.value {
+    if are_near(own.students, other.students) {
+      any number in lowest { own.students.lowest().has(number) }
+    }
+  } by {
+    population.near_ones_share_a_lowest(own.students, other.students)
+  }
+
   var found = List<Size>()
-  for number in other.students.lowest() {
-    for at in @by_number.get(number) else continue { found.push_unique(at) }
+  for done, number in lowest {
+    invariant every earlier in lowest[..done] {
+      if @by_number.get(earlier) is some(positions) {
+        every at in positions { found.has(at) }
+      }
+    }
+
+    positions = @by_number.get(number) else continue
+    spec earlier = found
+    for i, at in positions {
+      invariant (every it in earlier { found.has(it) })
+        and every it in positions[..i] { found.has(it) }
+
+      found.push_unique(at)
+    }
   }
 
   found
 }
 
+// Whether there are some of these students, and `other` is a shown count of exactly them.
+pub spec fn publishes(other: Group, students: Population) -> Bool {
+  opaque
+  other.is_shown
+    and (any number: Int { students.has(number) })
+    and every number: Int { students.has(number) == other.has(number) }
+}
+
+// Whether a shown count of these students would give something away beside `other`.
+pub spec fn would_tell(students: Population, other: Group) -> Bool {
+  opaque
+  gives_away(Group { ..other, is_shown: true, students }, other)
+}
+
+proof fn far_ones_expose_nothing(students: Population, other: Group) {
+  require not are_near(students, other.students)
+  claim not publishes(other, students) and not would_tell(students, other)
+}
+
 // Returns the exposure of `own`, once `other` has been released too. They have a student in common.
 fn exposure_beside(own: Group, so_far: Exposure, other: Group) -> Exposure {
+  proved require any number: Int { own.has(number) and other.has(number) }
+  claim (result is :public) == (so_far is :public or publishes(other, own.students))
+  claim (result is not :unexposed)
+    == (so_far is not :unexposed
+      or publishes(other, own.students)
+      or would_tell(own.students, other))
+
+  prove if difference(own.students, other.students) == 0 { own.students == other.students } by {
+    population.no_difference_means_equal(own.students, other.students)
+  }
+
+  prove if publishes(other, own.students) { difference(own.students, other.students) == 0 }
+
   // Comparing takes a pass over both groups, so it's left out where it could change nothing.
   if so_far is :public { return :public }
   if other.is_shown and own.students == other.students { return :public }
@@ -210,23 +286,80 @@ fn exposure_beside(own: Group, so_far: Exposure, other: Group) -> Exposure {
   if is_telling { :telling } else { :unexposed }
 }
 
+// Whether `later` is what the exposure of these students becomes, once `release` is out too.
+pub spec fn is_updated(
+  earlier: Exposure,
+  later: Exposure,
+  students: Population,
+  release: [Group],
+) -> Bool {
+  is_public = any other in release { publishes(other, students) }
+  tells = any other in release { would_tell(students, other) }
+  (later is :public) == (earlier is :public or is_public)
+    and (later is not :unexposed) == (earlier is not :unexposed or is_public or tells)
+}
+
 // Adds what one more release tells to `exposures`, which has an item for each of these groups.
 pub fn GroupIndex.expose(self, edit exposures: [Exposure], release: [Group]) {
   require exposures.size == @groups.size
-
-  for other in release {
-    for at in @candidates(other) {
-      exposures[at] = exposure_beside(@groups[at], exposures[at], other)
-    }
+  claim every at, own in @groups.value {
+    is_updated((old exposures)[at], exposures[at], own.population(), release)
   }
+
+  for done, other in release {
+    invariant every at, own in @groups.value {
+      is_updated((old exposures)[at], exposures[at], own.students, release[..done])
+    }
+
+    @expose_to_one(edit exposures, other)
+  }
+}
+
+fn GroupIndex.expose_to_one(self, edit exposures: [Exposure], other: Group) {
+  require exposures.size == @groups.size
+  claim every at, own in @groups.value {
+    is_updated((old exposures)[at], exposures[at], own.students, [other])
+  }
+
+  prove every own in @groups.value {
+    if not are_near(own.students, other.students) {
+      not publishes(other, own.students) and not would_tell(own.students, other)
+    }
+  } by {
+    far_ones_expose_nothing(own.students, other)
+  }
+
+  candidates = @candidates(other)
+  for done, at in candidates {
+    invariant every i, own in @groups.value {
+      if candidates[..done].has(i) {
+        is_updated((old exposures)[i], exposures[i], own.students, [other])
+      } else {
+        exposures[i] == (old exposures)[i]
+      }
+    }
+
+    exposures[at] = exposure_beside(@groups[at], exposures[at], other)
+  }
+}
+
+// The giveaways among a table's first `size` counts, once each and in order.
+pub spec fn giveaways_among(groups: [Group], exposures: [Exposure], size: Int) -> [Cell] {
+  if size <= 0 or size > groups.size or size > exposures.size { return [] }
+  (last, exposure) = (groups[size - 1], exposures[size - 1])
+  is_listed = if last.is_shown { exposure is :telling } else { exposure is :public }
+  giveaways_among(groups, exposures, size - 1) + if is_listed { [last.cell] } else { [] }
 }
 
 // Returns the shown counts that are telling and the hidden ones that are public, row by row.
 pub fn giveaways(groups: [Group], exposures: [Exposure]) -> List<Cell> {
   require exposures.size == groups.size
+  claim result == giveaways_among(groups, exposures, groups.size)
 
   var cells = List<Cell>()
   for at, group in groups {
+    invariant cells == giveaways_among(groups, exposures, at)
+
     if is_giveaway(exposures[at], group.is_shown) { cells.push(group.cell) }
   }
 

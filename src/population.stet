@@ -40,8 +40,8 @@ pub fn small_difference(a: Population, b: Population) -> Int? {
   var i = left.size, j = right.size, count = 0
 
   // This starts from the highest numbers, since groups that get here already share a low one.
-  while i > 0 or j > 0 {
-    invariant 0 <= i <= left.size and 0 <= j <= right.size and count < smallest_difference
+  while count < smallest_difference and (i > 0 or j > 0) {
+    invariant 0 <= i <= left.size and 0 <= j <= right.size
     invariant count
       == left[i..].count(it => not right.has(it)) + right[j..].count(it => not left.has(it))
     invariant if i < left.size and j > 0 { right[j - 1] < left[i] }
@@ -57,16 +57,16 @@ pub fn small_difference(a: Population, b: Population) -> Int? {
       i -= 1
       j -= 1
     }
-
-    if count == smallest_difference { return none }
   }
 
-  count
+  proof missing_from(left, right, i)
+  proof missing_from(right, left, j)
+  if count < smallest_difference { count } else { none }
 }
 
-pub proof fn no_difference_means_same_size(a: Population, b: Population) {
+pub proof fn no_difference_means_equal(a: Population, b: Population) {
   require difference(a, b) == 0
-  claim a.size() == b.size()
+  claim a == b and a.size() == b.size()
 
   same_members_sorted(a.numbers, b.numbers, (x, y) => x < y)
 }
@@ -87,4 +87,13 @@ pub proof fn near_ones_share_a_lowest(a: Population, b: Population) {
 proof fn missing_prefix(numbers: [Int], others: [Int], size: Size) {
   require size <= numbers.size, every k in 0..size { not others.has(numbers[k]) }
   claim numbers.count(it => not others.has(it)) >= size
+}
+
+proof fn missing_from(numbers: [Int], others: [Int], start: Size) {
+  require start <= numbers.size
+  claim numbers.count(it => not others.has(it)) >= numbers[start..].count(it => not others.has(it))
+
+  prove numbers == numbers[..start] + numbers[start..]
+
+  count_join(numbers[..start], numbers[start..], it => not others.has(it))
 }

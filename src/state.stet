@@ -5,7 +5,7 @@ import error
 import server/saved_state { Tx }
 import server/store
 import ./exposure { Exposure }
-import ./groups { Cell, Group, GroupIndex, gives_away }
+import ./groups { Cell, Group, GroupIndex, giveaways_among, gives_away, publishes, would_tell }
 import ./population { Population, difference, small_difference }
 import ./prose { Prose }
 import ./records { Label, Records }
@@ -129,12 +129,63 @@ pub fn State.near_releases(self, id: Str, students: Population) -> List<NearRele
   near
 }
 
+// These are about the releases other than table `id`.
+spec fn State.is_release(self, id: Text?, other: Text) -> Bool {
+  id != some(other) and @tables.row(other) is some(it) and it.officer_signature is not none
+}
+
+spec fn State.release_publishes(self, other: Text, students: Population) -> Bool {
+  @groups.row(other) is some(counts) and any it in counts.value { publishes(it, students) }
+}
+
+spec fn State.release_tells(self, other: Text, students: Population) -> Bool {
+  @groups.row(other) is some(counts) and any it in counts.value { would_tell(students, it) }
+}
+
+spec fn State.exposure_of(self, id: Text?, students: Population) -> Exposure {
+  opaque
+  if any other: Text {
+    @is_release(id, other) and @release_publishes(other, students)
+  } {
+    :public
+  } else if any other: Text { @is_release(id, other) and @release_tells(other, students) } {
+    :telling
+  } else {
+    :unexposed
+  }
+}
+
+pub spec fn State.are_exposures(self, id: Text?, own: [Group], exposures: [Exposure]) -> Bool {
+  exposures.size == own.size
+    and every at, group in own { exposures[at] == @exposure_of(id, group.population()) }
+}
+
 // Returns what the releases, other than table `id`, tell of each of these groups. A draft has no
 // id.
 pub fn State.exposures(self, id: Text?, take own: Frozen<List<Group>>) -> List<Exposure> {
+  claim @are_exposures(id, (old own).value, result)
+
   var exposures = List.filled(own.size, Exposure.unexposed)
   index = GroupIndex(own)
   for row in @tables.all() {
+    invariant exposures.size == index.groups.size
+    invariant every at, group in index.groups.value {
+      (exposures[at] is :public) == any other: Text {
+        @is_release(id, other)
+          and not _rest.rows_left().has(other)
+          and @release_publishes(other, group.population())
+      }
+    }
+
+    invariant every at, group in index.groups.value {
+      (exposures[at] is not :unexposed) == any other: Text {
+        @is_release(id, other)
+          and not _rest.rows_left().has(other)
+          and (@release_publishes(other, group.population())
+            or @release_tells(other, group.population()))
+      }
+    }
+
     (table, submission) = (row.key(), row.value())
     if id == table or submission.officer_signature is none { continue }
     index.expose(edit exposures, @groups_of(table).value)
@@ -144,6 +195,11 @@ pub fn State.exposures(self, id: Text?, take own: Frozen<List<Group>>) -> List<E
 }
 
 pub fn State.giveaways(self, id: Str) -> List<Cell> {
+  claim @groups.row(id) is some(own) and any exposures: List<Exposure> {
+    @are_exposures(id, own.value, exposures)
+      and result == giveaways_among(own.value, exposures, own.size)
+  }
+
   own = @groups_of(id)
   exposures = @exposures(id, copy own)
   groups.giveaways(own.value, exposures)
@@ -151,6 +207,19 @@ pub fn State.giveaways(self, id: Str) -> List<Cell> {
 
 // Whether table `id` is protected, and a later release has given it a new giveaway.
 pub fn State.is_outdated(self, id: Str, submission: Submission) -> Bool {
+  // It shows a count that's now telling, or hides one that has become public.
+  claim result
+    == (submission.built.exposures is some(earlier)
+      and @groups.row(id) is some(counts)
+      and any at, group in counts.value {
+        exposure = @exposure_of(id, group.population())
+        if group.shows() {
+          exposure is :telling
+        } else {
+          exposure is :public and earlier.get(at) != some(:public)
+        }
+      })
+
   on_submission = submission.built.exposures else return false
   own = @groups_of(id)
   now = @exposures(id, copy own)

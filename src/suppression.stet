@@ -4,13 +4,13 @@
 // hidden too. Students could be moved around such a rectangle without changing anything that's
 // shown, so no adding or subtracting of rows and columns can tell what its corners hold. The totals
 // count as one more row and column. This is known as the hypercube method.
-part suppression_proof, protection
+part suppression_proof, protection, protection_proof
 
 import server/store
 import ./cross_tab { CrossTab, adds_up, column_sum, is_grid, totals_are_largest }
-import ./cycles { Cycle, Price, Step, cheapest_cycle, free }
-import ./disclosure { Guess, conceals, is_concealed, is_possible }
-import ./exposure { Exposure, exposure_at }
+import ./cycles { Cycle, Price, Reach, Step, cheapest_cycle, free, is_cycle }
+import ./disclosure { Guess, Reader, Working, conceals, is_concealed, is_possible }
+import ./exposure { Exposure, exposure_at, exposure_in }
 
 // The fewest students that may be shown as a group.
 pub const smallest_group = 5

@@ -36,6 +36,8 @@ fn draft_of(state: State, records: Frozen<Records>, new: NewTable) -> Draft {
 
 // Protects a table against this state's releases, unless it already is.
 fn protected(state: State, table: Tabulated) -> Tabulated {
+  claim result.built.exposures is some(it) and state.are_exposures(none, result.groups.value, it)
+
   exposures = state.exposures(none, table.groups)
   if table.built.exposures == exposures { table } else { table.protected(exposures) }
 }

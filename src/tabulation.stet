@@ -2,7 +2,7 @@
 import error
 import json { Json }
 import ./cross_tab { CrossTab, Placement, adds_up, belongs, is_ascending }
-import ./disclosure { conceals }
+import ./disclosure { Reader, conceals }
 import ./exposure { Exposure }
 import ./groups { Group, groups_in, shown_as }
 import ./population { Population }
@@ -41,13 +41,18 @@ spec fn counted(records: Records, definition: Definition) -> List<Student> {
   records.students.filter(it => is_counted(records, definition.filters, it))
 }
 
-// What each of the sheet's cells and totals holds in truth, whether or not it's shown.
-spec fn true_counts(records: Records, definition: Definition, sheet: Sheet) -> List<List<Int>> {
-  range_list(0, sheet.rows.size + 1).map(r => {
-    range_list(0, sheet.columns.size + 1).map(c => {
+// What each of a table's cells and totals holds in truth, whether or not it's shown.
+spec fn true_counts(
+  records: Records,
+  definition: Definition,
+  rows: [Text],
+  columns: [Text],
+) -> List<List<Int>> {
+  range_list(0, rows.size + 1).map(r => {
+    range_list(0, columns.size + 1).map(c => {
       counted(records, definition).count(it => {
-        belongs(sheet.rows, r, value_of(records, it, definition.rows))
-          and belongs(sheet.columns, c, column_of(records, definition, it))
+        belongs(rows, r, value_of(records, it, definition.rows))
+          and belongs(columns, c, column_of(records, definition, it))
       })
     })
   })
@@ -119,7 +124,8 @@ pub spec fn is_table_of(built: Built, records: Records, definition: Definition) 
   opaque
   sheet = built.sheet
   (height, width) = (sheet.rows.size, sheet.columns.size)
-  (students, truth) = (counted(records, definition), true_counts(records, definition, sheet))
+  (students, truth) =
+    (counted(records, definition), true_counts(records, definition, sheet.rows, sheet.columns))
 
   // No label comes twice, so each counted student has one row and one column.
   places_everyone = is_ascending(sheet.rows)
@@ -147,8 +153,13 @@ pub spec fn is_table_of(built: Built, records: Records, definition: Definition) 
     every c in 0..=width { sheet.cells[r][c] is not none }
   }
 
+  reader = Reader { truth, exposures: built.exposures else [], height, width }
   has_small_count = any r in 0..=height {
     any c in 0..=width { 1 <= truth[r][c] <= 4 }
+  }
+
+  has_secret = built.exposures is not none and any r in 0..=height {
+    any c in 0..=width { reader.must_not_learn(r, c) }
   }
 
   has_own_population = every number: Int {
@@ -162,11 +173,28 @@ pub spec fn is_table_of(built: Built, records: Records, definition: Definition) 
     and is_exact
     and hides_small_lines
     and conceals(sheet.cells, truth, height, width)
-    and (has_small_count or hides_nothing)
+    and (built.exposures is none or reader.is_stopped_by(sheet.cells))
+    and (has_small_count or has_secret or hides_nothing)
     and has_own_population
 }
 
+// Whether `tab` has the true counts of a table that may be built.
+spec fn is_tally_of(tab: CrossTab, records: Records, definition: Definition) -> Bool {
+  students = counted(records, definition)
+  students.size >= 5
+    and tab.counts == true_counts(records, definition, tab.rows, tab.columns)
+    and is_ascending(tab.rows)
+    and is_ascending(tab.columns)
+    and every student in students {
+      tab.rows.has(value_of(records, student, definition.rows))
+        and tab.columns.has(column_of(records, definition, student))
+    }
+}
+
 fn count(records: Records, definition: Definition, students: [Student]) -> CrossTab {
+  proved require students == counted(records, definition)
+  claim if succeeds { is_tally_of(result, records, definition) }
+
   placements = place(records, definition, students)
 
   // With every count hidden, the labels alone would still describe these few students.
@@ -174,8 +202,17 @@ fn count(records: Records, definition: Definition, students: [Student]) -> Cross
     fail error.new(422, "a table has to count at least 5 students", code: "too_few_students")
   }
 
-  cross_tab.tally(placements)
+  tab = cross_tab.tally(placements)
     else fail error.new(422, "a table can have at most 10,000 cells", code: "too_many_cells")
+
+  spec truth = true_counts(records, definition, tab.rows, tab.columns)
+  prove every r in 0..=tab.rows.size {
+    every c in 0..=tab.columns.size { truth[r][c] == tab.counts[r][c] }
+  }
+
+  prove every r in 0..=tab.rows.size { truth[r] == tab.counts[r] }
+  prove truth == tab.counts
+  tab
 }
 
 // Whether `groups` has each of the sheet's cells and totals, row by row, with just its students.
@@ -227,6 +264,8 @@ pub type Tabulated {
 }
   claim is_table_of(@built, @records, @definition)
   claim are_groups_of(@groups.value, @built.sheet, @records, @definition)
+  claim is_tally_of(@tab, @records, @definition)
+  claim @built.sheet.rows == @tab.rows and @built.sheet.columns == @tab.columns
 
 pub fn Tabulated.new(take records: Frozen<Records>, take definition: Definition) -> Tabulated {
   students = selected(records, definition.filters)
@@ -239,6 +278,10 @@ pub fn Tabulated.new(take records: Frozen<Records>, take definition: Definition)
 
 // Returns the same table, with its cells hidden against what the releases tell of them.
 pub fn Tabulated.protected(self, take exposures: List<Exposure>) -> Tabulated {
+  claim result.built.exposures == some(old exposures)
+  claim result.groups.size == @groups.size
+    and every at, it in result.groups.value { it.population() == @groups[at].population() }
+
   sheet = suppression.protect(@tab, exposures)
   groups = Frozen.of(shown_as(@groups.value, sheet))
   Tabulated { ..self, built: Frozen.of(Built { ..@built.value, sheet, exposures }), groups }
