@@ -4,6 +4,7 @@
 // a table's population or groups, which are its students' numbers.
 import error
 import ./datasets { DatasetView }
+import ./exposure { Exposure }
 import ./inquiries { InquiryView }
 import ./paging { Listing }
 import ./population { Population }
@@ -78,6 +79,14 @@ pub proof fn population_stays_hidden(state: State, id: Str, table: Submission, o
   claim if table.officer_signature is not none and state.datasets.has(table.dataset) {
     released_table(state, with_population(table, other)) == released_table(state, table)
   }
+}
+
+// The collected copy doesn't say whether a table was protected, or against what.
+pub proof fn protection_stays_hidden(state: State, table: Submission, exposures: List<Exposure>?) {
+  require table.officer_signature is not none, state.datasets.has(table.dataset)
+
+  spec other = Submission { ..table, built: Frozen.of(Built { ..table.built.value, exposures }) }
+  claim released_table(state, other) == released_table(state, table)
 }
 
 // A table's population, and every table's groups, reach its review only through its near releases

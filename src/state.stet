@@ -407,6 +407,28 @@ pub State is saved_state.Stored {
       proved require if before.is_consistent() { after.is_consistent() }
       proved require if before.is_consistent() { stays_final }
       proved require if before.is_consistent() { statuses_agree }
+
+      // These would take another pass over the releases, so they're proved and never checked.
+      proved require every id: Text { after.is_protected_as_of(before, id) }
+      proved require every id: Text { after.releases_nothing_telling(before, id) }
+    }
+  }
+}
+
+// If table `id` is new and protected, its exposures are those that the releases gave it just then.
+spec fn State.is_protected_as_of(self, before: State, id: Text) -> Bool {
+  if before.tables.row(id) is none and @tables.row(id)?.built.exposures is some(exposures) {
+    @groups.row(id) is some(own) and before.are_exposures(none, own.value, exposures)
+  }
+}
+
+// If table `id` is protected and has just been released, no count that it shows is telling.
+spec fn State.releases_nothing_telling(self, before: State, id: Text) -> Bool {
+  if not before.is_release(none, id)
+      and @is_release(none, id)
+      and @tables.row(id)?.built.exposures is not none {
+    @groups.row(id) is some(own) and every group in own.value {
+      not group.shows() or @exposure_of(id, group.population()) is not :telling
     }
   }
 }

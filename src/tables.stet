@@ -58,7 +58,7 @@ fn submit(caller: SignedIn<Text>, request: Request, id: Str, new: NewTable) -> R
     // saved.
     table = match draft {
       // Another table may have been released meanwhile.
-      :built(built) => if new.protect { protected(state, built) } else { built }
+      :built(it) => if it.built.exposures is none { it } else { protected(state, it) }
       :refused(refusal) => fail refusal
     }
 
