@@ -1,19 +1,14 @@
 // Takes the largest table, from nearly the largest dataset, through the built server, and collects
-// it after a kill. It runs in an empty folder, with the program in PROGRAM and its address in URL.
+// it after a kill. Then it protects the same table, with some of its students gone.
 import exec
 import json { Json }
-import settings
 import unix
-import web
+import ./office { Dataset, Saved, Student, enter, hire, start }
 
-data Login is Json { name: Text, password: Text = "a long password" }
-data Session is Json { id: Text, token: Text }
-data Saved is Json { id: Text }
-data Student is Json { number: Int, values: List<Text> }
-data Dataset is Json { name: Text, attributes: List<Text>, students: List<Student> }
 data Row is Json { label: Text, counts: List<Int?> }
 data Sheet is Json { rows: List<Row> }
 data Released is Json { sheet: Sheet }
+data Review is Json { id: Text, giveaways: List<json.RawJson>, sheet: Sheet }
 
 const side = 100
 
@@ -22,13 +17,16 @@ fn true_count(row: Int, column: Int) -> Int {
   if row == column { 1 + row % 4 } else { 30 + (7 * row + column) % 23 }
 }
 
-fn dataset() -> Dataset {
+// A third of the cells lose a student by the spring.
+fn has_leaver(row: Int, column: Int) -> Bool { row != column and (row + column) % 3 == 0 }
+
+fn dataset(is_spring: Bool) -> Dataset {
   var students = List<Student>()
   for row in 0..side {
     for column in 0..side {
-      for _ in 0..true_count(row, column) {
+      for at in 0..true_count(row, column) - Int(is_spring and has_leaver(row, column)) {
         students.push(Student {
-          number: students.size,
+          number: at * side * side + row * side + column,
           values: [row.zero_pad(2), column.zero_pad(2)],
         })
       }
@@ -57,38 +55,18 @@ fn check_sheet(sheet: Sheet) {
   }
 }
 
-// Starts the server, and waits until it says that it's ready.
-fn start() -> exec.Child {
-  program = settings.program("PROGRAM") else panic("PROGRAM isn't set")
-  options = exec.Start {
-    output: :pipe,
-    error: :inherit,
-    settings: [
-      exec.EnvVar { name: "ADMIN_NAME", value: "root" },
-      exec.EnvVar { name: "ADMIN_PASSWORD", value: "a long password" },
-    ],
-    overrides: exec.any_environment(),
+fn check_protected(review: Review, fall: Sheet) {
+  if not review.giveaways.is_empty() { panic("the protected table gives something away") }
+  for at, row in review.sheet.rows {
+    for column, count in row.counts {
+      shown = count else continue
+
+      // It's telling if it's one less than a shown count, or the same as a hidden one.
+      was_shown = fall.rows[at].counts[column] is not none
+      if has_leaver(at, column) == was_shown { panic("a telling count is shown") }
+      if shown != true_count(at, column) - Int(has_leaver(at, column)) { panic("a count is wrong") }
+    }
   }
-
-  :started(server) = exec.start(program, options) else panic("the server didn't start")
-  if Exec.stream(server, :output)?.next() is none { panic("the server didn't start") }
-  server
-}
-
-// Returns the member's id, and a client that's signed in as them.
-fn enter(path: Url, name: Str) -> (Text, web.Client) {
-  url = settings.url("URL") else panic("URL isn't set")
-  var client = web.Client { site: web.site(url) }
-  session = client.post_json<Session>(path, json.encode(Login { name }))
-  client.auth = web.bearer_from_secret(copy session.token, url)
-  (session.id, client)
-}
-
-fn hire(admin: web.Client, role: Str) -> web.Client {
-  (id, client) = enter("/join", role)
-  body = json.object().put("role", role).finish()
-  _ = admin.request("/members/{id}/role", web.Request { method: "PUT", body: :json(body) })
-  client
 }
 
 fn main() {
@@ -97,7 +75,7 @@ fn main() {
   (requester, analyst) = (hire(admin, "requester"), hire(admin, "analyst"))
   (steward, officer) = (hire(admin, "steward"), hire(admin, "privacy_officer"))
 
-  dataset_id = steward.post_json<Saved>("/datasets", json.encode(dataset())).id
+  dataset_id = steward.post_json<Saved>("/datasets", json.encode(dataset(is_spring: false))).id
   question = json.object().put("question", "a".repeat(4_000)).finish()
   request = requester.post_json<Saved>("/requests", question).id
   definition =
@@ -109,7 +87,20 @@ fn main() {
   // The release is really on the disk.
   _ = exec.stop(server, :kill, 0s)
   server = start()
-  check_sheet(requester.get_json<Released>("/requests/{request}/table").sheet)
+  fall = requester.get_json<Released>("/requests/{request}/table").sheet
+  check_sheet(fall)
+
+  spring = steward.post_json<Saved>("/datasets", json.encode(dataset(is_spring: true))).id
+  next = requester.post_json<Saved>("/requests", question).id
+  protected = json.object()
+    .put("dataset", spring)
+    .put("rows", "major")
+    .put("columns", "county")
+    .put("protect", true)
+  review = analyst.post_json<Review>("/requests/{next}/tables", protected.finish())
+  check_protected(review, fall)
+  _ = steward.post_json<Saved>("/tables/{review.id}/steward-signature", json.object().finish())
+  _ = officer.post_json<Saved>("/tables/{review.id}/officer-signature", json.object().finish())
 
   // On Windows, :term is a kill.
   stopped = exec.stop(server, :term, 10s)
