@@ -37,6 +37,10 @@ pub fn small_difference(a: Population, b: Population) -> Int? {
   claim if result is some(count) { count == difference(a, b) }
 
   (left, right) = (a.numbers, b.numbers)
+  proof extra_ones_are_missing(left, right)
+  proof extra_ones_are_missing(right, left)
+  if (left.size - right.size).abs() >= smallest_difference { return none }
+
   var i = left.size, j = right.size, count = 0
 
   // This starts from the highest numbers, since groups that get here already share a low one.
@@ -96,4 +100,14 @@ proof fn missing_from(numbers: [Int], others: [Int], start: Size) {
   prove numbers == numbers[..start] + numbers[start..]
 
   count_join(numbers[..start], numbers[start..], it => not others.has(it))
+}
+
+proof fn extra_ones_are_missing(numbers: [Int], others: [Int]) {
+  require every at in 1..numbers.size { numbers[at - 1] < numbers[at] }
+  claim numbers.count(it => not others.has(it)) >= numbers.size - others.size
+
+  shared = numbers.filter(it => others.has(it))
+  prove numbers.strictly_sorted((x, y) => x < y)
+  prove shared.all_distinct(it => it)
+  pigeonhole(shared, it => it, others)
 }
