@@ -46,9 +46,9 @@ Rules 1 to 8 hold for protected tables and for `giveaways` too.
   public, as of now. A released or rejected table has none in its review, and requesters never see
   them, or whether a table was protected.
 - A protected table hides its small counts and lines, its telling counts, and what rules 2 and 10
-  then need. It hides a public count only if rule 2 needs one. Otherwise it prefers to keep totals,
+  then need. It hides public counts only if rule 2 can't be kept without any. Otherwise it prefers to keep totals,
   then to hide few cells, then few students. It chooses for one count at a time, so the whole may
-  hide more than the least that would do. With no small or telling count, it hides nothing.
+  hide more counts, public ones included, than the least that would do. With no small or telling count, it hides nothing.
 - While a protected table's `giveaways` has a count that it didn't have on submission, the officer's
   signature gets 409 `protection_outdated`. That comes after the refusals for role and status, and
   before those for near releases.

@@ -6,7 +6,8 @@ students, and those of each of its counts, with every earlier release's.
 
 1. A **steward** uploads a dataset of made-up student records.
 2. A **requester**, such as a department or a reporter, asks a question.
-3. An **analyst** submits a table in answer. The service counts it and hides its cells.
+3. An **analyst** submits a table in answer. The service counts it and hides its cells. If the
+   analyst asks, it also **protects** the table, by hiding what earlier releases would give away.
 4. The dataset's steward signs it, and then a **privacy officer** does. The officer has to accept each
    **near release**, with a reason. That's one whose students differ from the table's by fewer than
    5, or that has a count which, beside one of the table's, gives away a small group or a hidden cell.
@@ -70,6 +71,49 @@ null label, and there's no `cell` if the two tables' whole populations are near.
 [{"table":"…","differs_by":0,"cell":{"row":"Art","column":"All"}}]
 ```
 
+## Protecting a table
+
+A count is a cell or a total. It's **public** if it has students, and some release shows a count of
+exactly those. It's **telling** if it isn't public and, when shown, gives something away beside a
+count of some release. A pending table's review lists its `giveaways`, which are all its shown counts
+that are telling and its hidden counts that are public. For the juniors' table, they're:
+
+```json
+[{"row":"Art","column":"All"},{"row":"Art","column":null},
+ {"row":"Law","column":"All"},{"row":"Law","column":null}]
+```
+
+To have them hidden, submit the table with `"protect":true`. This goes on from the commands above:
+
+```sh
+request=$(call POST /requests "$reporter" '{"question":"Juniors by major?"}' | field id)
+call POST "/requests/$request/tables" "$analyst" "{\"dataset\":\"$dataset\",\"rows\":\"major\",
+  \"filters\":[{\"attribute\":\"year\",\"values\":[\"junior\"]}],\"protect\":true}"
+```
+
+Its sheet hides Art and Law, and shows Math's 35 and the total of 63. It has no `giveaways` and no
+`near_releases`, and is signed and collected like any other.
+
+A protected table hides its small and telling counts, and enough others that a reader who knows its
+public counts and its empty cells can't work those out. That may take any count, even the grand
+total. It hides public counts only if the table alone would otherwise give a hidden one away or show
+it to be small, and its `giveaways` then list them. Covers are chosen one at a time, so it may then
+hide more public counts than the fewest that would do.
+
+A table never changes, so a later release may give it a giveaway that it didn't have on submission.
+The officer's signature then gets 409 `protection_outdated`. Reject the table, and submit it again.
+
+### What a reader may still learn
+- A small or telling count that follows from the public counts and the empty cells, whatever is
+  hidden. If a total and all its rows but one are public, so is the last. The review doesn't say
+  which counts those are.
+- A hidden count that's public, and any further count that was hidden only as a cover.
+- That a hidden count is small, or lies in a narrow range. Only the table alone is safe from that.
+  An earlier release's 20 students in Art also says that this term's are about 20.
+- What follows from sums of several counts of different tables, such as a hidden cell of an earlier
+  release. Counts are compared two at a time, and only this table's own lines are added up.
+- What a later release gives away, if an officer accepts it.
+
 ## Routes
 
 "Office" is analysts, stewards and privacy officers. A steward sees only their own datasets' tables.
@@ -87,9 +131,9 @@ null label, and there's no `cell` if the two tables' whole populations are near.
 | `POST /requests` | requester | `question` |
 | `GET /requests`, `GET /requests/:id` | its requester, office | `?status=` `open`, `in_review`, `released` or `declined` |
 | `POST /requests/:id/decline` | analyst | |
-| `POST /requests/:id/tables` | analyst | `dataset`, `rows`, and optionally `columns` and `filters`, such as `[{"attribute":"year","values":["senior"]}]` |
+| `POST /requests/:id/tables` | analyst | `dataset`, `rows`, and optionally `columns`, `protect` and `filters`, such as `[{"attribute":"year","values":["senior"]}]` |
 | `GET /tables` | office | `?request=`, and `?status=` `awaiting_steward`, `awaiting_officer`, `released` or `rejected` |
-| `GET /tables/:id` | office | While it's pending, the reply lists its `near_releases` |
+| `GET /tables/:id` | office | The reply has `protect`. While it's pending, it lists its `near_releases` and `giveaways` |
 | `POST /tables/:id/steward-signature` | its dataset's steward | |
 | `POST /tables/:id/officer-signature` | privacy officer | `{}`, or `accepted` (the ids of all its near releases) and `reason` |
 | `POST /tables/:id/rejection` | office | `reason` |
@@ -115,7 +159,12 @@ For every table that any route saves, as counted from its own dataset by its own
   who knows that the cells with students in them aren't empty. There's always a table that adds up
   and agrees with all that's shown in which that cell differs, and one in which it's 5 or more.
 - A row or a column of 1 to 4 students is hidden whole, zeros included. A table with no small count
-  has nothing hidden. Hiding cells always ends, and never panics.
+  has nothing hidden, unless it's protected and has a telling one. Without protection, hiding cells
+  always ends, and never panics.
+- A protected table hides each count that was small or telling as it was submitted. No adding and
+  subtracting of its rows and columns leaves one of those alone, for a reader who knows its shown,
+  public and empty counts, unless some would with everything hidden. That a cover passes no count
+  twice, which its proofs rely on, is checked on every call.
 - The population that's compared is just the students who were counted, and the group that's
   compared for each cell and total is just the students in it.
 
@@ -126,6 +175,8 @@ For every route, and also checked on every write:
   gives a reason if there are any. A release is near if the two populations differ by fewer than 5
   students, if each shows a count and those are unequal and their students differ by fewer than 5,
   or if one shows a count of just the students of a cell that the other hides, and that isn't empty.
+- A protected table isn't released while it shows a telling count, or hides one that has become
+  public since its submission.
 - The first signature is from the dataset's steward, and the second from a privacy officer. They're
   two people, and neither is the table's requester or its analyst. A rejection is from an analyst,
   an officer or the dataset's steward, in their own name.
@@ -149,14 +200,23 @@ For what's sent:
   any role. That's proved of the functions that src/privacy.stet lists, which the handlers call.
   Outside src/state, only src/tables can read the records.
 - A table's review, its entry in a list and its collected copy tell nothing of its students'
-  numbers, or of who is in which cell, except through a pending table's `near_releases`. The
-  signature of an officer who accepts those keeps them, for the office to see.
+  numbers, or of who is in which cell, except through a pending table's `near_releases` and
+  `giveaways`. The signature of an officer who accepts near releases keeps them, for the office to see.
+- The giveaways that are worked out for a table are just its shown counts that are telling and its
+  hidden ones that are public, once each and row by row.
+- A table's protection reaches its collected copy only through which counts are hidden.
 
 ## What's only tested
 - That valid work is accepted. A test compares generated runs of reviews with a plain model.
 - That an upload saves the records that were sent, and a submission the definition that was sent.
-- That a review shows its near releases, with the right `cell` and difference. A test plays a reader
-  who subtracts one table's counts from another's.
+- That a review shows its near releases, with the right `cell` and difference, and its giveaways.
+  One test plays a reader who subtracts one table's counts from another's, and one compares every
+  pair of counts.
+- That `protect` is heeded, that protecting a table always ends with a sheet, and where
+  `protection_outdated` comes among the refusals.
+- That a protected table hides no public count if it could do without. Also that its small and telling
+  counts hold against a reader who notices that two cells which add up to 2 are both 1, unless they
+  wouldn't with everything hidden.
 - That tables which an earlier version saved are given their groups as the server starts.
 - That not much more is hidden than has to be.
 - That records and hidden counts stay out of the replies to writes. A test has every role try every
@@ -173,13 +233,14 @@ The limit of 100 open requests is checked on every write, and isn't proved.
 ## What it doesn't catch
 - Counts are compared two at a time. One may be nearly the sum of several others, or nearly a hidden
   one. Those are left to the privacy officer.
-- An officer may accept a near release, and the two tables may then give a small group away.
+- An officer may accept a near release, and the two tables may then give a small group away. "What a
+  reader may still learn", above, has the limits of protection.
 - A small group's label is shown, though its counts aren't. So a dataset shouldn't have an attribute
   that names a student.
 - A reader who knows how cells are chosen, or knows some of the students, may work out a hidden count
   exactly. The proofs leave such readers out.
 - The office is trusted. No route shows them records or hidden counts, but they see drafts and small
-  differences, from which a hidden count may follow. An analyst can draft any table, and a refused
+  differences and giveaways, from which a hidden count may follow. An analyst can draft any table, and a refused
   draft, which isn't saved, tells them that a value is absent or that a group is under 5.
 - The limit on open requests is for each account, so a stranger with many can fill the store.
 - An admin could give roles to several accounts of their own.
@@ -193,11 +254,20 @@ All data is kept in memory, and each table holds about 40 bytes for each of its 
 compared with every release as it's submitted and signed, and a write gets about 1 s at most. Past
 that it gets 422 `over_cpu`, and the table can't be released. An officer's signature took:
 
-| Earlier releases | Students in each | Cells in each | Time |
-|-|-|-|-|
-| 500 | 45,000 | 100 | 0.1 s |
-| 100 | 175,000 | 10,000 | 0.6 s |
-| 172 | 175,000 | 10,000 | refused |
+| Earlier releases | Students in each | Cells in each | Without protection | Protected |
+|-|-|-|-|-|
+| 1,000 | 30,000 | 300 to 400 | 0.2 s | 0.3 s |
+| 70 | 175,000 | 10,000 | 0.4 s | 0.9 s |
+| 100 | 175,000 | 10,000 | 0.5 s | refused |
+
+With those 1,000 releases, submitting took up to 0.3 s and a review 0.2 s. This takes about 10 minutes
+to check that each is under a second:
+
+    PROGRAM=$PWD/tmp/main DATA=$(mktemp -d) URL=http://127.0.0.1:8080 stet run slow/many_releases.stet
+
+Protecting a table of 10,000 cells took up to 1.4 s in the cases that were tried. That's done before
+the write, and again inside it only if a release has changed what's public or telling meanwhile.
 
 The first start on data from before cells were compared takes up to 0.1 s more for each table, or
 as long as its filters took. That earlier version then refuses the data, so take a backup first.
+The version from before protection may likewise refuse data that this one has written.
