@@ -1,7 +1,10 @@
 # Notes
 
 ## Open questions about the spec
-None.
+- May a shown count go without its percentage when its total is hidden? The ticket gives null only to
+  a hidden count. But 30 students at 20.3% say that their hidden total is 148, and the line's hidden
+  count then follows by subtraction, against rules 2, 8 and 10. So that percentage is null too. A shown
+  0 still gets 0, which is right for any total and so tells nothing.
 
 ## Rules that must always hold
 1. No table shows a count of 1 to 4 students, whether it's a cell or a total.
@@ -24,8 +27,11 @@ None.
 10. A reader who knows a protected table's public counts, and which of its cells are empty, can't work
     out its small or telling counts by adding and subtracting rows and columns, unless they could even
     with everything hidden. That's as of its submission.
+11. Every percentage that's given is right, to its one decimal place.
+12. Asking for percentages changes nothing else in the reply, and nothing that's stored.
 
-Rules 1 to 8 hold for protected tables and for `giveaways` too.
+Rules 1 to 8 hold for protected tables and for `giveaways` too, and rules 1 to 10 for a table that's
+collected with percentages.
 
 ## Other rules
 - A count is small, and a difference is too few, if it's under 5. A difference of no students is too
@@ -54,6 +60,8 @@ Rules 1 to 8 hold for protected tables and for `giveaways` too.
   before those for near releases.
 - A table counts as released once the officer signs, whether or not it has been collected. Pending
   and rejected tables aren't compared. Near releases are worked out again as the officer signs.
+- A `percent` other than `row` or `column`, even an empty one, gets 400. That comes before the
+  refusals for whose request it is and whether it's released.
 - A table of fewer than 5 students is refused.
 - A draft is refused for what the records hold only if its request is open, and the analyst may
   answer it. Otherwise it gets the request's refusal.
@@ -81,6 +89,8 @@ The owner has accepted these limits:
   totals 38 of those 40 may not be near it, or telling. Only the signers can stop that.
 - A hidden cell needn't be safe from a reader who knows how cells are chosen. Rows of 8, 8 and 4
   students come out as hidden, 8 and hidden, with a total of 20, and no other counts do.
+- A protected table may hide more public counts than the fewest that would do.
+- Very many of the largest releases may stop an officer's signature, with 422 `over_cpu`.
 - A small group's label is shown. So with an attribute that names each student, a draft lists the
   students who pass its filters.
 - Anyone may join, at 600 accounts an hour from one address. Those can store 240 MB of questions,
