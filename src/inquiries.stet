@@ -4,6 +4,7 @@ import server/http { Created, Reply, Request, Response, SignedIn }
 import server/verbs { Verbs }
 import ./access
 import ./paging { Listing, PageSize }
+import ./percentages { Basis }
 import ./prose { Prose }
 import ./replies { ReleasedTable }
 import ./state { database, Inquiry, InquiryStatus, State }
@@ -72,17 +73,20 @@ pub fn shown(state: State, member: Str, id: Str) -> InquiryView {
   view(id, access.inquiry(state, access.viewer_for(state, member), id))
 }
 
-fn collect(caller: SignedIn<Text>, request: Request, id: Str) -> ReleasedTable {
+data Extras { percent: Basis? }
+Extras is http.Query { null_is_none = false }  // so that an empty `percent` is refused too
+
+fn collect(caller: SignedIn<Text>, request: Request, id: Str, extras: Extras) -> ReleasedTable {
   claim if succeeds {
-    any collected(_, member, asked) returned table {
-      member == caller.id and asked == id and table == result
+    any collected(_, member, asked, percent) returned table {
+      member == caller.id and asked == id and percent == extras.percent and table == result
     }
   }
 
-  database.read(request, state => collected(state, caller.id, id))
+  database.read(request, state => collected(state, caller.id, id, extras.percent))
 }
 
-pub fn collected(state: State, member: Str, request: Str) -> ReleasedTable {
+pub fn collected(state: State, member: Str, request: Str, percent: Basis?) -> ReleasedTable {
   // What's collected is the stored table that both signed, for this member's request.
   claim if succeeds {
     any id: Text {
@@ -103,7 +107,8 @@ pub fn collected(state: State, member: Str, request: Str) -> ReleasedTable {
         and it.status is :released)
   }
 
-  replies.released_table(state, access.release(state, access.viewer_for(state, member), request))
+  release = access.release(state, access.viewer_for(state, member), request)
+  replies.released_table(state, release, percent)
 }
 
 fn decline(caller: SignedIn<Text>, request: Request, id: Str) -> Response {

@@ -1035,6 +1035,160 @@ test "the requester gets the table that was signed, and nothing of its review" w
   })
 }
 
+fn collect_with(member: TestClient, request: Str, percent: Str) -> Reply {
+  member.get("/requests/{request}/table?percent={percent}")
+}
+
+// Releases the table in this review, whatever is near it, and returns its request's id.
+fn Cast.publish(self, review: Reply) -> Text {
+  _ = @release(review, near_ids(review))
+  review.text_at("request")
+}
+
+data PercentRow is Json { counts: List<F64?>, total: F64? }
+data PercentSheet is Json { rows: List<PercentRow>, column_totals: List<F64?>, total: F64? }
+
+fn percent_lines_of(reply: Reply) -> List<List<F64?>> {
+  sheet = json.decode<PercentSheet>(reply.json_at("percentages"))
+  sheet.rows.map(it => it.counts + [it.total]) + [sheet.column_totals + [sheet.total]]
+}
+
+// The percentages that Ann collects, with an x for each null and a slash between rows.
+fn Cast.percentages(self, request: Str, percent: Str) -> Text {
+  lines = percent_lines_of(collect_with(@ann, request, percent))
+  lines.map(line => line.map(cell => cell.map(n => "{n}") else "x").join(" ")).join(" / ")
+}
+
+// The same cast, with a dataset that has these numbers of juniors and seniors in each major.
+fn Cast.with_majors(self, majors: [(Label, Int, Int)]) -> Cast {
+  var students = List<Student>()
+  for (major, junior_count, senior_count) in majors {
+    for at in 0..junior_count + senior_count {
+      year = if at < junior_count { "junior" } else { "senior" }
+      students.push(Student { number: students.size, values: [major, year] })
+    }
+  }
+
+  uploaded = @steward.post("/datasets", dataset_of(["major", "year"], students))
+  Cast { ..self, dataset: uploaded.text_at("id") }
+}
+
+test "percentages have the form and the labels of the sheet" with scenarios {
+  with_cast(cast => {
+    reply = collect_with(cast.ann, cast.publish(cast.draft(by_year())), "row")
+    expect reply.json_at("sheet") == census_sheet
+    expect reply.json_at("percentages")
+      == `{"columns":["junior","senior"],"rows":[`
+        + `{"label":"Art","counts":[null,null],"total":100.0},`
+        + `{"label":"Law","counts":[null,null],"total":100.0},`
+        + `{"label":"Math","counts":[58.3,41.7],"total":100.0}],`
+        + `"column_totals":[63.0,37.0],"total":100.0}`
+  })
+}
+
+test "an earlier release has percentages too, and they change nothing else" with scenarios {
+  with_cast(cast => {
+    request = cast.publish(cast.draft(by_year()))
+    plain = collect(cast.ann, request).body
+    kill()
+    start([])
+    expect cast.percentages(request, "column") == "x x 14 / x x 26 / 55.6 67.6 60 / 100 100 100"
+
+    reply = collect_with(cast.ann, request, "column")
+    expect reply.body.replace(`,"percentages":` + reply.json_at("percentages"), "") == plain
+    expect collect(cast.ann, request).body == plain and not plain.contains("percentages")
+  })
+}
+
+test "each percentage is rounded by itself, and a zero has one" with scenarios {
+  with_cast(cast => {
+    request = cast.publish(cast.with_majors([("Art", 5, 75), ("Law", 0, 20)]).draft(by_year()))
+    expect cast.percentages(request, "row") == "6.3 93.8 100 / 0 100 100 / 5 95 100"
+  })
+}
+
+test "a table of one column has percentages both ways" with scenarios {
+  with_cast(cast => {
+    request = cast.publish(cast.in_term(0, 0).draft(by_major()))
+    expect cast.percentages(request, "column") == "13.3 13.3 / 20 20 / 26.7 26.7 / 40 40 / 100 100"
+    expect cast.percentages(request, "row") == "100 100 / 100 100 / 100 100 / 100 100 / 100 100"
+  })
+}
+
+test "a protected table's hidden counts have no percentages" with scenarios {
+  with_cast(cast => {
+    _ = cast.publish(cast.draft(by_year()))
+    request = cast.publish(cast.protect(the_juniors()))
+    expect cast.percentages(request, "column") == "x x / x x / 55.6 55.6 / 100 100"
+  })
+}
+
+// Law's 30 at 20.3% would tell the total of 148, and so that 2 of Art's 20 students have left.
+test "no percentage tells a hidden grand total" with scenarios {
+  with_cast(cast => {
+    _ = cast.publish(cast.in_term(0, 0).draft(by_major()))
+    request = cast.publish(cast.in_term(2, 0).protect(by_major()))
+    expect counts_in(collect(cast.ann, request)) == "x x / 30 30 / 40 40 / 60 60 / x x"
+    expect cast.percentages(request, "column") == "x x / x x / x x / x x / x x"
+    expect cast.percentages(request, "row") == "x x / 100 100 / 100 100 / 100 100 / x x"
+  })
+}
+
+// Math's 20 juniors at 40% would tell its hidden total of 50, and its 30 seniors.
+test "without protection too, only a zero has a percentage of a hidden total" with scenarios {
+  with_cast(cast => {
+    review = cast.with_majors([("Art", 2, 0), ("Law", 8, 0), ("Math", 20, 30)]).draft(by_year())
+    request = cast.publish(review)
+    expect counts_in(review) == "x x x / x 0 x / 20 x x / 30 30 60"
+    expect cast.percentages(request, "row") == "x x x / x 0 x / x x x / 50 50 100"
+    expect cast.percentages(request, "column") == "x x x / x 0 x / 66.7 x x / 100 100 100"
+  })
+}
+
+test "percentages go only to whoever may collect the table, by row or by column" with scenarios {
+  with_cast(cast => {
+    Case { request, table } = cast.signed_case(everyone)
+    early = collect_with(cast.ann, request, "row")
+    expect early.status() == 409 and early.text_at("error") == "not_released"
+    expect collect_with(cast.ann, request, "total").status() == 400
+
+    expect sign_as_officer(cast.officer, table).status() == 200
+    expect collect_with(sign_up("bo"), request, "row").status() == 404
+    expect collect_with(cast.analyst, request, "row").status() == 403
+    expect collect_with(anonymous(), request, "row").status() == 401
+    for percent in [
+      "total", "Row", "", "row%20", "0", "row,column", "row&percent=total", "total&percent=row",
+    ] {
+      expect collect_with(cast.ann, request, percent).status() == 400
+    }
+  })
+}
+
+test "percentages agree with a plain model" (headcounts: [Headcount; 8], drafts: [Draft; 2])
+    with scenarios {
+  set_time_limit(5m)
+  students = students_of(headcounts)
+  with_cast(cast => {
+    dataset = cast.steward.post("/datasets", dataset_of(["a", "b", "c"], students)).text_at("id")
+    for draft in drafts {
+      request = cast.publish(draft.submit(cast, dataset))
+      for percent in ["row", "column"] {
+        reply = collect_with(cast.ann, request, percent)
+        figures = draft.figures(students, reply)
+        expect percent_lines_of(reply).join([])
+          == figures.map(it => it.percentage(figures, percent))
+      }
+    }
+  })
+}
+
+fn Figure.percentage(self, figures: [Figure], percent: Str) -> F64? {
+  end = if percent == "row" { Cell { ..@cell, column: none } } else { Cell { ..@cell, row: none } }
+  total = figures.first_where(it => it.cell == end) else panic("every line has a total")
+  if @shown is none or (total.shown is none and not @students.is_empty()) { return none }
+  (F64(1_000 * @students.size) / F64(total.students.size)).round() / 10
+}
+
 test "each reviewer can list the tables that wait for them" with scenarios {
   with_cast(cast => {
     (fresh, signed) = (cast.open_case(everyone), cast.signed_case(juniors))
@@ -1290,6 +1444,8 @@ test "records and hidden counts stay out of every reply, before and after a rele
       released = cast.released_case(everyone)
       expect collect(ann, released.request).json_at("sheet.rows.0")
         == `{"label":"Art","counts":[null,null],"total":6}`
+      expect cast.percentages(released.request, "row") == "x x 100 / x x 100 / 50 50 100"
+      expect cast.percentages(released.request, "column") == "x x 50 / x x 50 / 100 100 100"
       expect reject(officer, cast.open_case(everyone).table).status() == 200
       expect sign_as_officer(officer, cast.signed_case(everyone).table, [released.table]).status()
         == 200

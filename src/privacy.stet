@@ -7,6 +7,7 @@ import ./datasets { DatasetView }
 import ./exposure { Exposure }
 import ./inquiries { InquiryView }
 import ./paging { Listing }
+import ./percentages { Basis }
 import ./population { Population }
 import ./replies { ReleasedTable, TableReview, TableSummary, released_table, review_of, summary_of }
 import ./state { State }
@@ -19,7 +20,7 @@ pub type Get =
   | datasets(datasets.Wanted)
   | requests(inquiries.Wanted)
   | request(id: Text)
-  | collection(id: Text)
+  | collection(id: Text, percent: Basis?)
   | tables(tables.Wanted)
   | table(id: Text)
 
@@ -37,7 +38,7 @@ fn reply_to(state: State, member: Str, get: Get) -> Outcome {
     :datasets(wanted) => :datasets(datasets.listing(state, member, wanted))
     :requests(wanted) => :requests(inquiries.listing(state, member, wanted))
     :request(id) => :request(inquiries.shown(state, member, id))
-    :collection(id) => :collection(inquiries.collected(state, member, id))
+    :collection(id, percent) => :collection(inquiries.collected(state, member, id, percent))
     :tables(wanted) => :tables(tables.listing(state, member, wanted))
     :table(id) => :table(tables.shown(state, member, id))
   }
@@ -74,19 +75,31 @@ fn with_population(submission: Submission, population: Population) -> Submission
 }
 
 // A table's entry in a list and its collected copy tell nothing of its population.
-pub proof fn population_stays_hidden(state: State, id: Str, table: Submission, other: Population) {
+pub proof fn population_stays_hidden(
+  state: State,
+  id: Str,
+  table: Submission,
+  other: Population,
+  percent: Basis?,
+) {
   claim summary_of(id, with_population(table, other)) == summary_of(id, table)
   claim if table.officer_signature is not none and state.datasets.has(table.dataset) {
-    released_table(state, with_population(table, other)) == released_table(state, table)
+    released_table(state, with_population(table, other), percent)
+      == released_table(state, table, percent)
   }
 }
 
 // The collected copy doesn't say whether a table was protected, or against what.
-pub proof fn protection_stays_hidden(state: State, table: Submission, exposures: List<Exposure>?) {
+pub proof fn protection_stays_hidden(
+  state: State,
+  table: Submission,
+  exposures: List<Exposure>?,
+  percent: Basis?,
+) {
   require table.officer_signature is not none, state.datasets.has(table.dataset)
 
   spec other = Submission { ..table, built: Frozen.of(Built { ..table.built.value, exposures }) }
-  claim released_table(state, other) == released_table(state, table)
+  claim released_table(state, other, percent) == released_table(state, table, percent)
 }
 
 // A table's population, and every table's groups, reach its review only through its near releases

@@ -1,42 +1,57 @@
 // How tables are sent.
 import json { Json }
 import ./groups { Cell }
+import ./percentages { Basis, Percentage, percentages_of }
 import ./state { State }
 import ./submission { Clearance, NearRelease, Rejection, Signature, Submission, TableStatus }
 import ./suppression { Sheet }
 import ./tabulation { Definition }
 
-// A hidden count is null.
-data RowView { label: Text, counts: List<Int?>, total: Int? }
-RowView is Json { writes_null = true }
+// These hold a sheet's counts or its percentages. A hidden one is null.
+data RowView<T> { label: Text, counts: List<T?>, total: T? }
+RowView<T: Json> is Json { writes_null = true }
 
-data SheetView { columns: List<Text>, rows: List<RowView>, column_totals: List<Int?>, total: Int? }
-SheetView is Json { writes_null = true }
+data SheetView<T> {
+  columns: List<Text>,
+  rows: List<RowView<T>>,
+  column_totals: List<T?>,
+  total: T?,
+}
 
-// Each count goes out in its own place.
-spec fn SheetView.shows(self, sheet: Sheet) -> Bool {
+SheetView<T: Json> is Json { writes_null = true }
+
+// Each of `cells` goes out in its own place, under the sheet's labels.
+spec fn SheetView.shows(self, sheet: Sheet, cells: [[T?]]) -> Bool {
   @columns == sheet.columns
     and @rows.size == sheet.rows.size
     and (every r, row in @rows {
-      row.label == sheet.rows[r] and row.counts + [row.total] == sheet.cells[r]
+      row.label == sheet.rows[r] and row.counts + [row.total] == cells[r]
     })
-    and @column_totals + [@total] == sheet.cells[sheet.rows.size]
+    and @column_totals + [@total] == cells[sheet.rows.size]
 }
 
-fn sheet_view(sheet: Sheet) -> SheetView {
-  claim result.shows(sheet)
-
+fn laid_out<T: Plain>(sheet: Sheet, cells: [List<T?>]) -> SheetView<T> {
   (height, width) = (sheet.rows.size, sheet.columns.size)
   SheetView {
     columns: sheet.columns,
     rows: List.filled_by(height, r => RowView {
       label: sheet.rows[r],
-      counts: copy sheet.cells[r][..width],
-      total: sheet.cells[r][width],
+      counts: copy cells[r][..width],
+      total: cells[r][width],
     }),
-    column_totals: copy sheet.cells[height][..width],
-    total: sheet.cells[height][width],
+    column_totals: copy cells[height][..width],
+    total: cells[height][width],
   }
+}
+
+fn sheet_view(sheet: Sheet) -> SheetView<Int> {
+  claim result.shows(sheet, sheet.cells)
+
+  laid_out(sheet, sheet.cells)
+}
+
+fn percentages_view(sheet: Sheet, basis: Basis) -> SheetView<Percentage> {
+  laid_out(sheet, percentages_of(sheet, basis))
 }
 
 // What the office sees. Even they aren't shown the hidden counts.
@@ -54,13 +69,13 @@ pub data TableReview is Json {
   rejection: Rejection?,
   near_releases: List<NearRelease>?,  // as of now, while the table is pending
   giveaways: List<Cell>?,             // likewise
-  sheet: SheetView,
+  sheet: SheetView<Int>,
 }
 
 pub fn review_of(state: State, id: Str, submission: Submission) -> TableReview {
   // The signers are shown the table that the requester will get.
   claim result.id == id and result.definition == submission.definition
-  claim result.sheet.shows(submission.built.sheet)
+  claim result.sheet.shows(submission.built.sheet, submission.built.sheet.cells)
 
   TableReview {
     id,
@@ -101,11 +116,12 @@ pub data ReleasedTable is Json {
   dataset: Text,
   definition: Definition,
   released_at: Moment,
-  sheet: SheetView,
+  sheet: SheetView<Int>,
+  percentages: SheetView<Percentage>?,  // if they were asked for
 }
 
 pub spec fn ReleasedTable.is_copy_of(self, state: State, submission: Submission) -> Bool {
-  @sheet.shows(submission.built.sheet)
+  @sheet.shows(submission.built.sheet, submission.built.sheet.cells)
     and @definition == submission.definition
     and submission.officer_signature?.at == @released_at
     and state.datasets.row(submission.dataset) is some(dataset)
@@ -114,10 +130,10 @@ pub spec fn ReleasedTable.is_copy_of(self, state: State, submission: Submission)
 
 // The JSON loses nothing of a sheet, so a hidden count stays apart from a zero.
 pub proof fn sheet_reads_back(sheet: Sheet) {
-  claim json.try_decode<SheetView>(json.encode(sheet_view(sheet))) == sheet_view(sheet)
+  claim json.try_decode<SheetView<Int>>(json.encode(sheet_view(sheet))) == sheet_view(sheet)
 }
 
-pub fn released_table(state: State, submission: Submission) -> ReleasedTable {
+pub fn released_table(state: State, submission: Submission, percent: Basis?) -> ReleasedTable {
   proved require submission.officer_signature is not none
   claim result.is_copy_of(state, submission)
 
@@ -128,5 +144,6 @@ pub fn released_table(state: State, submission: Submission) -> ReleasedTable {
     definition: submission.definition,
     released_at: signature.at,
     sheet: sheet_view(submission.built.sheet),
+    percentages: percent.map(basis => percentages_view(submission.built.sheet, basis)),
   }
 }
