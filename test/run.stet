@@ -1,5 +1,6 @@
 // Takes the largest table, from nearly the largest dataset, through the built server, and collects
-// it after a kill. Then it protects the same table, with some of its students gone.
+// it after a kill, with and without percentages. Then it protects the same table, with some of its
+// students gone.
 import exec
 import json { Json }
 import unix
@@ -9,6 +10,9 @@ data Row is Json { label: Text, counts: List<Int?> }
 data Sheet is Json { rows: List<Row> }
 data Released is Json { sheet: Sheet }
 data Review is Json { id: Text, giveaways: List<json.RawJson>, sheet: Sheet }
+data PercentRow is Json { counts: List<F64?> }
+data PercentSheet is Json { rows: List<PercentRow> }
+data WithPercentages is Json { sheet: Sheet, percentages: PercentSheet }
 
 const side = 100
 
@@ -55,6 +59,17 @@ fn check_sheet(sheet: Sheet) {
   }
 }
 
+// This table shows all of its totals, so each shown count has a percentage.
+fn check_percentages(reply: WithPercentages, sheet: Sheet, total_at: fn(Int, Int) -> Int) {
+  if reply.sheet != sheet { panic("asking for percentages changed the sheet") }
+  for at, row in sheet.rows {
+    for column, count in row.counts {
+      expected = count.map(it => (F64(1_000 * it) / F64(total_at(at, column))).round() / 10)
+      if reply.percentages.rows[at].counts[column] != expected { panic("a percentage is wrong") }
+    }
+  }
+}
+
 fn check_protected(review: Review, fall: Sheet) {
   if not review.giveaways.is_empty() { panic("the protected table gives something away") }
   for at, row in review.sheet.rows {
@@ -89,6 +104,15 @@ fn main() {
   server = start()
   fall = requester.get_json<Released>("/requests/{request}/table").sheet
   check_sheet(fall)
+
+  by_row = requester.get_json<WithPercentages>("/requests/{request}/table?percent=row")
+  check_percentages(by_row, fall, (row, _) => List.filled_by(side, c => true_count(row, c)).sum())
+  by_column = requester.get_json<WithPercentages>("/requests/{request}/table?percent=column")
+  check_percentages(
+    by_column,
+    fall,
+    (_, column) => List.filled_by(side, r => true_count(r, column)).sum(),
+  )
 
   spring = steward.post_json<Saved>("/datasets", json.encode(dataset(is_spring: true))).id
   next = requester.post_json<Saved>("/requests", question).id
