@@ -96,6 +96,7 @@ pub fn collected(state: State, member: Str, request: Str, percent: Basis?) -> Re
         and table.steward_signature is not none
         and table.officer_signature is not none
         and result.is_copy_of(state, table)
+        and result.has_percentages(table.built.sheet, percent)
     }
   }
 

@@ -70,6 +70,26 @@ pub fn groups_change_no_reply(state: State, other: State, member: Str, get: Get)
   )
 }
 
+// Asking for percentages changes no refusal, and nothing else in the reply.
+pub fn percentages_change_nothing_else(
+  state: State,
+  member: Str,
+  id: Str,
+  basis: Basis,
+) -> ProofOnly<Bool> fails nothing {
+  claim result
+
+  plain = outcome_of(state, member, :collection(id, none))
+  asked = outcome_of(state, member, :collection(id, basis))
+  proof_only(
+    match asked {
+      :collection(table) => plain is :collection(it)
+        and it == ReleasedTable { ..table, percentages: none }
+      else => identical(plain, asked)
+    }
+  )
+}
+
 fn with_population(submission: Submission, population: Population) -> Submission {
   Submission { ..submission, built: Frozen.of(Built { ..submission.built.value, population }) }
 }

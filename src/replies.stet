@@ -1,7 +1,7 @@
 // How tables are sent.
 import json { Json }
 import ./groups { Cell }
-import ./percentages { Basis, Percentage, percentages_of }
+import ./percentages { Basis, Percentage, are_percentages_of, percentages_of }
 import ./state { State }
 import ./submission { Clearance, NearRelease, Rejection, Signature, Submission, TableStatus }
 import ./suppression { Sheet }
@@ -30,6 +30,12 @@ spec fn SheetView.shows(self, sheet: Sheet, cells: [[T?]]) -> Bool {
     and @column_totals + [@total] == cells[sheet.rows.size]
 }
 
+spec fn shows_percentages(view: SheetView<Percentage>, sheet: Sheet, basis: Basis) -> Bool {
+  any cells: List<List<Percentage?>> {
+    are_percentages_of(cells, sheet, basis) and view.shows(sheet, cells)
+  }
+}
+
 fn laid_out<T: Plain>(sheet: Sheet, cells: [List<T?>]) -> SheetView<T> {
   (height, width) = (sheet.rows.size, sheet.columns.size)
   SheetView {
@@ -51,6 +57,8 @@ fn sheet_view(sheet: Sheet) -> SheetView<Int> {
 }
 
 fn percentages_view(sheet: Sheet, basis: Basis) -> SheetView<Percentage> {
+  claim shows_percentages(result, sheet, basis)
+
   laid_out(sheet, percentages_of(sheet, basis))
 }
 
@@ -128,14 +136,26 @@ pub spec fn ReleasedTable.is_copy_of(self, state: State, submission: Submission)
     and dataset.name == @dataset
 }
 
+pub spec fn ReleasedTable.has_percentages(self, sheet: Sheet, percent: Basis?) -> Bool {
+  basis = percent else return @percentages is none
+  @percentages is some(view) and shows_percentages(view, sheet, basis)
+}
+
 // The JSON loses nothing of a sheet, so a hidden count stays apart from a zero.
 pub proof fn sheet_reads_back(sheet: Sheet) {
   claim json.try_decode<SheetView<Int>>(json.encode(sheet_view(sheet))) == sheet_view(sheet)
 }
 
+pub proof fn percentages_read_back(table: ReleasedTable) {
+  claim if table.percentages is some(view) {
+    json.try_decode<SheetView<Percentage>>(json.encode(view)) == view
+  }
+}
+
 pub fn released_table(state: State, submission: Submission, percent: Basis?) -> ReleasedTable {
   proved require submission.officer_signature is not none
   claim result.is_copy_of(state, submission)
+  claim result.has_percentages(submission.built.sheet, percent)
 
   dataset = state.datasets.get(submission.dataset) else panic("a dataset is never removed")
   signature = submission.officer_signature else panic("the table has been released")

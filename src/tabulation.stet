@@ -42,7 +42,7 @@ spec fn counted(records: Records, definition: Definition) -> List<Student> {
 }
 
 // What each of a table's cells and totals holds in truth, whether or not it's shown.
-spec fn true_counts(
+pub spec fn true_counts(
   records: Records,
   definition: Definition,
   rows: [Text],
