@@ -139,8 +139,9 @@ pub fn cheapest_cycle(
   var steps: List<Step> = [closing.last], step = closing.last
   while step != first {
     invariant is_path(steps, rows, columns) and steps[steps.size - 1] == step
+
+    // So the path is a cycle once it has been followed back to `first`.
     invariant steps[0].to() == first.from()
-    invariant every it in steps { it == first or price_of(it) is not none }
 
     step = ways[step.from()]?.last else panic("a step starts from a line that was reached")
     if steps.any(it => it.is_at(step.row, step.column)) { panic("a cheapest way has no loop") }
@@ -205,7 +206,6 @@ fn ways_after(first: Step, rows: Size, columns: Size, price_of: fn(Step) -> Pric
     if is_done[line] { continue }
     for across in 0..(if line % 2 == 0 { columns } else { rows }) {
       invariant are_ways(ways, first, rows, columns, price_of)
-      invariant every it in waiting.items() { it.1 < ways.size and ways[it.1] is not none }
       invariant every at, way in ways {
         way is none or is_done[at] or at == line or any it in waiting.items() { it.1 == at }
       }

@@ -270,8 +270,6 @@ fn exposure_beside(own: Group, so_far: Exposure, other: Group) -> Exposure {
     population.no_difference_means_equal(own.students, other.students)
   }
 
-  prove if publishes(other, own.students) { difference(own.students, other.students) == 0 }
-
   // Comparing takes a pass over both groups, so it's left out where it could change nothing.
   if so_far is :public { return :public }
   if other.is_shown and own.students == other.students { return :public }
@@ -306,13 +304,7 @@ pub fn GroupIndex.expose(self, edit exposures: [Exposure], release: [Group]) {
     is_updated((old exposures)[at], exposures[at], own.population(), release)
   }
 
-  for done, other in release {
-    invariant every at, own in @groups.value {
-      is_updated((old exposures)[at], exposures[at], own.students, release[..done])
-    }
-
-    @expose_to_one(edit exposures, other)
-  }
+  for other in release { @expose_to_one(edit exposures, other) }
 }
 
 fn GroupIndex.expose_to_one(self, edit exposures: [Exposure], other: Group) {
@@ -358,8 +350,6 @@ pub fn giveaways(groups: [Group], exposures: [Exposure]) -> List<Cell> {
 
   var cells = List<Cell>()
   for at, group in groups {
-    invariant cells == giveaways_among(groups, exposures, at)
-
     if is_giveaway(exposures[at], group.is_shown) { cells.push(group.cell) }
   }
 

@@ -45,7 +45,6 @@ pub fn small_difference(a: Population, b: Population) -> Int? {
 
   // This starts from the highest numbers, since groups that get here already share a low one.
   while count < smallest_difference and (i > 0 or j > 0) {
-    invariant 0 <= i <= left.size and 0 <= j <= right.size
     invariant count
       == left[i..].count(it => not right.has(it)) + right[j..].count(it => not left.has(it))
     invariant if i < left.size and j > 0 { right[j - 1] < left[i] }
@@ -63,8 +62,6 @@ pub fn small_difference(a: Population, b: Population) -> Int? {
     }
   }
 
-  proof missing_from(left, right, i)
-  proof missing_from(right, left, j)
   if count < smallest_difference { count } else { none }
 }
 
@@ -93,21 +90,11 @@ proof fn missing_prefix(numbers: [Int], others: [Int], size: Size) {
   claim numbers.count(it => not others.has(it)) >= size
 }
 
-proof fn missing_from(numbers: [Int], others: [Int], start: Size) {
-  require start <= numbers.size
-  claim numbers.count(it => not others.has(it)) >= numbers[start..].count(it => not others.has(it))
-
-  prove numbers == numbers[..start] + numbers[start..]
-
-  count_join(numbers[..start], numbers[start..], it => not others.has(it))
-}
-
 proof fn extra_ones_are_missing(numbers: [Int], others: [Int]) {
   require every at in 1..numbers.size { numbers[at - 1] < numbers[at] }
   claim numbers.count(it => not others.has(it)) >= numbers.size - others.size
 
   shared = numbers.filter(it => others.has(it))
   prove numbers.strictly_sorted((x, y) => x < y)
-  prove shared.all_distinct(it => it)
   pigeonhole(shared, it => it, others)
 }

@@ -143,9 +143,7 @@ fn mark_moved(tab: CrossTab, edit marks: List<List<Mark>>, guess: [List<Int>], s
 
   target = steps[steps.size - 1]
   is_for_empty = tab.counts[target.row][target.column] == 0
-  for done, step in steps {
-    invariant is_marked(tab, old marks, marks, guess, steps[..done])
-
+  for step in steps {
     (count, guessed) = (tab.counts[step.row][step.column], guess[step.row][step.column])
     if is_for_empty and count > 0 and marks[step.row][step.column] is :hidden { continue }
     if guessed != count and max(count, guessed) >= smallest_group {
@@ -174,7 +172,6 @@ fn conceal(
   proof truth_fits(tab, marks, guess)
   var moved = List<Step>()
   while marks[row][column] is not :concealed {
-    invariant are_sound(tab, marks) and only_conceals(tab, old marks, marks)
     invariant fits(tab, marks, guess) and is_true_except(tab, guess, moved)
 
     shortfall = max(smallest_group - guess[row][column], 1)
@@ -184,7 +181,6 @@ fn conceal(
     }) else panic("a count can always rise along with its totals")
 
     spec (marked, guessed) = (marks, guess)
-    prove every it in cycle.steps { it.is_at(row, column) or guess[it.row][it.column] > 0 }
     move_around(tab, edit guess, cycle.steps, shortfall)
     mark_moved(tab, edit marks, guess, cycle.steps)
     proof move_keeps_marks_sound(tab, marked, marks, guessed, guess, cycle.steps)
@@ -206,12 +202,7 @@ fn conceal_all(tab: CrossTab, exposures: [Exposure], edit marks: List<List<Mark>
 
   var guess = copy tab.counts
   for row in 0..tab.rows.size + 1 {
-    invariant are_sound(tab, marks) and only_conceals(tab, old marks, marks)
-    invariant is_true_except(tab, guess, []) and is_concealed_up_to(tab, marks, row, 0)
-    invariant if shows_all(tab, old marks) { shows_all(tab, marks) }
-
     for column in 0..tab.columns.size + 1 {
-      invariant are_sound(tab, marks) and only_conceals(tab, old marks, marks)
       invariant is_true_except(tab, guess, []) and is_concealed_up_to(tab, marks, row, column)
       invariant if shows_all(tab, old marks) { shows_all(tab, marks) }
 

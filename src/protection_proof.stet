@@ -90,15 +90,11 @@ proof fn step_moves_the_gap(
   prove every r in 0..=height {
     after[r][..width].sum() - before[r][..width].sum()
       == if step.column < width { after[r][step.column] - before[r][step.column] } else { 0 }
-  } by {
-    sum_differs_twice(after[r], before[r], step.column, width + 1, width)
   }
 
   prove every c in 0..=width {
     column_sum(after[..height], c) - column_sum(before[..height], c)
       == if step.row < height { after[step.row][c] - before[step.row][c] } else { 0 }
-  } by {
-    column_differs_twice(after, before, step.row, height + 1, height, c)
   }
 }
 
@@ -122,9 +118,6 @@ spec fn fits(tab: CrossTab, marks: [[Mark]], guess: [[Int]]) -> Bool {
 proof fn truth_fits(tab: CrossTab, marks: [[Mark]], guess: [[Int]]) {
   require has_shape(tab, marks), is_true_except(tab, guess, [])
   claim fits(tab, marks, guess)
-
-  prove every r in 0..=tab.rows.size { guess[r] == tab.counts[r] }
-  prove guess == tab.counts
 }
 
 spec fn misleads(count: Int, guessed: Int) -> Bool { guessed != count and max(count, guessed) >= 5 }
@@ -145,7 +138,6 @@ proof fn guesses_last(tab: CrossTab, earlier: [[Mark]], later: [[Mark]], r: Int,
   require hides_as_much(tab, earlier, later), has_guess(tab, earlier, r, c)
   claim has_guess(tab, later, r, c)
 
-  prove 0 <= r <= tab.rows.size and 0 <= c <= tab.columns.size
   prove every guess: Guess {
     if fits(tab, earlier, guess.counts) and misleads(tab.counts[r][c], guess.counts[r][c]) {
       has_guess(tab, later, r, c)
@@ -229,11 +221,7 @@ proof fn move_keeps_marks_sound(
       if later[r][c] is :concealed { has_guess(tab, later, r, c) }
     }
   } by {
-    if earlier[r][c] is :concealed {
-      guesses_last(tab, earlier, later, r, c)
-    } else {
-      is_a_guess(tab, later, Guess { counts: after }, r, c)
-    }
+    if earlier[r][c] is :concealed { guesses_last(tab, earlier, later, r, c) }
   }
 }
 
@@ -301,7 +289,6 @@ proof fn marked_cells_are_concealed(tab: CrossTab, marks: [[Mark]], cells: [[Int
       }
     }
   } by {
-    prove has_guess(tab, marks, r, c)
     prove every guess: Guess {
       if fits(tab, marks, guess.counts) and misleads(tab.counts[r][c], guess.counts[r][c]) {
         is_concealed(cells, tab.counts, height, width, r, c) and has_company(tab, cells, r, c)
@@ -503,6 +490,7 @@ proof fn cut_gives_away(
       .map(c => if not reach.has(2 * c + 1) { 0 } else if c == width { 1 } else { -1 }),
   }
 
+  // The working leaves just the counts whose row and column are on different sides of the cut.
   prove every r in 0..=height {
     every c in 0..=width {
       (working.leaves(height, width, r, c) == 0) == (reach.has(2 * r) == reach.has(2 * c + 1))

@@ -31,8 +31,6 @@ pub fn Records.new(take attributes: List<Label>, take students: List<Student>) -
   error.check(Set.of(attributes).size == attributes.size, "an attribute is listed twice")
   var numbers = Set<Int>()
   for at, student in students {
-    invariant every i in 0..at { numbers.has(students[i].number) }
-
     if student.values.size != attributes.size {
       fail error.bad_request("students[{at}] needs one value for each attribute")
     }

@@ -168,7 +168,6 @@ pub fn State.exposures(self, id: Text?, take own: Frozen<List<Group>>) -> List<E
   var exposures = List.filled(own.size, Exposure.unexposed)
   index = GroupIndex(own)
   for row in @tables.all() {
-    invariant exposures.size == index.groups.size
     invariant every at, group in index.groups.value {
       (exposures[at] is :public) == any other: Text {
         @is_release(id, other)

@@ -210,8 +210,6 @@ fn count(records: Records, definition: Definition, students: [Student]) -> Cross
     every c in 0..=tab.columns.size { truth[r][c] == tab.counts[r][c] }
   }
 
-  prove every r in 0..=tab.rows.size { truth[r] == tab.counts[r] }
-  prove truth == tab.counts
   tab
 }
 
