@@ -11,7 +11,7 @@ students, and those of each of its counts, with every earlier release's.
 4. The dataset's steward signs it, and then a **privacy officer** does. The officer has to accept each
    **near release**, with a reason. That's one whose students differ from the table's by fewer than
    5, or that has a count which, beside one of the table's, gives away a small group or a hidden cell.
-5. The requester collects it.
+5. The requester collects it, with percentages if they like.
 
 Everyone joins as a requester, and an admin gives out the other roles. NOTES.md has the choices
 that were made where the spec is silent.
@@ -70,6 +70,32 @@ null label, and there's no `cell` if the two tables' whole populations are near.
 ```json
 [{"table":"…","differs_by":0,"cell":{"row":"Art","column":"All"}}]
 ```
+
+## Percentages
+
+Any release can be collected with `?percent=row` or `?percent=column`, and needs no new signature.
+This goes on from the commands above:
+
+```sh
+call GET "/requests/$request/table?percent=row" "$reporter"
+```
+
+The reply then also has `percentages`, in the form of `sheet`:
+
+```json
+{"columns":["junior","senior"],
+ "rows":[{"label":"Art","counts":[null,null],"total":100.0},
+         {"label":"Law","counts":[null,null],"total":100.0},
+         {"label":"Math","counts":[58.3,41.7],"total":100.0}],
+ "column_totals":[63.0,37.0],"total":100.0}
+```
+
+- With `row`, a count is taken as a percentage of the total at the end of its row, and with `column`,
+  of the one at the foot of its column. In a line of totals, that's the grand total. Any other value
+  gets 400.
+- Each is rounded by itself to one decimal place, with a half going up, so a line needn't add up to 100.
+- A hidden count's percentage is null. So is that of a shown count whose total is hidden, since the
+  two would tell the total. A shown 0 always gets 0.
 
 ## Protecting a table
 
@@ -137,7 +163,7 @@ The officer's signature then gets 409 `protection_outdated`. Reject the table, a
 | `POST /tables/:id/steward-signature` | its dataset's steward | |
 | `POST /tables/:id/officer-signature` | privacy officer | `{}`, or `accepted` (the ids of all its near releases) and `reason` |
 | `POST /tables/:id/rejection` | office | `reason` |
-| `GET /requests/:id/table` | its requester | |
+| `GET /requests/:id/table` | its requester | Optionally `?percent=` `row` or `column` |
 
 A list takes `?limit=` and `?from=`, and returns `items` and `next`, which is the following page's
 `from`. An error has an `error` code and a `message`. To retry a write safely, send an
@@ -205,6 +231,13 @@ For what's sent:
 - The giveaways that are worked out for a table are just its shown counts that are telling and its
   hidden ones that are public, once each and row by row.
 - A table's protection reaches its collected copy only through which counts are hidden.
+- A collected table has percentages just when they're asked for. There's then one for each shown 0
+  and each shown count whose total is shown, and for no other. Each is in its count's place, is right
+  to its one decimal place for the table's records, and reads back the same from its JSON.
+- Percentages tell nothing of a hidden count. They're just as right for every other table that agrees
+  with all that's shown and has no empty line.
+- Asking for percentages by row or by column changes no refusal, and nothing else in the reply. The
+  compiler checks that the collect route saves nothing.
 
 ## What's only tested
 - That valid work is accepted. A test compares generated runs of reviews with a plain model.
@@ -218,6 +251,7 @@ For what's sent:
   counts hold against a reader who notices that two cells which add up to 2 are both 1, unless they
   wouldn't with everything hidden.
 - That tables which an earlier version saved are given their groups as the server starts.
+- That `percent` is read from the query, and that any value but `row` or `column` gets 400.
 - That not much more is hidden than has to be.
 - That records and hidden counts stay out of the replies to writes. A test has every role try every
   route, on two datasets that differ only in what's hidden, with a table at each stage. It leaves
@@ -267,6 +301,8 @@ to check that each is under a second:
 
 Protecting a table of 10,000 cells took up to 1.4 s in the cases that were tried. That's done before
 the write, and again inside it only if a release has changed what's public or telling meanwhile.
+
+Collecting a table of 10,000 cells with its percentages took up to 0.01 s.
 
 The first start on data from before cells were compared takes up to 0.1 s more for each table, or
 as long as its filters took. That earlier version then refuses the data, so take a backup first.
