@@ -294,8 +294,9 @@ that it gets 422 `over_cpu`, and the table can't be released. An officer's signa
 | 70 | 175,000 | 10,000 | 0.4 s | 0.9 s |
 | 100 | 175,000 | 10,000 | 0.5 s | refused |
 
-With those 1,000 releases, submitting took up to 0.3 s and a review 0.2 s. This takes about 10 minutes
-to check that each is under a second:
+With those 1,000 releases, submitting took up to 0.3 s and a review 0.2 s. In a later run,
+submitting and signing a protected table each took about 0.5 s. This takes about 10 minutes to check
+that each is under a second:
 
     PROGRAM=$PWD/tmp/main DATA=$(mktemp -d) URL=http://127.0.0.1:8080 stet run slow/many_releases.stet
 
