@@ -11,6 +11,7 @@ students, and those of each of its counts, with every earlier release's.
 4. The dataset's steward signs it, and then a **privacy officer** does. The officer has to accept each
    **near release**, with a reason. That's one whose students differ from the table's by fewer than
    5, or that has a count which, beside one of the table's, gives away a small group or a hidden cell.
+   Not every such pair is found: see "What it doesn't catch".
 5. The requester collects it, with percentages if they like.
 
 Everyone joins as a requester, and an admin gives out the other roles. NOTES.md has the choices
@@ -171,7 +172,11 @@ A list takes `?limit=` and `?from=`, and returns `items` and `next`, which is th
 
 ## What's proved
 The proofs assume that the store and sign-in work as their library says. They're about calls that
-return, unless one says otherwise.
+return, unless one says otherwise. Those about a table's counts, its percentages and a request's
+status start from an empty store, so they don't cover what an earlier version saved.
+
+A reader who has several releases may still work out a hidden count. The proofs stop only the readers
+that are described here, and "What it doesn't catch" has the rest.
 
 For every table that any route saves, as counted from its own dataset by its own definition:
 - It counts at least 5 records, and no cell or total shows a count of 1 to 4. An upload that has a
@@ -181,30 +186,29 @@ For every table that any route saves, as counted from its own dataset by its own
 - Every visible count is exactly the number of records that pass the filters and have that row's and
   column's labels.
 - No row or column has a lone hidden cell, totals included.
-- No hidden cell can be worked out from the table's counts, or shown to be under 5, even by a reader
-  who knows that the cells with students in them aren't empty. There's always a table that adds up
-  and agrees with all that's shown in which that cell differs, and one in which it's 5 or more.
+- From that table alone, no hidden cell can be worked out, or shown to be under 5. That holds even for
+  a reader who knows that the cells with students in them aren't empty.
 - A row or a column of 1 to 4 students is hidden whole, zeros included. A table with no small count
   has nothing hidden, unless it's protected and has a telling one. Without protection, hiding cells
   always ends, and never panics.
-- A protected table hides each count that was small or telling as it was submitted. No adding and
-  subtracting of its rows and columns leaves one of those alone, for a reader who knows its shown,
-  public and empty counts, unless some would with everything hidden. That a cover passes no count
-  twice, which its proofs rely on, is checked on every call.
+- A protected table hides each count that was small or telling when it was submitted. A reader who
+  knows its empty cells, and the counts that were public then, can't get one of those by adding and
+  subtracting its rows and columns. The exception is a count that they could get even if the whole
+  table were hidden. One fact that this proof relies on is checked on every call: the cells that are
+  chosen to cover a count never include one twice.
 - The population that's compared is just the students who were counted, and the group that's
   compared for each cell and total is just the students in it.
 
-Those aren't checked again as a table is saved, except that its records are the dataset's.
-
 For every route, and also checked on every write:
 - A table is released only if the officer's signature lists every other release that's near it, and
-  gives a reason if there are any. A release is near if the two populations differ by fewer than 5
-  students, if each shows a count and those are unequal and their students differ by fewer than 5,
-  or if one shows a count of just the students of a cell that the other hides, and that isn't empty.
-- A protected table isn't released while it shows a telling count, or hides one that has become
+  gives a reason if there are any. Two tables are near in just these cases:
+  - Their populations differ by fewer than 5 students.
+  - Each shows a count, the two are unequal, and their students differ by fewer than 5.
+  - One hides a count that isn't 0, and the other shows a count of the very same students.
+- A protected table isn't released while it shows a telling count, or hides a count that has become
   public since its submission.
 - The first signature is from the dataset's steward, and the second from a privacy officer. They're
-  two people, and neither is the table's requester or its analyst. A rejection is from an analyst,
+  two accounts, and neither is the table's requester or its analyst. A rejection is from an analyst,
   an officer or the dataset's steward, in their own name.
 - A dataset is uploaded by its own steward. A request is answered or declined by an analyst who
   didn't ask it.
@@ -215,33 +219,31 @@ For every route, and also checked on every write:
 - Only an admin changes a role or moves a dataset. A dataset's records never change. No dataset or
   request is removed, and only a dataset's steward and a request's status change.
 
-The proofs about a table's counts and a request's status start from an empty store, and follow each
-change. They don't look at rows that an earlier version saved.
-
 For what's sent:
 - The collect route returns only the stored table of the caller's own request, with both signatures.
   Each count is in its place, as it is in the review that the signers see, and a sheet's JSON reads
   back the same. The requester is refused just when the request isn't `released`.
-- No reply or refusal to a GET of datasets, requests or tables depends on the stored records, for
-  any role. That's proved of the functions that src/privacy.stet lists, which the handlers call.
-  Outside src/state, only src/tables can read the records.
-- A table's review, its entry in a list and its collected copy tell nothing of its students'
-  numbers, or of who is in which cell, except through a pending table's `near_releases` and
-  `giveaways`. The signature of an officer who accepts near releases keeps them, for the office to see.
+- A GET of datasets, requests or tables takes nothing from the student records, for any role. It can
+  tell of them only through the tables that were saved, whose labels are values from the records.
+  That's proved of the functions that make those replies, which src/privacy.stet lists.
+- A table's review, its entry in a list and its collected copy don't tell which students it counts,
+  or who is in which cell. The exceptions are for the office: a pending table's `near_releases` and
+  `giveaways`, and the near releases that an officer's signature accepted.
 - The giveaways that are worked out for a table are just its shown counts that are telling and its
   hidden ones that are public, once each and row by row.
 - A table's protection reaches its collected copy only through which counts are hidden.
 - A collected table has percentages just when they're asked for. There's then one for each shown 0
   and each shown count whose total is shown, and for no other. Each is in its count's place, is right
   to its one decimal place for the table's records, and reads back the same from its JSON.
-- Percentages tell nothing of a hidden count. They're just as right for every other table that agrees
-  with all that's shown and has no empty line.
+- Percentages tell nothing more of a hidden count. Any guess at the hidden counts that fits the sheet,
+  and leaves no row or column empty, fits the percentages too.
 - Asking for percentages by row or by column changes no refusal, and nothing else in the reply. The
   compiler checks that the collect route saves nothing.
 
 ## What's only tested
 - That valid work is accepted. A test compares generated runs of reviews with a plain model.
-- That an upload saves the records that were sent, and a submission the definition that was sent.
+- That an upload saves the records that were sent, a submission saves the definition that was sent,
+  and an officer's signature is judged by the `accepted` that was sent.
 - That a review shows its near releases, with the right `cell` and difference, and its giveaways.
   One test plays a reader who subtracts one table's counts from another's, and one compares every
   pair of counts.
@@ -253,9 +255,10 @@ For what's sent:
 - That tables which an earlier version saved are given their groups as the server starts.
 - That `percent` is read from the query, and that any value but `row` or `column` gets 400.
 - That not much more is hidden than has to be.
-- That records and hidden counts stay out of the replies to writes. A test has every role try every
-  route, on two datasets that differ only in what's hidden, with a table at each stage. It leaves
-  out an analyst's further drafts, and doesn't look at timing or the log.
+- That records and hidden counts stay out of the replies to writes, and that a GET's handler adds
+  none to its proved reply. A test has every role try every route, on two datasets that differ only
+  in what's hidden, with a table at each stage. It leaves out an analyst's further drafts, and
+  doesn't look at timing or the log.
 - That a draft for a request which the analyst can't answer tells nothing of the records, and that a
   repeated write doesn't show a table to someone who has lost it.
 - That the other routes show a requester nothing of a table or of other people's requests, and the
@@ -266,7 +269,9 @@ The limit of 100 open requests is checked on every write, and isn't proved.
 
 ## What it doesn't catch
 - Counts are compared two at a time. One may be nearly the sum of several others, or nearly a hidden
-  one. Those are left to the privacy officer.
+  one. Two may also differ by just a hidden one: after the first example's 63 juniors, a table of the
+  51 in Law or Math gives away Art's 12, even if it's protected. Those are left to the privacy
+  officer, and the review doesn't warn of them.
 - An officer may accept a near release, and the two tables may then give a small group away. "What a
   reader may still learn", above, has the limits of protection.
 - A small group's label is shown, though its counts aren't. So a dataset shouldn't have an attribute
