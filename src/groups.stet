@@ -1,10 +1,12 @@
 // The students behind each of a table's counts, and whether two tables' counts give each other
 // away.
+part leftovers
+
 import json { Json }
 import server/store
 import ./cross_tab { Placement, belongs }
 import ./exposure { Exposure, is_giveaway }
-import ./population { Population, difference, small_difference, smallest_difference }
+import ./population { Population, difference, small_difference, smallest_difference, splits_into }
 import ./suppression { Sheet }
 
 // Where a count is in its table. A total has no label on the side that it adds up.

@@ -1,3 +1,5 @@
+import random
+
 // A group of the students from `first` to `last`.
 fn group(first: Int, last: Int, is_shown: Bool) -> Group {
   students = Population(List.filled_by(last - first + 1, i => first + i))
@@ -58,4 +60,83 @@ test "a count that a release shows is public and not telling, whichever came fir
 
 test "an empty cell is neither public nor telling" {
   expect exposure(hidden(1, 0), [shown(1, 0), hidden(1, 0), shown(1, 5)]) is :unexposed
+}
+
+// The last test plays a reader who takes each count from each other one. A count is made of whole
+// classes, which are the bits of `classes`, so two counts are never nearly the same.
+data Count { classes: Int, is_shown: Bool }
+
+const class_count = 4
+const class_size = 5
+
+fn groups_of(counts: [Count], numbers: [Int]) -> Frozen<List<Group>> {
+  Frozen.of(List.filled_by(counts.size, at => {
+    var members = List<Int>()
+    for i, number in numbers {
+      if (counts[at].classes >> (i / class_size)) & 1 == 1 { members.push(number) }
+    }
+
+    cell = Cell { row: "{at}", column: none }
+    Group { cell, is_shown: counts[at].is_shown, students: Population(members) }
+  }))
+}
+
+// Returns what's left of the larger count, if it has all of the other and neither is empty.
+fn Count.left_beside(self, other: Count) -> Int? {
+  both = @classes & other.classes
+  if both == 0 or (both != @classes and both != other.classes) { return none }
+  @classes ^ other.classes
+}
+
+fn Count.hides(self, classes: Int?) -> Bool {
+  not @is_shown and @classes != 0 and classes == @classes
+}
+
+// Whether this count, when shown, gives a hidden one beside `other`. That's `other` itself, or one
+// of `table`.
+fn Count.gives_hidden(self, other: Count, table: [Count]) -> Bool {
+  other.hides(@classes) or (other.is_shown and table.any(it => it.hides(@left_beside(other))))
+}
+
+fn check_subtractions(own: [Count], release: [Count], numbers: [Int]) {
+  (index, released) = (GroupIndex(groups_of(own, numbers)), groups_of(release, numbers))
+  var exposures = List.filled(own.size, Exposure.unexposed), allowed = List<Giveaway>()
+  index.expose(edit exposures, released.value)
+  for at, count in own {
+    is_public = count.classes != 0 and release.has(Count { ..count, is_shown: true })
+    expect (exposures[at] is :public) == is_public
+    expect (exposures[at] is :telling)
+      == (not is_public and release.any(it => count.gives_hidden(it, release)))
+
+    for other in release {
+      is_pair = if count.is_shown {
+        count.gives_hidden(other, release + own)
+      } else {
+        other.is_shown and count.hides(other.classes)
+      }
+
+      differs_by = class_size * u64(count.classes ^ other.classes).count_ones()
+      if is_pair {
+        allowed.push(Giveaway { cell: index.groups[at].cell, differs_by })
+      }
+    }
+  }
+
+  found = index.giveaway_with(released.value)
+  expect if found is some(it) { allowed.has(it) } else { allowed.is_empty() }
+}
+
+test "every hidden count that one subtraction gives is found, however students are numbered" (
+  seed: u64,
+) {
+  var rng = random.new(seed), numbers = List.filled_by(class_count * class_size, n => n - 7)
+  for round in 0..40 {
+    // The first rounds keep each class's numbers together.
+    if round >= 10 { rng.shuffle(edit numbers) }
+    tables = List.filled_by(2, _ => List.filled_by(1 + rng.below(5), _ => {
+      Count { classes: rng.below(1 << class_count), is_shown: rng.below(3) > 0 }
+    }))
+
+    check_subtractions(tables[0], tables[1], numbers)
+  }
 }

@@ -1015,25 +1015,72 @@ test "a table is near a release if the two expose a small or a hidden count" (
 }
 
 // These follow the words of the rules, and compare every pair of counts.
-fn Figure.is_public(self, released: [Figure]) -> Bool {
-  not @students.is_empty() and released.any(it => it.shown is not none and it.students == @students)
-}
+data Release { table: Text, figures: List<Figure> }
 
-fn Figure.is_telling(self, released: [Figure]) -> Bool {
-  not @students.is_empty() and not @is_public(released) and released.any(it => {
-    apart = @students.difference(it.students).size + it.students.difference(@students).size
-    if it.shown is some(count) {
-      count != @students.size and apart < 5 and @students.has_any(it.students)
-    } else {
-      apart == 0
-    }
+fn Figure.is_public(self, releases: [Release]) -> Bool {
+  not @students.is_empty() and releases.any(release => {
+    release.figures.any(it => it.shown is not none and it.students == @students)
   })
 }
 
-fn giveaways_among(figures: [Figure], released: [Figure]) -> List<Cell> {
+fn Figure.apart_from(self, other: Figure) -> Int {
+  @students.difference(other.students).size + other.students.difference(@students).size
+}
+
+// Whether this count, when shown, leaves a small group beside `other`, or shows what that hides.
+fn Figure.exposes(self, other: Figure) -> Bool {
+  @students.has_any(other.students) and match other.shown {
+    some(count) => count != @students.size and @apart_from(other) < 5
+    none => @students == other.students
+  }
+}
+
+// Whether `other` is shown, and taking one of the two from the other leaves a count that `table`
+// hides.
+fn Figure.leaves_hidden(self, other: Figure, table: [Figure]) -> Bool {
+  other.shown is not none and [(self, other), (other, self)].any(((whole, part)) => {
+    rest = whole.students.difference(part.students)
+    whole.students.has_all(part.students)
+      and not part.students.is_empty()
+      and not rest.is_empty()
+      and table.any(it => it.shown is none and it.students == rest)
+  })
+}
+
+fn Figure.is_telling(self, releases: [Release]) -> Bool {
+  not @is_public(releases) and releases.any(release => {
+    release.figures.any(it => @exposes(it) or @leaves_hidden(it, release.figures))
+  })
+}
+
+fn giveaways_among(figures: [Figure], releases: [Release]) -> List<Cell> {
   figures
-    .filter(it => if it.shown is none { it.is_public(released) } else { it.is_telling(released) })
+    .filter(it => if it.shown is none { it.is_public(releases) } else { it.is_telling(releases) })
     .map(it => it.cell)
+}
+
+// Returns every entry that a review may have for this release, which is none if it isn't near.
+fn Release.entries_for(self, figures: [Figure]) -> List<NearRelease> {
+  apart = figures[figures.size - 1].apart_from(@figures[@figures.size - 1])
+  if apart < 5 { return [NearRelease { table: @table, differs_by: apart }] }
+
+  both = @figures + figures
+  figures.flat_map(own => {
+    @figures
+      .filter(it => if own.shown is none {
+        it.shown is not none and it.exposes(own)
+      } else {
+        own.exposes(it) or own.leaves_hidden(it, both)
+      })
+      .map(it => NearRelease { table: @table, differs_by: own.apart_from(it), cell: own.cell })
+  })
+}
+
+fn check_near_releases(review: Reply, figures: [Figure], releases: [Release]) {
+  near = json.decode<List<NearRelease>>(review.json_at("near_releases"))
+  allowed = releases.map(it => it.entries_for(figures)).filter(it => not it.is_empty())
+  expect near.size == allowed.size
+  for at, entry in near { expect allowed[at].has(entry) }
 }
 
 fn near_ids(review: Reply) -> List<Text> {
@@ -1042,7 +1089,7 @@ fn near_ids(review: Reply) -> List<Text> {
 
 // The first two drafts are submitted together, and so are the last two. So the second of each pair
 // may be outdated by the time that it's signed.
-test "giveaways and outdated protection agree with a plain model" (
+test "near releases, giveaways and outdated protection agree with a plain model" (
   headcounts: [Headcount; 8],
   drafts: [Draft; 4],
 ) with scenarios {
@@ -1050,7 +1097,7 @@ test "giveaways and outdated protection agree with a plain model" (
   students = students_of(headcounts)
   with_cast(cast => {
     dataset = cast.steward.post("/datasets", dataset_of(["a", "b", "c"], students)).text_at("id")
-    var released = List<Figure>()
+    var released = List<Release>()
     for pair in drafts.chunks(2) {
       (reviews, on_submission) = (pair.map(it => it.submit(cast, dataset)), copy released)
       for at, draft in pair {
@@ -1062,6 +1109,7 @@ test "giveaways and outdated protection agree with a plain model" (
 
         signed = sign_as_steward(cast.steward, table)
         expect signed.json_at("giveaways") == json.encode(now)
+        check_near_releases(signed, figures, released)
         reply = sign_as_officer(cast.officer, table, near_ids(signed))
         if draft.protect and not now.all(it => listed.has(it)) {
           expect is_outdated(reply)
@@ -1071,7 +1119,7 @@ test "giveaways and outdated protection agree with a plain model" (
         expect reply.status() == 200
         expect not draft.protect
           or figures.all(it => it.shown is none or not it.is_telling(released))
-        released += figures
+        released.push(Release { table, figures })
       }
     }
   })

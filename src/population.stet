@@ -31,6 +31,15 @@ pub spec fn difference(a: Population, b: Population) -> Int {
   a.numbers.count(it => not b.numbers.has(it)) + b.numbers.count(it => not a.numbers.has(it))
 }
 
+// Whether `whole` is the students of `part` and `rest`, who are two separate, nonempty groups.
+pub spec fn splits_into(whole: Population, part: Population, rest: Population) -> Bool {
+  opaque
+  part.size() > 0 and rest.size() > 0 and every number: Int {
+    whole.has(number) == (part.has(number) or rest.has(number))
+      and not (part.has(number) and rest.has(number))
+  }
+}
+
 // Returns how many students the two differ by, if that's too few, and otherwise none.
 pub fn small_difference(a: Population, b: Population) -> Int? {
   claim (result is not none) == (difference(a, b) < 5)

@@ -5,7 +5,9 @@ import error
 import server/saved_state { Tx }
 import server/store
 import ./exposure { Exposure }
-import ./groups { Cell, Group, GroupIndex, giveaways_among, gives_away, publishes, would_tell }
+import ./groups {
+  Cell, Group, GroupIndex, giveaways_among, gives_away, leaves_hidden, publishes, would_tell,
+}
 import ./population { Population, difference, small_difference }
 import ./prose { Prose }
 import ./records { Label, Records }
@@ -139,7 +141,9 @@ spec fn State.release_publishes(self, other: Text, students: Population) -> Bool
 }
 
 spec fn State.release_tells(self, other: Text, students: Population) -> Bool {
-  @groups.row(other) is some(counts) and any it in counts.value { would_tell(students, it) }
+  @groups.row(other) is some(counts)
+    and ((any it in counts.value { would_tell(students, it) })
+      or leaves_hidden(students, counts.value))
 }
 
 spec fn State.exposure_of(self, id: Text?, students: Population) -> Exposure {
@@ -238,9 +242,13 @@ spec fn State.is_near_release(self, other: Text, id: Text, students: Population)
 }
 
 spec fn State.give_each_other_away(self, id: Text, other: Text) -> Bool {
-  @groups.row(id) is some(own) and @groups.row(other) is some(others) and any a in own.value {
-    any b in others.value { gives_away(a, b) }
-  }
+  @groups.row(id) is some(own)
+    and @groups.row(other) is some(others)
+    and ((any a in own.value {
+      any b in others.value { gives_away(a, b) }
+    })
+      or (any a in own.value { a.shows() and leaves_hidden(a.population(), others.value) })
+      or (any b in others.value { b.shows() and leaves_hidden(b.population(), own.value) }))
 }
 
 pub fn State.set_status(edit self, request: Str, status: InquiryStatus) {
