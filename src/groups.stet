@@ -6,7 +6,10 @@ import json { Json }
 import server/store
 import ./cross_tab { Placement, belongs }
 import ./exposure { Exposure, is_giveaway }
-import ./population { Population, difference, small_difference, smallest_difference, splits_into }
+import ./population {
+  Population, difference, first_left_over, is_split, small_difference, smallest_difference,
+  splits_into,
+}
 import ./suppression { Sheet }
 
 // Where a count is in its table. A total has no label on the side that it adds up.
@@ -134,7 +137,12 @@ pub data Giveaway { cell: Cell, differs_by: Int }
 
 // One table's groups, ready to be compared with those of many others. Two groups that are nearly
 // the same share one of their lowest few numbers, so no other pair needs to be looked at.
-pub type GroupIndex { pub readonly groups: Frozen<List<Group>>, by_number: Map<Int, List<Size>> }
+pub type GroupIndex {
+  pub readonly groups: Frozen<List<Group>>,
+  by_number: Map<Int, List<Size>>,
+  leftovers: Leftovers,
+}
+  claim @leftovers.groups == @groups
   claim every at, group in @groups {
     every number in group.students.lowest() {
       @by_number.get(number) is some(positions) and positions.has(at)
@@ -150,28 +158,29 @@ pub fn GroupIndex.new(take groups: Frozen<List<Group>>) -> GroupIndex {
     for number in group.students.lowest() { by_number.get_or_insert(number, []).push(at) }
   }
 
-  GroupIndex { groups, by_number }
+  GroupIndex { leftovers: Leftovers(groups), groups, by_number }
 }
 
 // Returns one of this table's counts that gives something away with one of `others`, if any does.
-pub fn GroupIndex.giveaway_with(self, others: [Group]) -> Giveaway? {
-  claim (result is not none) == any own in @groups.value {
-    any other in others { gives_away(own, other) }
-  }
+pub fn GroupIndex.giveaway_with(self, others: Frozen<List<Group>>) -> Giveaway? {
+  claim (result is not none)
+    == ((any own in @groups.value {
+      any other in others.value { gives_away(own, other) }
+    }) or leave_a_hidden_count(@groups.value, others.value))
 
   claim if result is some(found) {
-    any own in @groups.value {
-      own.cell == found.cell and any other in others {
+    is_subtraction(found, @groups.value, others.value) or any own in @groups.value {
+      own.cell == found.cell and any other in others.value {
         gives_away(own, other) and found.differs_by == difference(own.students, other.students)
       }
     }
   }
 
-  for other in others {
+  for other in others.value {
     if @giveaway_with_one(other) is some(found) { return found }
   }
 
-  none
+  @leftovers.giveaway_with(others)
 }
 
 fn GroupIndex.giveaway_with_one(self, other: Group) -> Giveaway? {
@@ -294,19 +303,22 @@ pub spec fn is_updated(
   release: [Group],
 ) -> Bool {
   is_public = any other in release { publishes(other, students) }
-  tells = any other in release { would_tell(students, other) }
+  tells = (any other in release { would_tell(students, other) }) or leaves_hidden(students, release)
   (later is :public) == (earlier is :public or is_public)
     and (later is not :unexposed) == (earlier is not :unexposed or is_public or tells)
 }
 
 // Adds what one more release tells to `exposures`, which has an item for each of these groups.
-pub fn GroupIndex.expose(self, edit exposures: [Exposure], release: [Group]) {
+pub fn GroupIndex.expose(self, edit exposures: [Exposure], release: Frozen<List<Group>>) {
   require exposures.size == @groups.size
   claim every at, own in @groups.value {
-    is_updated((old exposures)[at], exposures[at], own.population(), release)
+    is_updated((old exposures)[at], exposures[at], own.population(), release.value)
   }
 
-  for other in release { @expose_to_one(edit exposures, other) }
+  for other in release.value { @expose_to_one(edit exposures, other) }
+  for pair in @leftovers.leaving_hidden(release) {
+    if exposures[pair.own] is :unexposed { exposures[pair.own] = :telling }
+  }
 }
 
 fn GroupIndex.expose_to_one(self, edit exposures: [Exposure], other: Group) {

@@ -10,10 +10,12 @@ fn shown(first: Int, last: Int) -> Group { group(first, last, is_shown: true) }
 
 fn hidden(first: Int, last: Int) -> Group { group(first, last, is_shown: false) }
 
+fn table_of(take groups: List<Group>) -> Frozen<List<Group>> { Frozen.of(groups) }
+
 // What two tables of one count each differ by, which is the same whichever came first.
 fn giveaway(a: Group, b: Group) -> Int? {
-  found = GroupIndex(Frozen.of<List<Group>>([a])).giveaway_with([b])
-  expect found == GroupIndex(Frozen.of<List<Group>>([b])).giveaway_with([a])
+  found = GroupIndex(table_of([a])).giveaway_with(table_of([b]))
+  expect found == GroupIndex(table_of([b])).giveaway_with(table_of([a]))
   found?.differs_by
 }
 
@@ -39,9 +41,9 @@ test "a hidden count is given away by a shown one of the same students" {
 
 test "an empty cell gives nothing away" { expect giveaway(hidden(1, 0), shown(1, 0)) is none }
 
-fn exposure(own: Group, released: [Group]) -> Exposure {
+fn exposure(own: Group, take released: List<Group>) -> Exposure {
   var exposures = [Exposure.unexposed]
-  GroupIndex(Frozen.of<List<Group>>([own])).expose(edit exposures, released)
+  GroupIndex(table_of([own])).expose(edit exposures, table_of(released))
   exposures[0]
 }
 
@@ -101,7 +103,7 @@ fn Count.gives_hidden(self, other: Count, table: [Count]) -> Bool {
 fn check_subtractions(own: [Count], release: [Count], numbers: [Int]) {
   (index, released) = (GroupIndex(groups_of(own, numbers)), groups_of(release, numbers))
   var exposures = List.filled(own.size, Exposure.unexposed), allowed = List<Giveaway>()
-  index.expose(edit exposures, released.value)
+  index.expose(edit exposures, released)
   for at, count in own {
     is_public = count.classes != 0 and release.has(Count { ..count, is_shown: true })
     expect (exposures[at] is :public) == is_public
@@ -122,7 +124,7 @@ fn check_subtractions(own: [Count], release: [Count], numbers: [Int]) {
     }
   }
 
-  found = index.giveaway_with(released.value)
+  found = index.giveaway_with(released)
   expect if found is some(it) { allowed.has(it) } else { allowed.is_empty() }
 }
 

@@ -26,6 +26,8 @@ pub fn Population.size(self) -> Size { @numbers.size }
 // Two populations that are too near, and have a student in common, have one among these.
 pub fn Population.lowest(self) -> [Int] { @numbers.first_items(smallest_difference) }
 
+pub fn Population.first(self) -> Int? { @numbers.first() }
+
 // How many students are in one population and not the other.
 pub spec fn difference(a: Population, b: Population) -> Int {
   a.numbers.count(it => not b.numbers.has(it)) + b.numbers.count(it => not a.numbers.has(it))
@@ -38,6 +40,68 @@ pub spec fn splits_into(whole: Population, part: Population, rest: Population) -
     whole.has(number) == (part.has(number) or rest.has(number))
       and not (part.has(number) and rest.has(number))
   }
+}
+
+pub fn is_split(whole: Population, part: Population, rest: Population) -> Bool {
+  claim result == splits_into(whole, part, rest)
+
+  (left, right) = (part.numbers, rest.numbers)
+  proof sizes_add_up(whole, part, rest)
+  if left.is_empty() or right.is_empty() or whole.size() != left.size + right.size { return false }
+
+  var i = 0, j = 0
+  for at, number in whole.numbers {
+    invariant at == i + j and 0 <= i <= left.size and 0 <= j <= right.size
+    invariant every it in whole.numbers[..at] { left[..i].has(it) != right[..j].has(it) }
+    invariant every it in left[..i] { whole.numbers[..at].has(it) }
+    invariant every it in right[..j] { whole.numbers[..at].has(it) }
+
+    if i < left.size and left[i] == number {
+      i += 1
+    } else if j < right.size and right[j] == number {
+      j += 1
+    } else {
+      return false
+    }
+  }
+
+  true
+}
+
+// Returns the first student who's left when the smaller population is taken from the larger. That
+// means nothing unless the larger has all of it.
+pub fn first_left_over(a: Population, b: Population) -> Int? {
+  claim every rest: Population {
+    if splits_into(a, b, rest) or splits_into(b, a, rest) { result == rest.first() }
+  } by {
+    sizes_add_up(a, b, rest)
+    sizes_add_up(b, a, rest)
+  }
+
+  if a.size() > b.size() { return first_missing(a, b) }
+  if b.size() > a.size() { first_missing(b, a) } else { none }
+}
+
+fn first_missing(whole: Population, part: Population) -> Int {
+  proved require whole.size() > part.size()
+  claim every rest: Population {
+    if splits_into(whole, part, rest) { rest.first() == result }
+  }
+
+  var at = 0
+  while at < part.size() and whole.numbers[at] == part.numbers[at] {
+    invariant every i in 0..at { whole.numbers[i] == part.numbers[i] }
+
+    at += 1
+  }
+
+  prove every rest: Population {
+    if splits_into(whole, part, rest) { rest.first() == whole.numbers[at] }
+  } by {
+    rest_starts_at_gap(whole, part, rest, at)
+  }
+
+  whole.numbers[at]
 }
 
 // Returns how many students the two differ by, if that's too few, and otherwise none.
@@ -106,4 +170,41 @@ proof fn extra_ones_are_missing(numbers: [Int], others: [Int]) {
   shared = numbers.filter(it => others.has(it))
   prove numbers.strictly_sorted((x, y) => x < y)
   pigeonhole(shared, it => it, others)
+}
+
+proof fn sizes_add_up(whole: Population, part: Population, rest: Population) {
+  claim if splits_into(whole, part, rest) {
+    whole.size() == part.size() + rest.size() and part.size() > 0 and rest.size() > 0
+  }
+
+  if splits_into(whole, part, rest) {
+    (inside, outside) =
+      (whole.numbers.filter(it => part.has(it)), whole.numbers.filter(it => not part.has(it)))
+    prove whole.numbers.strictly_sorted((x, y) => x < y)
+    same_members_sorted(inside, part.numbers, (x, y) => x < y)
+    same_members_sorted(outside, rest.numbers, (x, y) => x < y)
+  }
+}
+
+proof fn rest_starts_at_gap(whole: Population, part: Population, rest: Population, at: Size) {
+  require splits_into(whole, part, rest), at <= part.size() < whole.size()
+  require every i in 0..at { whole.numbers[i] == part.numbers[i] }
+  require at == part.size() or whole.numbers[at] != part.numbers[at]
+  claim rest.first() == whole.numbers[at]
+
+  prove if at < part.size() {
+    whole.has(part.numbers[at]) and whole.numbers[at] < part.numbers[at]
+  }
+
+  prove not part.has(whole.numbers[at])
+  prove rest.has(whole.numbers[at]) and whole.has(rest.numbers[0]) and not part.has(rest.numbers[0])
+}
+
+pub proof fn split_keeps_first(whole: Population, part: Population, rest: Population) {
+  require splits_into(whole, part, rest)
+  claim splits_into(whole, rest, part) and part.first() is not none and rest.first() is not none
+  claim whole.first() == part.first() or whole.first() == rest.first()
+
+  prove whole.has(part.numbers[0]) and whole.has(rest.numbers[0])
+  prove part.has(whole.numbers[0]) or rest.has(whole.numbers[0])
 }

@@ -123,7 +123,7 @@ pub fn State.near_releases(self, id: Str, students: Population) -> List<NearRele
     if table == id or submission.officer_signature is none { continue }
     if small_difference(students, submission.built.population) is some(differs_by) {
       near.push(NearRelease { table, differs_by })
-    } else if own.giveaway_with(@groups_of(table).value) is some(found) {
+    } else if own.giveaway_with(@groups_of(table)) is some(found) {
       near.push(NearRelease { table, differs_by: found.differs_by, cell: found.cell })
     }
   }
@@ -191,7 +191,7 @@ pub fn State.exposures(self, id: Text?, take own: Frozen<List<Group>>) -> List<E
 
     (table, submission) = (row.key(), row.value())
     if id == table or submission.officer_signature is none { continue }
-    index.expose(edit exposures, @groups_of(table).value)
+    index.expose(edit exposures, @groups_of(table))
   }
 
   exposures
@@ -246,9 +246,7 @@ spec fn State.give_each_other_away(self, id: Text, other: Text) -> Bool {
     and @groups.row(other) is some(others)
     and ((any a in own.value {
       any b in others.value { gives_away(a, b) }
-    })
-      or (any a in own.value { a.shows() and leaves_hidden(a.population(), others.value) })
-      or (any b in others.value { b.shows() and leaves_hidden(b.population(), own.value) }))
+    }) or groups.leave_a_hidden_count(own.value, others.value))
 }
 
 pub fn State.set_status(edit self, request: Str, status: InquiryStatus) {
