@@ -1,10 +1,7 @@
 # Notes
 
 ## Open questions about the spec
-- May a shown count go without its percentage when its total is hidden? The ticket gives null only to
-  a hidden count. But 30 students at 20.3% say that their hidden total is 148, and the line's hidden
-  count then follows by subtraction, against rules 2, 8 and 10. So that percentage is null too. A shown
-  0 still gets 0, which is right for any total and so tells nothing.
+None.
 
 ## Rules that must always hold
 1. No table shows a count of 1 to 4 students, whether it's a cell or a total.
@@ -15,6 +12,7 @@
 4. A table whose population differs from an earlier release by too few students always goes to the
    privacy officer, who has to accept that release by name before the table goes out. So does one
    with a count that, beside a count of that release, gives away a small group or a hidden cell.
+   That includes two shown counts that differ by exactly a count that either table hides.
 5. Nobody collects a table until the data's steward and a privacy officer have both signed it, and
    then only the person who asked for it does.
 6. What's collected is the very table that was signed, and a release is never changed or forgotten.
@@ -22,7 +20,8 @@
    there's a table to collect.
 8. No reply has a student's record or a hidden count, for any role, before or after a release. A
    table's labels are values from the records. The office also sees by how many students a near
-   release differs, at which of the table's counts, and which counts are its `giveaways`.
+   release differs, even where that's a hidden count, at which of the table's counts, and which
+   counts are its `giveaways`.
 9. A protected table is never released while it shows a telling count.
 10. A reader who knows a protected table's public counts, and which of its cells are empty, can't work
     out its small or telling counts by adding and subtracting rows and columns, unless they could even
@@ -45,9 +44,14 @@ collected with percentages.
   make 5. A student's number is an integer, and has to mean the same student in every dataset.
 - Two tables' counts, whether cells or totals, give something away if both are shown, they're unequal,
   and their students differ by fewer than 5. So do a shown and a hidden count of the very same
-  students. A near release names one such count, though there may be more.
+  students. So do two shown counts if one has all the other's students, and those left over are
+  exactly those of a count that either table hides. None of those three is empty, and it makes no
+  difference if the release shows both counts already.
+- A near release names one such count of the table's, though there may be more, and by how many
+  students the two differ. Near populations come first.
 - A count is public if it has students, and some release shows a count of exactly those. It's telling
-  if it isn't public and, when shown, gives something away beside a count of some release.
+  if it isn't public and, when shown, gives something away beside a count of some release. A count
+  that's left over makes it telling only if that release hides it, and not if only the table does.
 - A pending table's `giveaways` are its shown counts that are telling and its hidden counts that are
   public, as of now. A released or rejected table has none in its review, and requesters never see
   them, or whether a table was protected.
@@ -60,6 +64,8 @@ collected with percentages.
   before those for near releases.
 - A table counts as released once the officer signs, whether or not it has been collected. Pending
   and rejected tables aren't compared. Near releases are worked out again as the officer signs.
+- A shown count whose total is hidden has a null percentage, since the two would tell the total. A
+  shown 0 gets 0, which is right for any total.
 - A `percent` other than `row` or `column`, even an empty one, gets 400. That comes before the
   refusals for whose request it is and whether it's released.
 - A table of fewer than 5 students is refused.
@@ -86,7 +92,9 @@ collected with percentages.
 The owner has accepted these limits:
 - One count is compared with one count of an earlier release, and sums of several aren't tried. So
   once README's example has shown 14 students in Art and 26 in Law, a table by another attribute that
-  totals 38 of those 40 may not be near it, or telling. Only the signers can stop that.
+  totals 38 of those 40 may not be near it, or telling. Nor is a count that's only nearly a hidden
+  one. Only the signers can stop those.
+- A missing row or column, or two equal counts, may show that a hidden cell is empty.
 - A hidden cell needn't be safe from a reader who knows how cells are chosen. Rows of 8, 8 and 4
   students come out as hidden, 8 and hidden, with a total of 20, and no other counts do.
 - A protected table may hide more public counts than the fewest that would do.

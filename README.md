@@ -72,6 +72,11 @@ null label, and there's no `cell` if the two tables' whole populations are near.
 [{"table":"…","differs_by":0,"cell":{"row":"Art","column":"All"}}]
 ```
 
+A table of the 51 juniors in Law or Math is near the first too, since 63 - 51 is Art's hidden 12.
+That goes for any two shown counts where one has all the other's students, and the rest are exactly
+those of a count that either table hides. `cell` is then the table's count, and `differs_by` is the
+difference, so the office sees the hidden count there.
+
 ## Percentages
 
 Any release can be collected with `?percent=row` or `?percent=column`, and needs no new signature.
@@ -102,8 +107,11 @@ The reply then also has `percentages`, in the form of `sheet`:
 
 A count is a cell or a total. It's **public** if it has students, and some release shows a count of
 exactly those. It's **telling** if it isn't public and, when shown, gives something away beside a
-count of some release. A pending table's review lists its `giveaways`, which are all its shown counts
-that are telling and its hidden counts that are public. For the juniors' table, they're:
+count of some release. So the 51 is telling once the first table is out. If the 51 goes out first,
+the 63 isn't, since only its own table hides the 12, and that table is just near the release.
+
+A pending table's review lists its `giveaways`, which are all its shown counts that are telling and
+its hidden counts that are public. For the table of juniors by major, they're:
 
 ```json
 [{"row":"Art","column":"All"},{"row":"Art","column":null},
@@ -205,6 +213,8 @@ For every route, and also checked on every write:
   - Their populations differ by fewer than 5 students.
   - Each shows a count, the two are unequal, and their students differ by fewer than 5.
   - One hides a count that isn't 0, and the other shows a count of the very same students.
+  - Each shows a count, one of those has all the other's students, and the rest are exactly those of
+    a count that either table hides. None of the three is 0.
 - A protected table isn't released while it shows a telling count, or hides a count that has become
   public since its submission.
 - The first signature is from the dataset's steward, and the second from a privacy officer. They're
@@ -245,8 +255,8 @@ For what's sent:
 - That an upload saves the records that were sent, a submission saves the definition that was sent,
   and an officer's signature is judged by the `accepted` that was sent.
 - That a review shows its near releases, with the right `cell` and difference, and its giveaways.
-  One test plays a reader who subtracts one table's counts from another's, and one compares every
-  pair of counts.
+  Two tests play a reader who subtracts one table's counts from another's, and one compares every
+  pair of counts, and what they leave with every hidden one.
 - That `protect` is heeded, that protecting a table always ends with a sheet, and where
   `protection_outdated` comes among the refusals.
 - That a protected table hides no public count if it could do without. Also that its small and telling
@@ -257,8 +267,8 @@ For what's sent:
 - That not much more is hidden than has to be.
 - That records and hidden counts stay out of the replies to writes, and that a GET's handler adds
   none to its proved reply. A test has every role try every route, on two datasets that differ only
-  in what's hidden, with a table at each stage. It leaves out an analyst's further drafts, and
-  doesn't look at timing or the log.
+  in what's hidden, with a table at each stage. It leaves out an analyst's further drafts and a
+  `differs_by` that is a hidden count, and doesn't look at timing or the log.
 - That a draft for a request which the analyst can't answer tells nothing of the records, and that a
   repeated write doesn't show a table to someone who has lost it.
 - That the other routes show a requester nothing of a table or of other people's requests, and the
@@ -269,18 +279,21 @@ The limit of 100 open requests is checked on every write, and isn't proved.
 
 ## What it doesn't catch
 - Counts are compared two at a time. One may be nearly the sum of several others, or nearly a hidden
-  one. Two may also differ by just a hidden one: after the first example's 63 juniors, a table of the
-  51 in Law or Math gives away Art's 12, even if it's protected. Those are left to the privacy
-  officer, and the review doesn't warn of them.
+  one. Two may also differ by nearly a hidden one, by several together, or by one that only a third
+  table hides. Those are left to the privacy officer, and the review doesn't warn of them.
+- A missing row or column, or two equal counts, may show that a hidden cell is empty. If a table of
+  the juniors in Art or Music has no row for Art, or the same total as Music's juniors alone, then
+  Art has none. That alone makes no release near, and no count telling.
 - An officer may accept a near release, and the two tables may then give a small group away. "What a
   reader may still learn", above, has the limits of protection.
 - A small group's label is shown, though its counts aren't. So a dataset shouldn't have an attribute
   that names a student.
 - A reader who knows how cells are chosen, or knows some of the students, may work out a hidden count
   exactly. The proofs leave such readers out.
-- The office is trusted. No route shows them records or hidden counts, but they see drafts and small
-  differences and giveaways, from which a hidden count may follow. An analyst can draft any table, and a refused
-  draft, which isn't saved, tells them that a value is absent or that a group is under 5.
+- The office is trusted. No route shows them records, and no sheet a hidden count. But a near
+  release's `differs_by` may be one, and others may follow from drafts and giveaways. An analyst can
+  draft any table, and a refused draft, which isn't saved, tells them that a value is absent or that
+  a group is under 5.
 - The limit on open requests is for each account, so a stranger with many can fill the store.
 - An admin could give roles to several accounts of their own.
 
