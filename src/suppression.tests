@@ -262,22 +262,72 @@ fn check_protection(tab: CrossTab, exposures: [Exposure]) {
 // Ones and zeros are what make a cover hard to find, so they're drawn often.
 const likely_counts = [0, 0, 1, 1, 1, 2, 3, 4, 5, 5, 6, 9, 20]
 
+fn check_drawn_table(height: Int, width: Int, edit rng: random.Rng) {
+  least = rng.below(9)
+  tab = tab_of(List.filled_by(height, _ => List.filled_by(width, _ => {
+    if rng.below(8) < least { 5 + rng.below(9) } else { likely_counts[rng.below(13)] }
+  })))
+
+  if tab.rows.is_empty() { return }
+  (public_in_8, telling_in_8) = (rng.below(8), rng.below(5))
+  check_protection(
+    tab,
+    List.filled_by<Exposure>((tab.rows.size + 1) * (tab.columns.size + 1), at => {
+      if tab.count(at) >= 5 and rng.below(8) < public_in_8 { return :public }
+      if tab.count(at) > 0 and rng.below(8) < telling_in_8 { :telling } else { :unexposed }
+    }),
+  )
+}
+
 test "a protected table stops each reader, and hides a public count only if it has to" (seed: u64) {
   var rng = random.new(seed)
   for _ in 0..40 {
-    (height, width, least) = (1 + rng.below(4), 1 + rng.below(4), rng.below(9))
-    tab = tab_of(List.filled_by(height, _ => List.filled_by(width, _ => {
-      if rng.below(8) < least { 5 + rng.below(9) } else { likely_counts[rng.below(13)] }
-    })))
-
-    if tab.rows.is_empty() { continue }
-    (public_in_8, telling_in_8) = (rng.below(8), rng.below(5))
-    check_protection(
-      tab,
-      List.filled_by<Exposure>((tab.rows.size + 1) * (tab.columns.size + 1), at => {
-        if tab.count(at) >= 5 and rng.below(8) < public_in_8 { return :public }
-        if tab.count(at) > 0 and rng.below(8) < telling_in_8 { :telling } else { :unexposed }
-      }),
-    )
+    check_drawn_table(1 + rng.below(4), 1 + rng.below(4), edit rng)
   }
+}
+
+test "so does a long or a wide one" (seed: u64) {
+  set_time_limit(120s)
+  var rng = random.new(seed)
+  (long, short) = (17 + rng.below(6), 1 + rng.below(2))
+  if rng.below(2) == 0 {
+    check_drawn_table(long, short, edit rng)
+  } else {
+    check_drawn_table(short, long, edit rng)
+  }
+}
+
+// A line of ones can't cover itself, so these also take the same long search again and again.
+test "so does one whose lines are nearly all alike" (seed: u64) {
+  set_time_limit(120s)
+  var rng = random.new(seed)
+  lines = List.filled_by(3, _ => List.filled_by(2, _ => likely_counts[2 + rng.below(11)]))
+  exposed = List.filled_by(3, _ => List.filled_by(3, _ => rng.below(3)))
+  kinds = List.filled_by(20, _ => if rng.below(8) > 0 { 0 } else { 1 + rng.below(2) })
+  tab = tab_of(kinds.map(it => lines[it]))
+  check_protection(tab, List.filled_by<Exposure>(21 * 3, at => {
+    choice = exposed[kinds.get(at / 3) else 2][at % 3]
+    if choice == 0 {
+      :telling
+    } else if choice == 1 and tab.count(at) >= 5 {
+      :public
+    } else {
+      :unexposed
+    }
+  }))
+}
+
+// The rows that hide anything, in a table of 500 rows that's like `usual` apart from these.
+fn hidden_rows(usual: [Int], others: [(Int, List<Int>)]) -> List<Text> {
+  var counts = List.filled(500, copy usual)
+  for (row, line) in others { counts[row] = line }
+  sheet = protect(tab_of(counts), List.filled(501 * (usual.size + 1), Exposure.unexposed))
+  List.filled_by(501, r => r).filter(r => sheet.cells[r].has(none)).map(r => {
+    "{r}: {sheet.cells[r].map(cell => cell.map(n => "{n}") else "x").join(" ")}"
+  })
+}
+
+test "in a long table, a small cell takes the cheapest cover, however far away" {
+  expect hidden_rows([30, 30, 30], [(7, [1, 21, 20]), (300, [1, 22, 20]), (431, [9, 9, 30])])
+    == ["7: x x 20 42", "300: x x 20 43", "431: x x 30 48"]
 }

@@ -2,6 +2,7 @@
 // other write waiting over 2 s, even if a release goes out meanwhile.
 import exec
 import json { Json }
+import random
 import tasks
 import web
 import ./office { Dataset, Saved, Student, enter, hire, start }
@@ -111,6 +112,24 @@ fn narrow_cases() -> List<Case> {
   ]
 }
 
+// The fewest and the most students in a line's cells. Covers are hard to find among small counts.
+const ranges = [(1, 1), (2, 2), (0, 1), (1, 2), (1, 4), (0, 7), (5, 5), (5, 30)]
+
+// Each line across the table's short side has a range of its own, and any totals may be out.
+fn drawn_case(short: Int, edit rng: random.Rng) -> Case {
+  pool = List.filled_by(1 + rng.below(3), _ => ranges[rng.below(ranges.size)])
+  is_wide = rng.below(2) == 0
+  (height, width) = if is_wide { (short, 10_000 / short) } else { (10_000 / short, short) }
+  counts = List.filled_by(height, row => List.filled_by(width, column => {
+    (least, most) = pool[(if is_wide { row } else { column }) % pool.size]
+    least + rng.below(most - least + 1)
+  }))
+
+  released = ["row", "column"].map<Text>(it => it).filter(_ => rng.below(3) > 0)
+  meanwhile: Text? = if released.has("row") { none } else { "row" }
+  Case { name: "{height} by {width} of {pool}, after {released}", counts, released, meanwhile }
+}
+
 fn main() {
   server = start()
   (_, admin) = enter("/login", "root")
@@ -123,6 +142,11 @@ fn main() {
     bystander: enter("/join", "bystander").0,
   }
 
-  for at, case in narrow_cases() { staff.run(case, first_number: at * 1_000_000) }
+  var cases = narrow_cases(), rng = random.new(1)
+  for short in [1, 2, 3, 5, 10, 30, 100] {
+    for _ in 0..5 { cases.push(drawn_case(short, edit rng)) }
+  }
+
+  for at, case in cases { staff.run(case, first_number: at * 1_000_000) }
   _ = exec.stop(server, :term, 10s)
 }
