@@ -2,6 +2,7 @@
 //
 // A cycle is a closed path that turns from a row into a column, or back, at each of its counts. The
 // shortest is a rectangle. Students can be moved around one without changing any other count.
+part shortlist
 
 // What a step or a cycle costs. Each field matters more than all those after it.
 pub data Price is Ordered {
@@ -35,6 +36,8 @@ pub fn Step.from(self) -> Int {
 pub fn Step.to(self) -> Int {
   if @leaves_row { 2 * @column + 1 } else { 2 * @row }
 }
+
+fn Step.reversed(self) -> Step { Step { ..self, leaves_row: not @leaves_row } }
 
 pub fn Step.is_at(self, row: Int, column: Int) -> Bool { @row == row and @column == column }
 
@@ -75,6 +78,29 @@ pub spec data Reach { lines: List<Bool> }
 
 pub spec fn Reach.has(self, line: Int) -> Bool { @lines.get(line) == some(true) }
 
+// Whether only `first` leads out of these lines.
+spec fn Reach.is_closed(
+  self,
+  first: Step,
+  rows: Int,
+  columns: Int,
+  price_of: fn(Step) -> Price?,
+) -> Bool {
+  @has(first.to()) and not @has(first.from()) and every step: Step {
+    if step.is_within(rows, columns)
+        and not step.is_at(first.row, first.column)
+        and price_of(step) is not none
+        and @has(step.from()) {
+      @has(step.to())
+    }
+  }
+}
+
+// Whether the lines fall into two sets, and only `first` leads from one to the other.
+pub spec fn is_cut_off(first: Step, rows: Int, columns: Int, price_of: fn(Step) -> Price?) -> Bool {
+  any reach: Reach { reach.is_closed(first, rows, columns, price_of) }
+}
+
 // Returns a rectangle through `first` that costs nothing. There often is one where much is hidden,
 // and it's far quicker to find than by a search.
 fn free_rectangle(first: Step, rows: Size, columns: Size, price_of: fn(Step) -> Price?) -> Cycle? {
@@ -101,15 +127,49 @@ fn free_rectangle(first: Step, rows: Size, columns: Size, price_of: fn(Step) -> 
   none
 }
 
+// Whether no other step can be taken in the row of `first`, or none in its column.
+fn is_dead_end(first: Step, rows: Size, columns: Size, price_of: fn(Step) -> Price?) -> Bool {
+  proved require first.is_within(rows, columns)
+  claim if result { is_cut_off(first, rows, columns, price_of) }
+
+  // Then either nothing leads on from its end, or nothing leads back to its start.
+  spec lines = range_list(0, 2 * max(rows, columns))
+  spec only_end = Reach { lines: lines.map(it => it == first.to()) }
+  spec all_but_start = Reach { lines: lines.map(it => it != first.from()) }
+  prove every line in 0..lines.size {
+    only_end.has(line) == (line == first.to()) and all_but_start.has(line) == (line != first.from())
+  }
+
+  turned = first.reversed()
+  if every column in 0..columns {
+    column == first.column or price_of(Step { ..turned, column }) is none
+  } {
+    prove if first.leaves_row {
+      all_but_start.is_closed(first, rows, columns, price_of)
+    } else {
+      only_end.is_closed(first, rows, columns, price_of)
+    }
+
+    return true
+  }
+
+  if every row in 0..rows { row == first.row or price_of(Step { ..turned, row }) is none } {
+    prove if first.leaves_row {
+      only_end.is_closed(first, rows, columns, price_of)
+    } else {
+      all_but_start.is_closed(first, rows, columns, price_of)
+    }
+
+    return true
+  }
+
+  false
+}
+
 // Returns the cheapest cycle that takes the step `first`, in a grid of this size. That step is
 // free. `price_of` is none for a step that can't be taken. This is Dijkstra's algorithm, over the
 // lines.
-pub fn cheapest_cycle(
-  first: Step,
-  rows: Size,
-  columns: Size,
-  price_of: fn(Step) -> Price?,
-) -> Cycle? {
+fn cheapest_cycle(first: Step, rows: Size, columns: Size, price_of: fn(Step) -> Price?) -> Cycle? {
   proved require first.is_within(rows, columns)
   claim if result is some(cycle) {
     is_cycle(cycle.steps, rows, columns)
@@ -117,20 +177,9 @@ pub fn cheapest_cycle(
       and every it in cycle.steps { it == first or price_of(it) is not none }
   }
 
-  // If there's none, the lines fall into two sets, and only `first` leads from one to the other.
-  claim if result is none {
-    any reach: Reach {
-      reach.has(first.to()) and not reach.has(first.from()) and every step: Step {
-        if step.is_within(rows, columns)
-            and not step.is_at(first.row, first.column)
-            and price_of(step) is not none
-            and reach.has(step.from()) {
-          reach.has(step.to())
-        }
-      }
-    }
-  }
+  claim if result is none { is_cut_off(first, rows, columns, price_of) }
 
+  if is_dead_end(first, rows, columns, price_of) { return none }
   if free_rectangle(first, rows, columns, price_of) is some(cycle) { return cycle }
   ways = ways_after(first, rows, columns, price_of)
   spec reach = Reach { lines: ways.map(it => it is not none) }

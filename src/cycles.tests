@@ -1,12 +1,16 @@
+import random
+
 const corner = Step { row: 0, column: 0, leaves_row: true }
 
-// The cheapest cycle through the top left count, where each costs this many students. A zero can't
-// be stepped on, and a six is free.
+// Each count costs this many students. A zero can't be stepped on, and a six is free.
+fn price_in(counts: [List<Int>], step: Step) -> Price? {
+  students = counts[step.row][step.column]
+  if students == 0 { none } else { Price { students: students % 6 } }
+}
+
+// The cheapest cycle through the top left count.
 fn cycle_in(counts: [List<Int>], first: Step = corner) -> Cycle? {
-  cheapest_cycle(first, counts.size, counts[0].size, step => {
-    students = counts[step.row][step.column]
-    if students == 0 { none } else { Price { students: students % 6 } }
-  })
+  cheapest_cycle(first, counts.size, counts[0].size, step => price_in(counts, step))
 }
 
 fn places(counts: [List<Int>]) -> Text? {
@@ -53,4 +57,19 @@ test "the price is the least of any set of counts that makes a cycle" (
     expect cycle.steps.sum(it => counts[it.row][it.column] % 6)
       == cycle.price.students + counts[0][0] % 6
   }
+}
+
+test "with no precedent, a shortlist finds as cheap a cycle as a search of the whole grid" (
+  seed: u64,
+  first: (Count, Bool),
+  may_reverse: Bool,
+) {
+  var rng = random.new(seed)
+  (rows, columns) = each((90, 7), (7, 90), (20, 20))
+  counts = List.filled_by(rows, _ => List.filled_by(columns, _ => max(rng.below(12) - 5, 0)))
+  step = Step { row: first.0, column: 6 - first.0, leaves_row: first.1 }
+  wanted = Wanted { first: step, may_reverse, rows, columns }
+  var shortlist = Shortlist(rows, columns)
+  expect shortlist.find(wanted, it => price_in(counts, it))?.price
+    == wanted.cheapest(it => price_in(counts, it))?.price
 }

@@ -32,9 +32,10 @@ fn hiding_price(tab: CrossTab, marks: [List<Mark>], step: Step) -> Price {
   if is_total { Price { totals: 1, students } } else { Price { cells: 1, students } }
 }
 
-// Returns the cheapest cycle on which this count rises, or falls if it may.
+// Returns a cheap cycle on which this count rises, or falls if it may.
 fn cycle_through(
   tab: CrossTab,
+  edit shortlist: Shortlist,
   row: Size,
   column: Size,
   may_fall: Bool,
@@ -63,11 +64,8 @@ fn cycle_through(
 
   (height, width) = (tab.rows.size, tab.columns.size)
   up = Step { row, column, leaves_row: (row == height) == (column == width) }
-  rising = try cheapest_cycle(up, height + 1, width + 1, price_of)
-  if not may_fall or rising.price == free { return rising }
-  down = Step { ..up, leaves_row: not up.leaves_row }
-  falling = cheapest_cycle(down, height + 1, width + 1, price_of) else return rising
-  if falling.price < rising.price { falling } else { rising }
+  wanted = Wanted { first: up, may_reverse: may_fall, rows: height + 1, columns: width + 1 }
+  shortlist.find(wanted, price_of)
 }
 
 // What a step costs in a cover for the table alone. Hiding a public count is the last resort. A
@@ -160,6 +158,7 @@ fn conceal(
   exposures: [Exposure],
   edit marks: List<List<Mark>>,
   edit guess: List<List<Int>>,
+  edit shortlist: Shortlist,
   row: Size,
   column: Size,
 ) {
@@ -176,7 +175,7 @@ fn conceal(
 
     shortfall = max(smallest_group - guess[row][column], 1)
     may_fall = guess[row][column] >= smallest_group
-    cycle = cycle_through(tab, row, column, may_fall, step => {
+    cycle = cycle_through(tab, edit shortlist, row, column, may_fall, step => {
       cover_price(tab, exposures, marks, guess, shortfall, step)
     }) else panic("a count can always rise along with its totals")
 
@@ -200,14 +199,14 @@ fn conceal_all(tab: CrossTab, exposures: [Exposure], edit marks: List<List<Mark>
   claim is_concealed_up_to(tab, marks, tab.rows.size + 1, 0)
   claim if shows_all(tab, old marks) { shows_all(tab, marks) }
 
-  var guess = copy tab.counts
+  var guess = copy tab.counts, shortlist = Shortlist(tab.rows.size + 1, tab.columns.size + 1)
   for row in 0..tab.rows.size + 1 {
     for column in 0..tab.columns.size + 1 {
       invariant is_true_except(tab, guess, []) and is_concealed_up_to(tab, marks, row, column)
       invariant if shows_all(tab, old marks) { shows_all(tab, marks) }
 
       if marks[row][column] is :hidden {
-        conceal(tab, exposures, edit marks, edit guess, row, column)
+        conceal(tab, exposures, edit marks, edit guess, edit shortlist, row, column)
       }
     }
   }
@@ -228,6 +227,7 @@ fn shield(
   tab: CrossTab,
   exposures: [Exposure],
   edit marks: List<List<Mark>>,
+  edit shortlist: Shortlist,
   row: Size,
   column: Size,
 ) -> List<Step> {
@@ -238,9 +238,14 @@ fn shield(
   claim every it in result { is_shielded(tab, exposures, marks, it.row, it.column) }
 
   if is_known(tab, exposures, row, column) { return [] }
-  cycle = cycle_through(tab, row, column, may_fall: tab.counts[row][column] > 1, step => {
-    shield_price(tab, exposures, marks, step)
-  }) else {
+  cycle = cycle_through(
+    tab,
+    edit shortlist,
+    row,
+    column,
+    may_fall: tab.counts[row][column] > 1,
+    step => shield_price(tab, exposures, marks, step),
+  ) else {
     prove every reach: Reach {
       if is_cut(tab, exposures, reach, row, column) {
         reader_of(tab, exposures).can_work_out([], row, column)
@@ -273,7 +278,7 @@ fn shield_all(tab: CrossTab, exposures: [Exposure], edit marks: List<List<Mark>>
   claim has_secret(tab, exposures) or marks == old marks
 
   (height, width) = (tab.rows.size, tab.columns.size)
-  var done = Set<(Size, Size)>()
+  var done = Set<(Size, Size)>(), shortlist = Shortlist(height + 1, width + 1)
   for row in 0..height + 1 {
     invariant only_hides(tab, old marks, marks)
       and (has_secret(tab, exposures) or marks == old marks)
@@ -289,7 +294,7 @@ fn shield_all(tab: CrossTab, exposures: [Exposure], edit marks: List<List<Mark>>
       is_secret = is_small(tab.counts[row][column]) or is_telling(tab, exposures, row, column)
       if not is_secret or done.has((row, column)) { continue }
       spec before = marks
-      steps = shield(tab, exposures, edit marks, row, column)
+      steps = shield(tab, exposures, edit marks, edit shortlist, row, column)
       proof shields_last(tab, exposures, before, marks)
       for step in steps { done.add((step.row, step.column)) }
     }
