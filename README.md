@@ -303,18 +303,17 @@ have 10,000 cells. On a 4-core machine, the largest of each took under a second,
 that many students took 3 s. Uploading the largest dataset took up to 600 MB of memory.
 
 All data is kept in memory, and each table holds about 40 bytes for each of its students. A table is
-compared with every release as it's submitted and signed, and a write gets about 1 s at most. Past
+compared with every release as it's submitted and signed, and a signature gets 1.5 s at most. Past
 that it gets 422 `over_cpu`, and the table can't be released. An officer's signature took:
 
 | Earlier releases | Students in each | Cells in each | Without protection | Protected |
 |-|-|-|-|-|
-| 1,000 | 30,000 | 300 to 400 | 0.2 s | 0.3 s |
-| 70 | 175,000 | 10,000 | 0.4 s | 0.9 s |
-| 100 | 175,000 | 10,000 | 0.5 s | refused |
+| 1,000 | 30,000 | 300 to 400 | 0.2 s | 0.5 s |
+| 70 | 175,000 | 10,000 | 0.5 to 1.4 s, and once refused | 1.1 s, or often refused |
 
-With those 1,000 releases, submitting took up to 0.3 s and a review 0.2 s. In a later run,
-submitting and signing a protected table each took about 0.5 s. This takes about 10 minutes to check
-that each is under a second:
+The second row varied that much from run to run, on a shared machine. With those 1,000 releases,
+submitting took 0.2 s, or 0.5 s with protection. It took no longer where each hid over 100 cells.
+This takes about 10 minutes to check that each step is under a second:
 
     PROGRAM=$PWD/tmp/main DATA=$(mktemp -d) URL=http://127.0.0.1:8080 stet run slow/many_releases.stet
 

@@ -8,9 +8,15 @@ import ./replies { review_of }
 import ./state { database }
 import ./submission { Judgment, Rejection, Signature }
 
+// A signature compares its table with every release, and other writes wait for it.
+const signing_time = 1500ms
+
 pub fn add_routes(edit router: http.Router<Text>) {
-  router.write("POST /tables/:id/steward-signature", sign_as_steward)
-  router.with(http.Options { max_body: 4 << 20 }, group => {
+  router.with(http.Options { cpu: signing_time }, group => {
+    group.write("POST /tables/:id/steward-signature", sign_as_steward)
+  })
+
+  router.with(http.Options { max_body: 4 << 20, cpu: signing_time }, group => {
     group.write("POST /tables/:id/officer-signature", sign_as_officer)
   })
 
