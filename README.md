@@ -265,6 +265,8 @@ For what's sent:
 - That tables which an earlier version saved are given their groups as the server starts.
 - That `percent` is read from the query, and that any value but `row` or `column` gets 400.
 - That not much more is hidden than has to be.
+- That protecting a large table takes under 3 s, and keeps no other write waiting over 2 s. A script
+  times 40 tables of 10,000 cells.
 - That records and hidden counts stay out of the replies to writes, and that a GET's handler adds
   none to its proved reply. A test has every role try every route, on two datasets that differ only
   in what's hidden, with a table at each stage. It leaves out an analyst's further drafts and a
@@ -317,8 +319,10 @@ This takes about 10 minutes to check that each step is under a second:
 
     PROGRAM=$PWD/tmp/main DATA=$(mktemp -d) URL=http://127.0.0.1:8080 stet run slow/many_releases.stet
 
-Protecting a table of 10,000 cells took up to 1.4 s in the cases that were tried. That's done before
-the write, and again inside it only if a release has changed what's public or telling meanwhile.
+A table is protected before the write. That's done again inside it, while other writes wait, only if
+a release has changed what's public or telling meanwhile. Of about 850 drawn tables of 10,000 cells,
+the slowest submission took 1.5 s. It had 10,000 rows of one student each, and a release went out
+meanwhile. A table of 5,000 by 2 or 2 by 5,000 usually takes 0.1 to 0.4 s.
 
 Collecting a table of 10,000 cells with its percentages took up to 0.01 s.
 
