@@ -95,6 +95,8 @@ The owner has accepted these limits:
   totals 38 of those 40 may not be near it, or telling. Nor is a count that's only nearly a hidden
   one. Only the signers can stop those.
 - A missing row or column, or two equal counts, may show that a hidden cell is empty.
+- Students who are given new numbers are taken for others, so their tables aren't compared, and nobody
+  is warned.
 - A hidden cell needn't be safe from a reader who knows how cells are chosen. Rows of 8, 8 and 4
   students come out as hidden, 8 and hidden, with a total of 20, and no other counts do.
 - A protected table may hide more public counts than the fewest that would do.

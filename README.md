@@ -4,7 +4,8 @@ An HTTP service that reviews tables of student counts before a university releas
 counts of 1 to 4, and the further cells that would give them away. It also compares each table's
 students, and those of each of its counts, with every earlier release's.
 
-1. A **steward** uploads a dataset of made-up student records.
+1. A **steward** uploads a dataset of made-up student records. Each student has to keep one number
+   in every dataset: see "Numbering the students".
 2. A **requester**, such as a department or a reporter, asks a question.
 3. An **analyst** submits a table in answer. The service counts it and hides its cells. If the
    analyst asks, it also **protects** the table, by hiding what earlier releases would give away.
@@ -42,6 +43,7 @@ census=$(python3 -c 'import json
 groups = [("Art", "junior", 12), ("Art", "senior", 2), ("Law", "junior", 16),
           ("Law", "senior", 10), ("Math", "junior", 35), ("Math", "senior", 25)]
 values = [[major, year] for major, year, count in groups for _ in range(count)]
+# These numbers are made up. A real student has to have the same one in every dataset.
 students = [{"number": n, "values": v} for n, v in enumerate(values)]
 print(json.dumps({"name": "Census", "attributes": ["major", "year"], "students": students}))')
 
@@ -76,6 +78,18 @@ A table of the 51 juniors in Law or Math is near the first too, since 63 - 51 is
 That goes for any two shown counts where one has all the other's students, and the rest are exactly
 those of a count that either table hides. `cell` is then the table's count, and `differs_by` is the
 difference, so the office sees the hidden count there.
+
+## Numbering the students
+
+**When you upload a dataset, give each student the `number` that they have in every other one,** and
+never give it to anyone else. Use the university's own student number, and not a position in a file,
+as the example does.
+
+The numbers are all that tells the service who is in both of two tables, and it can't tell that they
+have changed. If they do, no table of the new dataset is rightly compared with an earlier dataset's
+releases. Near releases and giveaways go unlisted, protection doesn't hide what those releases give
+away, and nobody is warned. With 1,000 added to each number in the example's census, its juniors by
+major show Art's 12 and Law's 16, even if they're protected.
 
 ## Percentages
 
@@ -160,7 +174,7 @@ The officer's signature then gets 409 `protection_outdated`. Reject the table, a
 | `GET /me`, `POST /logout` | any member | |
 | `GET /members` | admin | |
 | `PUT /members/:id/role` | admin | `role`: `requester`, `analyst`, `steward` or `privacy_officer` |
-| `POST /datasets` | steward | `name`, `attributes`, and `students`, each with a `number` and `values` |
+| `POST /datasets` | steward | `name`, `attributes`, and `students`, each with `values` and a `number` that's theirs in every dataset |
 | `GET /datasets` | office | |
 | `PUT /datasets/:id/steward` | admin | `steward`, a member's id |
 | `POST /requests` | requester | `question` |
@@ -286,6 +300,7 @@ The limit of 100 open requests is checked on every write, and isn't proved.
 - A missing row or column, or two equal counts, may show that a hidden cell is empty. If a table of
   the juniors in Art or Music has no row for Art, or the same total as Music's juniors alone, then
   Art has none. That alone makes no release near, and no count telling.
+- Students whose numbers change between datasets are taken for other students.
 - An officer may accept a near release, and the two tables may then give a small group away. "What a
   reader may still learn", above, has the limits of protection.
 - A small group's label is shown, though its counts aren't. So a dataset shouldn't have an attribute
