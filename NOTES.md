@@ -83,7 +83,8 @@ collected with percentages.
 - A member has one role, and only requesters ask. Someone who later joins the office can't answer or
   sign their own request. A signature stands if its signer later loses their role or their dataset.
 - Once a member's role is set or their dataset is handed over, a repeat of one of their earlier writes
-  gets 409 `already_done`, and not its first reply.
+  gets 409 `already_done`, and not its first reply. But a repeated submission or upload gets 403
+  `wrong_role` if they're no longer an analyst or a steward, as a new one would.
 - Accounts, datasets, requests and tables are never deleted.
 - A requester can't ask again while they have 100 open requests. A question or a reason is at most
   4,000 bytes, and a name or a value in a dataset 200. A dataset has at most 100 attributes, and a

@@ -406,6 +406,27 @@ test "a steward who has lost a table can't see it by repeating a write" with sce
   })
 }
 
+test "a repeated submission or upload is refused for its role, if that has been lost"
+    with scenarios {
+  with_cast(cast => {
+    (request, is_demoted) = (ask(cast.ann), each(true, false))
+    analyst = cast.analyst.with_header("idempotency-key", "k")
+    steward = cast.steward.with_header("idempotency-key", "k")
+    expect submit(analyst, request, cast.dataset, everyone).status() == 201
+    expect steward.post("/datasets", census()).status() == 201
+    set_role(cast.analyst, if is_demoted { "requester" } else { "analyst" })
+    set_role(cast.steward, if is_demoted { "requester" } else { "steward" })
+
+    for repeat in [
+      submit(analyst, request, cast.dataset, everyone),
+      steward.post("/datasets", census()),
+    ] {
+      expect "{repeat.status()} {repeat.text_at("error")}"
+        == if is_demoted { "403 wrong_role" } else { "409 already_done" }
+    }
+  })
+}
+
 test "a rejection reopens the request, and the next table starts unsigned" with scenarios {
   with_cast(cast => {
     Case { request, table } = cast.open_case(everyone)
