@@ -89,11 +89,7 @@ fn first_missing(whole: Population, part: Population) -> Int {
   }
 
   var at = 0
-  while at < part.size() and whole.numbers[at] == part.numbers[at] {
-    invariant every i in 0..at { whole.numbers[i] == part.numbers[i] }
-
-    at += 1
-  }
+  while at < part.size() and whole.numbers[at] == part.numbers[at] { at += 1 }
 
   prove every rest: Population {
     if splits_into(whole, part, rest) { rest.first() == whole.numbers[at] }
@@ -192,12 +188,7 @@ proof fn rest_starts_at_gap(whole: Population, part: Population, rest: Populatio
   require at == part.size() or whole.numbers[at] != part.numbers[at]
   claim rest.first() == whole.numbers[at]
 
-  prove if at < part.size() {
-    whole.has(part.numbers[at]) and whole.numbers[at] < part.numbers[at]
-  }
-
   prove not part.has(whole.numbers[at])
-  prove rest.has(whole.numbers[at]) and whole.has(rest.numbers[0]) and not part.has(rest.numbers[0])
 }
 
 pub proof fn split_keeps_first(whole: Population, part: Population, rest: Population) {
@@ -206,5 +197,4 @@ pub proof fn split_keeps_first(whole: Population, part: Population, rest: Popula
   claim whole.first() == part.first() or whole.first() == rest.first()
 
   prove whole.has(part.numbers[0]) and whole.has(rest.numbers[0])
-  prove part.has(whole.numbers[0]) or rest.has(whole.numbers[0])
 }
