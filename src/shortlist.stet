@@ -64,6 +64,10 @@ fn Wanted.cheapest_among(
   }
 }
 
+fn Wanted.firsts(self) -> List<Step> {
+  if @may_reverse { [@first, @first.reversed()] } else { [@first] }
+}
+
 fn Wanted.is_row_short(self) -> Bool { @columns <= @rows }
 
 fn Wanted.place_of(self, step: Step) -> Size {
@@ -76,11 +80,11 @@ data Turn { step: Step, price: Price }
 // Returns the turns, with the cheapest first.
 fn Wanted.turns(self, price_of: fn(Step) -> Price?) -> List<Turn> {
   var turns = List<Turn>()
-  for at in 0..min(@rows, @columns) {
-    if at == @place_of(@first) { continue }
-    along = if @is_row_short() { Step { ..@first, column: at } } else { Step { ..@first, row: at } }
-    for step in [along.reversed(), along] {
-      if step == along and not @may_reverse { break }
+  for first in @firsts() {
+    back = first.reversed()
+    for at in 0..min(@rows, @columns) {
+      if at == @place_of(first) { continue }
+      step = if @is_row_short() { Step { ..back, column: at } } else { Step { ..back, row: at } }
       turns.push(Turn { step, price: price_of(step) else continue })
     }
   }
@@ -114,8 +118,7 @@ fn Price.loss(self) -> Price {
 
 // Whether the count's row or its column alone shows that every cycle needs a last resort.
 fn Wanted.needs_last_resort(self, price_of: fn(Step) -> Price?) -> Bool {
-  firsts = [@first, @first.reversed()]
-  firsts[..if @may_reverse { 2 } else { 1 }].all(first => {
+  @firsts().all(first => {
     is_dead_end(first, @rows, @columns, step => {
       price = try price_of(step)
       if price.last_resorts == 0 { price } else { none }
@@ -180,7 +183,8 @@ fn Shortlist.learn(edit self, wanted: Wanted, turns: [Turn], cycle: Cycle) {
   }
 }
 
-// Returns a cheap cycle, if there's any at all. It takes a last resort only if it has to.
+// Returns a cheap cycle, if there's any at all. It takes a last resort only if it has to, or if a
+// count with a like short line had to.
 pub fn Shortlist.find(edit self, wanted: Wanted, price_of: fn(Step) -> Price?) -> Cycle? {
   require wanted.rows == @rows.size, wanted.columns == @columns.size
   claim if result is some(cycle) {
