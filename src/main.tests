@@ -93,13 +93,17 @@ test "a requester sees their own requests, and the office sees all" with scenari
   })
 }
 
+fn decline(member: TestClient, request: Str) -> Reply {
+  member.post("/requests/{request}/decline", "")
+}
+
 test "an analyst can decline an open request, once" with scenarios {
   with_server(() => {
     (ann, analyst) = (sign_up("ann"), hire("al", "analyst"))
     (first, second) = (ask(ann), ask(ann))
-    expect ann.post("/requests/{first}/decline", "").status() == 403
-    expect analyst.post("/requests/{first}/decline", "").text_at("status") == "declined"
-    expect analyst.post("/requests/{first}/decline", "").status() == 409
+    expect decline(ann, first).status() == 403
+    expect decline(analyst, first).text_at("status") == "declined"
+    expect decline(analyst, first).status() == 409
     for member in [ann, analyst] {
       expect ids_in(member.get("/requests?status=open")) == [second]
       expect ids_in(member.get("/requests?status=declined")) == [first]
@@ -112,7 +116,7 @@ test "a requester may have 100 requests open" with scenarios {
     ann = sign_up("ann")
     ids = List.filled_by(100, _ => ask(ann))
     expect ann.post("/requests", `{"question":"One more"}`).status() == 409
-    expect hire("al", "analyst").post("/requests/{ids[0]}/decline", "").status() == 200
+    expect decline(hire("al", "analyst"), ids[0]).status() == 200
     expect ann.post("/requests", `{"question":"One more"}`).status() == 201
   })
 }
@@ -145,11 +149,13 @@ fn census() -> Text {
   dataset_of(["major", "year", "kind"], students)
 }
 
+fn upload(member: TestClient, dataset: Str) -> Reply { member.post("/datasets", dataset) }
+
 test "a steward uploads a dataset, and the office sees it without its records" with scenarios {
   with_server(() => {
     (ann, analyst, steward) = (sign_up("ann"), hire("al", "analyst"), hire("sue", "steward"))
-    for member in [ann, analyst] { expect member.post("/datasets", census()).status() == 403 }
-    id = steward.post("/datasets", census()).text_at("id")
+    for member in [ann, analyst] { expect upload(member, census()).status() == 403 }
+    id = upload(steward, census()).text_at("id")
     expect ann.get("/datasets").status() == 403
 
     listed = analyst.get("/datasets")
@@ -169,7 +175,7 @@ test "a dataset with a repeated student, a missing value or a repeated attribute
       (`"kind"`, `"year"`),
       ("Art", " "),
     ] {
-      expect steward.post("/datasets", census().replace(right, wrong)).status() == 400
+      expect upload(steward, census().replace(right, wrong)).status() == 400
     }
 
     expect steward.get("/datasets").int_at("items.size") == 0
@@ -183,7 +189,7 @@ fn hand_over(by: TestClient, dataset: Str, to: TestClient) -> Reply {
 test "an admin hands a dataset to another steward" with scenarios {
   with_server(() => {
     (admin, sue, sam) = (log_in("root"), hire("sue", "steward"), hire("sam", "steward"))
-    id = sue.post("/datasets", census()).text_at("id")
+    id = upload(sue, census()).text_at("id")
     expect hand_over(sam, id, to: sam).status() == 403
     expect hand_over(admin, id, to: sign_up("ann")).status() == 400
     expect hand_over(admin, id, to: sam).text_at("steward") == id_of(sam)
@@ -206,22 +212,32 @@ fn hire_cast() -> Cast {
     analyst: hire("al", "analyst"),
     steward,
     officer: hire("pat", "privacy_officer"),
-    dataset: steward.post("/datasets", census()).text_at("id"),
+    dataset: upload(steward, census()).text_at("id"),
   }
+}
+
+// The same cast, with another dataset.
+fn Cast.with_dataset(self, dataset: Str) -> Cast {
+  Cast { ..self, dataset: upload(@steward, dataset).text_at("id") }
 }
 
 fn with_cast(scene: fn(Cast)) { with_server(() => scene(hire_cast())) }
 
 const everyone: List<Filter> = []
 
-// Submits a table of majors by year.
-fn submit(analyst: TestClient, request: Str, dataset: Str, filters: [Filter]) -> Reply {
-  body = json.object()
-    .put("dataset", dataset)
-    .put("rows", "major")
-    .put("columns", "year")
-    .put("filters", copy filters)
-  analyst.post("/requests/{request}/tables", body.finish())
+// These are the bodies of submissions, apart from their dataset.
+fn by_major() -> json.Writer { json.object().put("rows", "major") }
+
+fn by_year() -> json.Writer { by_major().put("columns", "year") }
+
+fn by_year_of(filters: [Filter]) -> json.Writer { by_year().put("filters", copy filters) }
+
+fn the_juniors() -> json.Writer { by_major().put("filters", juniors) }
+
+fn protected(take body: json.Writer) -> json.Writer { body.put("protect", true) }
+
+fn submit(member: TestClient, request: Str, dataset: Str, take body: json.Writer) -> Reply {
+  member.post("/requests/{request}/tables", body.put("dataset", dataset).finish())
 }
 
 const census_sheet = `{"columns":["junior","senior"],"rows":[`
@@ -233,10 +249,10 @@ test "an analyst's table has its cells hidden, and only the office sees it" with
   with_cast(cast => {
     request = ask(cast.ann)
     for member in [cast.ann, cast.steward, cast.officer] {
-      expect submit(member, request, cast.dataset, everyone).status() == 403
+      expect submit(member, request, cast.dataset, by_year()).status() == 403
     }
 
-    id = submit(cast.analyst, request, cast.dataset, everyone).text_at("id")
+    id = submit(cast.analyst, request, cast.dataset, by_year()).text_at("id")
     expect cast.ann.get("/requests/{request}").text_at("status") == "in_review"
     for member in [cast.analyst, cast.steward, cast.officer] {
       expect member.get("/tables/{id}").json_at("sheet") == census_sheet
@@ -249,11 +265,11 @@ test "an analyst's table has its cells hidden, and only the office sees it" with
 
 test "each table is counted from the dataset that it names" with scenarios {
   with_cast(cast => {
-    renamed = cast.steward.post("/datasets", census().replace("Math", "Music")).text_at("id")
+    renamed = upload(cast.steward, census().replace("Math", "Music")).text_at("id")
     kill()
     start([])
     for (dataset, major) in [(cast.dataset, "Math"), (renamed, "Music")] {
-      submitted = submit(cast.analyst, ask(cast.ann), dataset, everyone)
+      submitted = submit(cast.analyst, ask(cast.ann), dataset, by_year())
       expect submitted.text_at("dataset") == dataset
       expect submitted.json_at("sheet") == census_sheet.replace("Math", major)
     }
@@ -264,9 +280,9 @@ test "a table that's refused leaves its request open" with scenarios {
   with_cast(cast => {
     request = ask(cast.ann)
     exchange = Filter { attribute: "kind", values: ["exchange"] }
-    expect submit(cast.analyst, request, cast.dataset, [exchange]).status() == 422
-    expect submit(cast.analyst, request, "nothing", everyone).status() == 400
-    expect submit(cast.analyst, "nothing", cast.dataset, everyone).status() == 404
+    expect submit(cast.analyst, request, cast.dataset, by_year_of([exchange])).status() == 422
+    expect submit(cast.analyst, request, "nothing", by_year()).status() == 400
+    expect submit(cast.analyst, "nothing", cast.dataset, by_year()).status() == 404
     expect cast.ann.get("/requests/{request}").text_at("status") == "open"
   })
 }
@@ -274,7 +290,7 @@ test "a table that's refused leaves its request open" with scenarios {
 test "a draft for no request doesn't tell whether a group is small" with scenarios {
   with_cast(cast => {
     exchange = Filter { attribute: "kind", values: ["exchange"] }
-    expect submit(cast.analyst, "nothing", cast.dataset, [exchange]).status() == 404
+    expect submit(cast.analyst, "nothing", cast.dataset, by_year_of([exchange])).status() == 404
   })
 }
 
@@ -292,16 +308,18 @@ test "a request that an analyst can't answer gets one refusal, whatever the reco
   traits: Traits,
 ) with scenarios {
   with_cast(cast => {
-    (own, declined, in_review) = (ask(cast.ann), ask(cast.ann), cast.open_case(everyone).request)
-    released = cast.released_case(everyone).request
-    expect cast.analyst.post("/requests/{declined}/decline", "").status() == 200
+    (own, declined, in_review) = (ask(cast.ann), ask(cast.ann), cast.draft(by_year()).request)
+    released = cast.draft(by_year()).release().request
+    expect decline(cast.analyst, declined).status() == 200
     set_role(cast.ann, "analyst")
 
     filters = traits.map(it => Filter { attribute: it.attribute, values: [it.value] })
-    expect submit(cast.analyst, "nothing", cast.dataset, filters).text_at("error") == "not_found"
-    expect submit(cast.ann, own, cast.dataset, filters).text_at("error") == "own_work"
+    expect submit(cast.analyst, "nothing", cast.dataset, by_year_of(filters)).text_at("error")
+      == "not_found"
+    expect submit(cast.ann, own, cast.dataset, by_year_of(filters)).text_at("error") == "own_work"
     for closed in [declined, in_review, released] {
-      expect submit(cast.analyst, closed, cast.dataset, filters).text_at("error") == "not_open"
+      expect submit(cast.analyst, closed, cast.dataset, by_year_of(filters)).text_at("error")
+        == "not_open"
     }
   })
 }
@@ -310,9 +328,10 @@ test "a draft under a used key gets one refusal, whatever the records hold" (tra
     with scenarios {
   with_cast(cast => {
     analyst = cast.analyst.with_header("idempotency-key", "k")
-    expect submit(analyst, ask(cast.ann), cast.dataset, everyone).status() == 201
+    expect submit(analyst, ask(cast.ann), cast.dataset, by_year()).status() == 201
     filters = traits.map(it => Filter { attribute: it.attribute, values: [it.value] })
-    expect submit(analyst, ask(cast.ann), cast.dataset, filters).text_at("error") == "key_reused"
+    expect submit(analyst, ask(cast.ann), cast.dataset, by_year_of(filters)).text_at("error")
+      == "key_reused"
   })
 }
 
@@ -320,8 +339,8 @@ test "a repeated submission gets its first reply, though its request is no longe
     with scenarios {
   with_cast(cast => {
     (request, analyst) = (ask(cast.ann), cast.analyst.with_header("idempotency-key", "k"))
-    id = submit(analyst, request, cast.dataset, everyone).text_at("id")
-    expect submit(analyst, request, cast.dataset, everyone).text_at("id") == id
+    id = submit(analyst, request, cast.dataset, by_year()).text_at("id")
+    expect submit(analyst, request, cast.dataset, by_year()).text_at("id") == id
   })
 }
 
@@ -329,7 +348,7 @@ test "when two analysts answer one request at once, only one succeeds" with scen
   with_cast(cast => {
     (request, analysts) = (ask(cast.ann), [cast.analyst, hire("amy", "analyst")])
     statuses = simulate(only: [], () => {
-      tasks.map_index(2, i => submit(analysts[i], request, cast.dataset, everyone).status())
+      tasks.map_index(2, i => submit(analysts[i], request, cast.dataset, by_year()).status())
     })
 
     expect statuses.sorted() == [201, 409]
@@ -340,20 +359,46 @@ test "a requester who becomes an analyst can't answer their own request" with sc
   with_cast(cast => {
     request = ask(cast.ann)
     set_role(cast.ann, "analyst")
-    expect submit(cast.ann, request, cast.dataset, everyone).text_at("error") == "own_work"
+    expect submit(cast.ann, request, cast.dataset, by_year()).text_at("error") == "own_work"
   })
-}
-
-// A request of Ann's, and the table that's been submitted for it.
-data Case { request: Text, table: Text }
-
-fn Cast.open_case(self, filters: [Filter]) -> Case {
-  request = ask(@ann)
-  Case { request, table: submit(@analyst, request, @dataset, filters).text_at("id") }
 }
 
 fn sign_as_steward(member: TestClient, table: Str) -> Reply {
   member.post("/tables/{table}/steward-signature", "")
+}
+
+fn sign_as_officer(member: TestClient, table: Str, judgment: Str = `{}`) -> Reply {
+  member.post("/tables/{table}/officer-signature", judgment)
+}
+
+// An officer's judgment that accepts these releases, with a reason.
+fn accepting(releases: [Text]) -> Text {
+  json.object().put("accepted", copy releases).put("reason", "Nobody is singled out").finish()
+}
+
+// A request of Ann's, its table, and the review that the analyst got on submitting that.
+data Case { cast: Cast, request: Text, table: Text, review: Reply }
+
+// Submits a table for a new request.
+fn Cast.draft(self, take body: json.Writer) -> Case { @answer(ask(@ann), body) }
+
+fn Cast.answer(self, request: Str, take body: json.Writer) -> Case {
+  review = submit(@analyst, request, @dataset, body)
+  expect review.status() == 201
+  Case { cast: self, request, table: review.text_at("id"), review }
+}
+
+// Has the steward sign a draft, which then awaits the officer.
+fn Case.sign(self) -> Case {
+  expect sign_as_steward(@cast.steward, @table).status() == 200
+  self
+}
+
+// Has both sign a draft.
+fn Case.release(self, accepted: [Text] = []) -> Case {
+  signed = sign_as_officer(@cast.officer, @sign().table, accepting(accepted))
+  expect signed.text_at("status") == "released"
+  self
 }
 
 fn reject(member: TestClient, table: Str) -> Reply {
@@ -362,7 +407,7 @@ fn reject(member: TestClient, table: Str) -> Reply {
 
 test "only the dataset's steward signs for it, once" with scenarios {
   with_cast(cast => {
-    table = cast.open_case(everyone).table
+    table = cast.draft(by_year()).table
     for member in [cast.ann, cast.analyst, cast.officer] {
       expect sign_as_steward(member, table).status() == 403
     }
@@ -377,7 +422,7 @@ test "only the dataset's steward signs for it, once" with scenarios {
 
 test "whoever asked for a table or built it can't sign it as its new steward" with scenarios {
   with_cast(cast => {
-    table = cast.open_case(everyone).table
+    table = cast.draft(by_year()).table
     for member in [cast.ann, cast.analyst] {
       set_role(member, "steward")
       expect hand_over(log_in("root"), cast.dataset, to: member).status() == 200
@@ -390,7 +435,7 @@ test "whoever asked for a table or built it can't sign it as its new steward" wi
 
 test "a steward who has lost a table can't see it by repeating a write" with scenarios {
   with_cast(cast => {
-    table = cast.open_case(everyone).table
+    table = cast.draft(by_year()).table
     (steward, is_signing) = (cast.steward.with_header("idempotency-key", "k"), each(true, false))
     first = if is_signing { sign_as_steward(steward, table) } else { reject(steward, table) }
     expect first.json_at("sheet") == census_sheet
@@ -412,15 +457,12 @@ test "a repeated submission or upload is refused for its role, if that has been 
     (request, is_demoted) = (ask(cast.ann), each(true, false))
     analyst = cast.analyst.with_header("idempotency-key", "k")
     steward = cast.steward.with_header("idempotency-key", "k")
-    expect submit(analyst, request, cast.dataset, everyone).status() == 201
-    expect steward.post("/datasets", census()).status() == 201
+    expect submit(analyst, request, cast.dataset, by_year()).status() == 201
+    expect upload(steward, census()).status() == 201
     set_role(cast.analyst, if is_demoted { "requester" } else { "analyst" })
     set_role(cast.steward, if is_demoted { "requester" } else { "steward" })
 
-    for repeat in [
-      submit(analyst, request, cast.dataset, everyone),
-      steward.post("/datasets", census()),
-    ] {
+    for repeat in [submit(analyst, request, cast.dataset, by_year()), upload(steward, census())] {
       expect "{repeat.status()} {repeat.text_at("error")}"
         == if is_demoted { "403 wrong_role" } else { "409 already_done" }
     }
@@ -429,36 +471,18 @@ test "a repeated submission or upload is refused for its role, if that has been 
 
 test "a rejection reopens the request, and the next table starts unsigned" with scenarios {
   with_cast(cast => {
-    Case { request, table } = cast.open_case(everyone)
+    Case { request, table, .. } = cast.draft(by_year())
     expect sign_as_steward(cast.steward, table).status() == 200
     expect reject(cast.ann, table).status() == 403
     expect reject(cast.officer, table).text_at("status") == "rejected"
 
     reopened = cast.ann.get("/requests/{request}")
     expect reopened.text_at("status") == "open" and not reopened.contains("seniors")
-    next = submit(cast.analyst, request, cast.dataset, everyone)
+    next = submit(cast.analyst, request, cast.dataset, by_year())
     expect next.text_at("status") == "awaiting_steward"
     expect reject(cast.steward, table).status() == 409
     expect cast.ann.get("/requests/{request}").text_at("status") == "in_review"
   })
-}
-
-fn sign_as_officer(member: TestClient, table: Str, accepted: [Text] = []) -> Reply {
-  body = json.object().put("accepted", copy accepted).put("reason", "Nobody is singled out")
-  member.post("/tables/{table}/officer-signature", body.finish())
-}
-
-// Takes a new case as far as the officer's desk.
-fn Cast.signed_case(self, filters: [Filter]) -> Case {
-  case = @open_case(filters)
-  expect sign_as_steward(@steward, case.table).status() == 200
-  case
-}
-
-fn Cast.released_case(self, filters: [Filter]) -> Case {
-  case = @signed_case(filters)
-  expect sign_as_officer(@officer, case.table).text_at("status") == "released"
-  case
 }
 
 // This leaves out just the two exchange students.
@@ -470,7 +494,7 @@ const math_juniors: List<Filter> = juniors + [Filter { attribute: "major", value
 
 test "an officer's signature follows the steward's, and is final" with scenarios {
   with_cast(cast => {
-    Case { request, table } = cast.open_case(everyone)
+    Case { request, table, .. } = cast.draft(by_year())
     expect sign_as_officer(cast.officer, table).status() == 409
     expect sign_as_steward(cast.steward, table).status() == 200
     for member in [cast.ann, cast.analyst, cast.steward] {
@@ -478,8 +502,7 @@ test "an officer's signature follows the steward's, and is final" with scenarios
     }
 
     // With no near release, there's nothing to accept or to explain.
-    expect cast.officer.post("/tables/{table}/officer-signature", `{}`).text_at("status")
-      == "released"
+    expect sign_as_officer(cast.officer, table).text_at("status") == "released"
     expect cast.ann.get("/requests/{request}").text_at("status") == "released"
     expect sign_as_officer(cast.officer, table).status() == 409
     expect reject(cast.officer, table).status() == 409
@@ -488,7 +511,7 @@ test "an officer's signature follows the steward's, and is final" with scenarios
 
 test "one person can't give both signatures" with scenarios {
   with_cast(cast => {
-    table = cast.signed_case(everyone).table
+    table = cast.draft(by_year()).sign().table
     set_role(cast.steward, "privacy_officer")
     expect sign_as_officer(cast.steward, table).text_at("error") == "own_work"
   })
@@ -497,18 +520,19 @@ test "one person can't give both signatures" with scenarios {
 test "a table near an earlier release needs the officer to accept it, with a reason"
     with scenarios {
   with_cast(cast => {
-    earlier = cast.released_case(everyone).table
-    _ = cast.released_case(math_juniors)
-    table = cast.signed_case(home_students).table
+    earlier = cast.draft(by_year()).release().table
+    _ = cast.draft(by_year_of(math_juniors)).release()
+    table = cast.draft(by_year_of(home_students)).sign().table
     near = json.encode([NearRelease { table: earlier, differs_by: 2 }])
     expect cast.officer.get("/tables/{table}").json_at("near_releases") == near
 
-    expect sign_as_officer(cast.officer, table).text_at("error") == "near_release"
-    expect sign_as_officer(cast.officer, table, ["another"]).text_at("error") == "near_release"
+    expect sign_as_officer(cast.officer, table, accepting([])).text_at("error") == "near_release"
+    expect sign_as_officer(cast.officer, table, accepting(["another"])).text_at("error")
+      == "near_release"
     no_reason = json.object().put("accepted", [earlier]).finish()
-    expect cast.officer.post("/tables/{table}/officer-signature", no_reason).text_at("error")
-      == "needs_reason"
-    expect sign_as_officer(cast.officer, table, [earlier]).json_at("officer_signature.accepted")
+    expect sign_as_officer(cast.officer, table, no_reason).text_at("error") == "needs_reason"
+    expect sign_as_officer(cast.officer, table, accepting([earlier]))
+        .json_at("officer_signature.accepted")
       == near
   })
 }
@@ -519,42 +543,24 @@ fn major(name: Label) -> Filter { Filter { attribute: "major", values: [name] } 
 // Law's 16 and 10 too, since the columns' totals would then tell Art's.
 test "a table that gives away an earlier release's hidden count is near it" with scenarios {
   with_cast(cast => {
-    earlier = cast.released_case(everyone).table
-    table = cast.signed_case(each(juniors + [major("Art")], juniors, [major("Law")])).table
-    expect sign_as_officer(cast.officer, table).status() == 409
-    expect sign_as_officer(cast.officer, table, [earlier]).text_at("status") == "released"
+    earlier = cast.draft(by_year()).release().table
+    filters = each(juniors + [major("Art")], juniors, [major("Law")])
+    table = cast.draft(by_year_of(filters)).sign().table
+    expect sign_as_officer(cast.officer, table, accepting([])).status() == 409
+    expect sign_as_officer(cast.officer, table, accepting([earlier])).text_at("status")
+      == "released"
   })
 }
 
 test "the review names the count that gives something away, whichever table came first"
     with scenarios {
   with_cast(cast => {
-    earlier = cast.released_case(juniors + [major("Art")]).table
-    reply = submit(cast.analyst, ask(cast.ann), cast.dataset, everyone)
+    earlier = cast.draft(by_year_of(juniors + [major("Art")])).release().table
+    reply = cast.draft(by_year()).review
     expect reply.text_at("near_releases.0.table") == earlier
     expect reply.json_at("near_releases.0.cell") == `{"row":"Art","column":"junior"}`
     expect reply.int_at("near_releases.0.differs_by") == 0
   })
-}
-
-// The bodies of two submissions, apart from their dataset.
-fn by_major() -> json.Writer { json.object().put("rows", "major") }
-
-fn by_year() -> json.Writer { by_major().put("columns", "year") }
-
-fn the_juniors() -> json.Writer { by_major().put("filters", juniors) }
-
-// Submits a table for a new request of Ann's, and returns its review.
-fn Cast.draft(self, take body: json.Writer) -> Reply {
-  @analyst.post("/requests/{ask(@ann)}/tables", body.put("dataset", @dataset).finish())
-}
-
-// Has both sign the table in this review, and returns its id.
-fn Cast.release(self, review: Reply, accepted: [Text] = []) -> Text {
-  table = review.text_at("id")
-  expect sign_as_steward(@steward, table).status() == 200
-  expect sign_as_officer(@officer, table, accepted).text_at("status") == "released"
-  table
 }
 
 fn lines_of(reply: Reply) -> List<List<Int?>> {
@@ -576,24 +582,23 @@ const junior_giveaways = `[{"row":"Art","column":"All"},{"row":"Art","column":nu
 test "a review lists each shown count that's telling, while the table is pending" with scenarios {
   with_cast(cast => {
     first = cast.draft(by_year())
-    review = cast.draft(the_juniors())
-    expect first.json_at("giveaways") == "[]" and review.json_at("giveaways") == "[]"
+    Case { table, review, .. } = cast.draft(the_juniors())
+    expect first.review.json_at("giveaways") == "[]" and review.json_at("giveaways") == "[]"
 
-    earlier = cast.release(first)
-    table = review.text_at("id")
+    earlier = first.release().table
     expect counts_in(review) == all_juniors and review.json_at("protect") == "false"
     expect cast.officer.get("/tables/{table}").json_at("giveaways") == junior_giveaways
     expect sign_as_steward(cast.steward, table).json_at("giveaways") == junior_giveaways
 
-    released = sign_as_officer(cast.officer, table, [earlier])
+    released = sign_as_officer(cast.officer, table, accepting([earlier]))
     expect released.text_at("status") == "released" and not released.contains("giveaways")
   })
 }
 
 test "a review lists each hidden count that's public" with scenarios {
   with_cast(cast => {
-    _ = cast.release(cast.draft(the_juniors()))
-    review = cast.draft(by_year())
+    _ = cast.draft(the_juniors()).release()
+    review = cast.draft(by_year()).review
     expect review.json_at("sheet") == census_sheet
     expect review.json_at("giveaways")
       == `[{"row":"Art","column":"junior"},{"row":"Art","column":null},`
@@ -601,22 +606,21 @@ test "a review lists each hidden count that's public" with scenarios {
   })
 }
 
-fn Cast.protect(self, take body: json.Writer) -> Reply { @draft(body.put("protect", true)) }
-
 fn is_clear(review: Reply) -> Bool {
   review.json_at("giveaways") == "[]" and review.json_at("near_releases") == "[]"
 }
 
 test "only the review says that a table is protected" with scenarios {
   with_cast(cast => {
-    expect cast.draft(by_year().put("protect", "yes")).status() == 400
-    review = cast.protect(by_year())
-    expect review.json_at("sheet") == census_sheet and review.json_at("protect") == "true"
-    expect is_clear(review)
+    not_a_bool = by_year().put("protect", "yes")
+    expect submit(cast.analyst, ask(cast.ann), cast.dataset, not_a_bool).status() == 400
+    case = cast.draft(protected(by_year()))
+    expect case.review.json_at("sheet") == census_sheet and case.review.json_at("protect") == "true"
+    expect is_clear(case.review)
 
-    table = cast.release(review)
+    table = case.release().table
     expect cast.officer.get("/tables/{table}").json_at("protect") == "true"
-    collected = collect(cast.ann, review.text_at("request"))
+    collected = collect(cast.ann, case.request)
     expect json.parse(collected.body).root().entries().map(it => "{it.name}")
       == ["dataset", "definition", "released_at", "sheet"]
     expect not collected.body.contains("protect") and not collected.body.contains("giveaways")
@@ -625,32 +629,29 @@ test "only the review says that a table is protected" with scenarios {
 
 test "a protected table hides its telling counts" with scenarios {
   with_cast(cast => {
-    _ = cast.release(cast.draft(by_year()))
-    review = cast.protect(the_juniors())
+    _ = cast.draft(by_year()).release()
+    Case { request, table, review, .. } = cast.draft(protected(the_juniors())).sign()
     expect counts_in(review) == protected_juniors and is_clear(review)
-
-    table = review.text_at("id")
-    expect sign_as_steward(cast.steward, table).status() == 200
-    expect cast.officer.post("/tables/{table}/officer-signature", `{}`).status() == 200
-    expect counts_in(collect(cast.ann, review.text_at("request"))) == protected_juniors
+    expect sign_as_officer(cast.officer, table).status() == 200
+    expect counts_in(collect(cast.ann, request)) == protected_juniors
   })
 }
 
 test "a protected table shows the counts that an accepted release made public" with scenarios {
   with_cast(cast => {
-    first = cast.release(cast.draft(by_year()))
-    second = cast.release(cast.draft(the_juniors()), [first])
-    review = cast.protect(the_juniors())
-    expect counts_in(review) == all_juniors and review.json_at("giveaways") == "[]"
-    expect near_ids(review) == [first, second]
-    _ = cast.release(review, [first, second])
+    first = cast.draft(by_year()).release().table
+    second = cast.draft(the_juniors()).release([first]).table
+    case = cast.draft(protected(the_juniors()))
+    expect counts_in(case.review) == all_juniors and case.review.json_at("giveaways") == "[]"
+    expect near_ids(case.review) == [first, second]
+    _ = case.release([first, second])
   })
 }
 
 test "a protected table takes its covers from the counts that aren't public" with scenarios {
   with_cast(cast => {
-    _ = cast.release(cast.draft(the_juniors()))
-    review = cast.protect(by_year())
+    _ = cast.draft(the_juniors()).release()
+    review = cast.draft(protected(by_year())).review
     expect counts_in(review) == "12 x x / 16 x x / 35 25 60 / 63 37 100" and is_clear(review)
   })
 }
@@ -669,43 +670,40 @@ fn Cast.in_term(self, left_art: Int, left_nursing: Int) -> Cast {
     }
   }
 
-  Cast {
-    ..self,
-    dataset: @steward.post("/datasets", dataset_of(["major"], students)).text_at("id"),
-  }
+  @with_dataset(dataset_of(["major"], students))
 }
 
 test "a row that has changed is hidden in place of a smaller one that's public" with scenarios {
   with_cast(cast => {
-    _ = cast.release(cast.in_term(0, 0).draft(by_major()))
-    expect counts_in(cast.in_term(2, 10).protect(by_major()))
+    _ = cast.in_term(0, 0).draft(by_major()).release()
+    expect counts_in(cast.in_term(2, 10).draft(protected(by_major())).review)
       == "x x / 30 30 / 40 40 / x x / 138 138"
   })
 }
 
 test "the grand total may be hidden, and a near release still has to be accepted" with scenarios {
   with_cast(cast => {
-    fall = cast.release(cast.in_term(0, 0).draft(by_major()))
-    review = cast.in_term(2, 0).protect(by_major())
+    fall = cast.in_term(0, 0).draft(by_major()).release().table
+    Case { table, review, .. } = cast.in_term(2, 0).draft(protected(by_major())).sign()
     expect counts_in(review) == "x x / 30 30 / 40 40 / 60 60 / x x"
     expect review.json_at("giveaways") == "[]"
     expect review.json_at("near_releases")
       == json.encode([NearRelease { table: fall, differs_by: 2 }])
 
-    table = review.text_at("id")
-    expect sign_as_steward(cast.steward, table).status() == 200
-    refused = cast.officer.post("/tables/{table}/officer-signature", `{}`)
+    refused = sign_as_officer(cast.officer, table)
     expect refused.status() == 409 and refused.text_at("error") == "near_release"
-    expect sign_as_officer(cast.officer, table, [fall]).text_at("status") == "released"
+    expect sign_as_officer(cast.officer, table, accepting([fall])).text_at("status") == "released"
   })
 }
 
 test "a table is protected against a release that goes out while it's being built" with scenarios {
   with_cast(cast => {
-    (earlier, request) = (cast.signed_case(everyone).table, ask(cast.ann))
-    body = the_juniors().put("dataset", cast.dataset).put("protect", true).finish()
+    (earlier, request) = (cast.draft(by_year()).sign().table, ask(cast.ann))
     replies = simulate(only: [], () => tasks.map_index(2, i => {
-      if i == 0 { return cast.analyst.post("/requests/{request}/tables", body) }
+      if i == 0 {
+        return submit(cast.analyst, request, cast.dataset, protected(the_juniors()))
+      }
+
       sign_as_officer(cast.officer, earlier)
     }))
 
@@ -722,32 +720,30 @@ fn is_outdated(reply: Reply) -> Bool {
 test "a protected table that a later release makes telling has to be submitted again"
     with scenarios {
   with_cast(cast => {
-    review = cast.protect(the_juniors())
-    (request, table) = (review.text_at("request"), review.text_at("id"))
-    expect counts_in(review) == all_juniors and sign_as_steward(cast.steward, table).status() == 200
-    later = cast.release(cast.draft(by_year()))
+    Case { request, table, review, .. } = cast.draft(protected(the_juniors())).sign()
+    expect counts_in(review) == all_juniors
+    later = cast.draft(by_year()).release().table
     kill()
     start([])
 
     stale = cast.officer.get("/tables/{table}")
     expect counts_in(stale) == all_juniors and stale.json_at("giveaways") == junior_giveaways
-    expect is_outdated(cast.officer.post("/tables/{table}/officer-signature", `{}`))
-    expect is_outdated(sign_as_officer(cast.officer, table, [later]))
+    expect is_outdated(sign_as_officer(cast.officer, table))
+    expect is_outdated(sign_as_officer(cast.officer, table, accepting([later])))
     expect cast.officer.get("/tables/{table}").body == stale.body
     expect stale.text_at("status") == "awaiting_officer"
 
     expect reject(cast.officer, table).status() == 200
-    body = the_juniors().put("dataset", cast.dataset).put("protect", true).finish()
-    again = cast.analyst.post("/requests/{request}/tables", body)
-    expect counts_in(again) == protected_juniors and is_clear(again)
-    _ = cast.release(again)
+    again = cast.answer(request, protected(the_juniors()))
+    expect counts_in(again.review) == protected_juniors and is_clear(again.review)
+    _ = again.release()
   })
 }
 
 test "refusals for role and status come before the one for outdated protection" with scenarios {
   with_cast(cast => {
-    table = cast.protect(the_juniors()).text_at("id")
-    _ = cast.release(cast.draft(by_year()))
+    table = cast.draft(protected(the_juniors())).table
+    _ = cast.draft(by_year()).release()
     expect sign_as_officer(cast.officer, table).text_at("error") == "wrong_status"
     expect sign_as_steward(cast.steward, table).status() == 200
     expect sign_as_officer(cast.analyst, table).text_at("error") == "wrong_role"
@@ -758,42 +754,44 @@ test "refusals for role and status come before the one for outdated protection" 
 
 test "a protected table is outdated only while its new giveaways last" with scenarios {
   with_cast(cast => {
-    (shown, first) =
-      (cast.protect(the_juniors()).text_at("id"), cast.release(cast.draft(by_year())))
-    hiding = cast.protect(the_juniors()).text_at("id")
+    shown = cast.draft(protected(the_juniors())).table
+    first = cast.draft(by_year()).release().table
+    hiding = cast.draft(protected(the_juniors())).table
     for table in [shown, hiding] { expect sign_as_steward(cast.steward, table).status() == 200 }
-    expect is_outdated(sign_as_officer(cast.officer, shown, [first]))
+    expect is_outdated(sign_as_officer(cast.officer, shown, accepting([first])))
 
     // This makes the counts public, both where they're shown and where they're hidden.
-    second = cast.release(cast.draft(the_juniors()), [first])
-    expect is_outdated(sign_as_officer(cast.officer, hiding, [first, second]))
-    expect sign_as_officer(cast.officer, shown, [first, second]).status() == 200
+    second = cast.draft(the_juniors()).release([first]).table
+    expect is_outdated(sign_as_officer(cast.officer, hiding, accepting([first, second])))
+    expect sign_as_officer(cast.officer, shown, accepting([first, second])).status() == 200
   })
 }
 
 test "a giveaway that a protected table had on submission doesn't outdate it" with scenarios {
   with_cast(cast => {
     // Every other count is public, so the table alone needs one of those to cover Art's.
-    first = cast.release(cast.draft(by_year()))
-    _ = cast.release(cast.draft(by_major().put("filters", juniors + [major("Law")])), [first])
-    review = cast.protect(the_juniors())
-    expect counts_in(review) == protected_juniors
-    expect review.json_at("giveaways")
+    first = cast.draft(by_year()).release().table
+    _ = cast.draft(by_major().put("filters", juniors + [major("Law")])).release([first])
+    case = cast.draft(protected(the_juniors()))
+    expect counts_in(case.review) == protected_juniors
+    expect case.review.json_at("giveaways")
       == `[{"row":"Law","column":"All"},{"row":"Law","column":null}]`
-    _ = cast.release(review, near_ids(review))
+    _ = case.release(near_ids(case.review))
   })
 }
 
 test "when two officers sign at once, a protected table goes out only if it's first"
     with scenarios {
   with_cast(cast => {
-    (protected, plain) =
-      (cast.protect(the_juniors()).text_at("id"), cast.signed_case(everyone).table)
-    expect sign_as_steward(cast.steward, protected).status() == 200
+    table = cast.draft(protected(the_juniors())).sign().table
+    plain = cast.draft(by_year()).sign().table
     pia = hire("pia", "privacy_officer")
     replies = simulate(only: [], () => tasks.map_index(2, i => {
-      if i == 0 { return sign_as_officer(cast.officer, protected, [plain]) }
-      sign_as_officer(pia, plain, [protected])
+      if i == 0 {
+        return sign_as_officer(cast.officer, table, accepting([plain]))
+      }
+
+      sign_as_officer(pia, plain, accepting([table]))
     }))
 
     was_first = replies[1].int_at("officer_signature.accepted.size") == 1
@@ -818,15 +816,11 @@ fn only_near_release(review: Reply) -> NearRelease {
   near[0]
 }
 
-fn sign_on_nothing(officer: TestClient, table: Str) -> Reply {
-  officer.post("/tables/{table}/officer-signature", `{}`)
-}
-
 test "a count that leaves a release's hidden one, by one subtraction, is telling" with scenarios {
   with_cast(cast => {
-    earlier = cast.release(cast.draft(by_year()))
+    earlier = cast.draft(by_year()).release().table
     (other_major, count) = each(("Law", 51), ("Art", 47))
-    review = cast.draft(total_of_juniors([other_major, "Math"]))
+    Case { table, review, .. } = cast.draft(total_of_juniors([other_major, "Math"])).sign()
     expect counts_in(review) == "{count} {count} / {count} {count}"
     expect review.json_at("giveaways")
       == `[{"row":"junior","column":"All"},{"row":"junior","column":null},`
@@ -835,31 +829,29 @@ test "a count that leaves a release's hidden one, by one subtraction, is telling
     near = only_near_release(review)
     expect near.table == earlier and near.differs_by is 12 | 16 and near.cell is not none
 
-    table = review.text_at("id")
-    expect sign_as_steward(cast.steward, table).status() == 200
-    refused = sign_on_nothing(cast.officer, table)
+    refused = sign_as_officer(cast.officer, table)
     expect refused.status() == 409 and refused.text_at("error") == "near_release"
-    expect sign_as_officer(cast.officer, table, [earlier]).text_at("status") == "released"
+    expect sign_as_officer(cast.officer, table, accepting([earlier])).text_at("status")
+      == "released"
   })
 }
 
 test "a protected table hides a count that leaves a release's hidden one" with scenarios {
   with_cast(cast => {
-    _ = cast.release(cast.draft(by_year()))
+    _ = cast.draft(by_year()).release()
     kill()
     start([])
-    review = cast.protect(the_51())
+    Case { table, review, .. } = cast.draft(protected(the_51())).sign()
     expect counts_in(review) == "x x / x x" and is_clear(review)
-    expect sign_as_steward(cast.steward, review.text_at("id")).status() == 200
-    expect sign_on_nothing(cast.officer, review.text_at("id")).text_at("status") == "released"
+    expect sign_as_officer(cast.officer, table).text_at("status") == "released"
   })
 }
 
 test "if only the table hides what's left over, the release is near but nothing is telling"
     with scenarios {
   with_cast(cast => {
-    table = cast.release(cast.draft(the_51()))
-    review = cast.draft(by_year().put("protect", each(true, false)))
+    table = cast.draft(the_51()).release().table
+    review = cast.draft(by_year().put("protect", each(true, false))).review
     expect review.json_at("sheet") == census_sheet and review.json_at("giveaways") == "[]"
     expect [
       NearRelease { table, differs_by: 12, cell: Cell { row: none, column: "junior" } },
@@ -871,21 +863,19 @@ test "if only the table hides what's left over, the release is near but nothing 
 test "a protected table is outdated once its count leaves a later release's hidden one"
     with scenarios {
   with_cast(cast => {
-    review = cast.protect(the_51())
-    table = review.text_at("id")
+    Case { table, review, .. } = cast.draft(protected(the_51())).sign()
     expect counts_in(review) == "51 51 / 51 51"
-    expect sign_as_steward(cast.steward, table).status() == 200
 
-    later = cast.signed_case(everyone).table
-    expect sign_on_nothing(cast.officer, later).text_at("status") == "released"
-    expect is_outdated(sign_as_officer(cast.officer, table, [later]))
+    later = cast.draft(by_year()).sign().table
+    expect sign_as_officer(cast.officer, later).text_at("status") == "released"
+    expect is_outdated(sign_as_officer(cast.officer, table, accepting([later])))
   })
 }
 
 test "a count that leaves a shown one, or several hidden ones, gives nothing away" with scenarios {
   with_cast(cast => {
-    _ = cast.release(cast.draft(by_year()))
-    review = cast.draft(total_of_juniors(["Art", "Law"]))
+    _ = cast.draft(by_year()).release()
+    review = cast.draft(total_of_juniors(["Art", "Law"])).review
     expect counts_in(review) == "28 28 / 28 28" and is_clear(review)
   })
 }
@@ -895,11 +885,11 @@ test "a table with a missing row is near a release, though that shows both count
   with_cast(office => {
     cast = office.with_majors([("Art", 0, 3), ("Law", 16, 10), ("Math", 35, 25)])
     first = cast.draft(by_year())
-    expect counts_in(first) == "x x x / x x x / 35 25 60 / 51 38 89"
-    earlier = cast.release(first)
+    expect counts_in(first.review) == "x x x / x x x / 35 25 60 / 51 38 89"
+    earlier = first.release().table
 
     body = by_major().put("filters", juniors_in(["Art", "Math"]))
-    review = cast.draft(body.put("protect", each(true, false)))
+    review = cast.draft(body.put("protect", each(true, false))).review
     expect counts_in(review) == "35 35 / 35 35" and review.json_at("giveaways") == "[]"
     near = only_near_release(review)
     expect near.table == earlier and near.differs_by == 16
@@ -923,12 +913,13 @@ fn remove_groups() {
 test "tables that were saved without their groups are compared too" with scenarios {
   scenarios.run(main_without_groups, settings: admin_settings, () => {
     cast = hire_cast()
-    earlier = cast.released_case(everyone).table
-    table = cast.signed_case(juniors).table
+    earlier = cast.draft(by_year()).release().table
+    table = cast.draft(by_year_of(juniors)).sign().table
     kill()
     start([])
-    expect sign_as_officer(cast.officer, table).text_at("error") == "near_release"
-    expect sign_as_officer(cast.officer, table, [earlier]).text_at("status") == "released"
+    expect sign_as_officer(cast.officer, table, accepting([])).text_at("error") == "near_release"
+    expect sign_as_officer(cast.officer, table, accepting([earlier])).text_at("status")
+      == "released"
   })
 }
 
@@ -951,14 +942,14 @@ data SentSheet is Json {
 // A cell or a total, and the numbers of its students.
 data Figure { cell: Cell, shown: Int?, students: Set<Int> }
 
-fn Draft.submit(self, cast: Cast, dataset: Str) -> Reply {
-  var body = json.object().put("dataset", dataset).put("rows", @rows.name).put("protect", @protect)
+fn Draft.body(self) -> json.Writer {
+  var body = json.object().put("rows", @rows.name).put("protect", @protect)
   if @columns is some(columns) and columns != @rows { body = body.put("columns", columns.name) }
   if @only is some((attribute, bit)) {
     body = body.put("filters", [Filter { attribute: attribute.name, values: ["{bit}"] }])
   }
 
-  cast.analyst.post("/requests/{ask(cast.ann)}/tables", body.finish())
+  body
 }
 
 fn Draft.figures(self, students: [Student], reply: Reply) -> List<Figure> {
@@ -1011,13 +1002,9 @@ test "a table is near a release if the two expose a small or a hidden count" (
 ) with scenarios {
   set_time_limit(5m)
   students = students_of(headcounts)
-  with_cast(cast => {
-    dataset = cast.steward.post("/datasets", dataset_of(["a", "b", "c"], students)).text_at("id")
-    release = first.submit(cast, dataset)
-    expect sign_as_steward(cast.steward, release.text_at("id")).status() == 200
-    expect sign_as_officer(cast.officer, release.text_at("id")).status() == 200
-
-    earlier = first.figures(students, release)
+  with_cast(office => {
+    cast = office.with_dataset(dataset_of(["a", "b", "c"], students))
+    earlier = first.figures(students, cast.draft(first.body()).release().review)
     for (rows, columns, filtered) in [
       (Attribute.a, Attribute.b, Attribute.c),
       (:b, :c, :a),
@@ -1025,7 +1012,7 @@ test "a table is near a release if the two expose a small or a hidden count" (
     ] {
       for only in [none, some((filtered, Bit(0))), some((rows, Bit(1)))] {
         second = Draft { rows, columns, only }
-        reply = second.submit(cast, dataset)
+        reply = cast.draft(second.body()).review
         later = second.figures(students, reply)
         if earlier.any(a => later.any(b => is_telling(a, b) or is_telling(b, a))) {
           expect reply.int_at("near_releases.size") == 1
@@ -1116,11 +1103,11 @@ test "near releases, giveaways and outdated protection agree with a plain model"
 ) with scenarios {
   set_time_limit(5m)
   students = students_of(headcounts)
-  with_cast(cast => {
-    dataset = cast.steward.post("/datasets", dataset_of(["a", "b", "c"], students)).text_at("id")
+  with_cast(office => {
+    cast = office.with_dataset(dataset_of(["a", "b", "c"], students))
     var released = List<Release>()
     for pair in drafts.chunks(2) {
-      (reviews, on_submission) = (pair.map(it => it.submit(cast, dataset)), copy released)
+      (reviews, on_submission) = (pair.map(it => cast.draft(it.body()).review), copy released)
       for at, draft in pair {
         (table, figures) = (reviews[at].text_at("id"), draft.figures(students, reviews[at]))
         (listed, now) =
@@ -1131,7 +1118,7 @@ test "near releases, giveaways and outdated protection agree with a plain model"
         signed = sign_as_steward(cast.steward, table)
         expect signed.json_at("giveaways") == json.encode(now)
         check_near_releases(signed, figures, released)
-        reply = sign_as_officer(cast.officer, table, near_ids(signed))
+        reply = sign_as_officer(cast.officer, table, accepting(near_ids(signed)))
         if draft.protect and not now.all(it => listed.has(it)) {
           expect is_outdated(reply)
           continue
@@ -1148,40 +1135,43 @@ test "near releases, giveaways and outdated protection agree with a plain model"
 
 test "releases are compared across datasets, requesters and restarts" with scenarios {
   with_cast(cast => {
-    _ = cast.released_case(everyone)
+    _ = cast.draft(by_year()).release()
     kill()
     start([])
-    corrected = cast.steward.post("/datasets", census().replace("7099", "9999")).text_at("id")
-    submitted = submit(cast.analyst, ask(sign_up("bo")), corrected, everyone)
+    corrected = upload(cast.steward, census().replace("7099", "9999")).text_at("id")
+    submitted = submit(cast.analyst, ask(sign_up("bo")), corrected, by_year())
     expect submitted.int_at("near_releases.0.differs_by") == 2
   })
 }
 
 test "a table that was never released isn't compared" with scenarios {
   with_cast(cast => {
-    expect reject(cast.officer, cast.signed_case(everyone).table).status() == 200
-    _ = cast.signed_case(everyone)
-    _ = cast.released_case(home_students)
+    expect reject(cast.officer, cast.draft(by_year()).sign().table).status() == 200
+    _ = cast.draft(by_year()).sign()
+    _ = cast.draft(by_year_of(home_students)).release()
   })
 }
 
 test "when two officers sign near tables at once, the second is stopped" with scenarios {
   with_cast(cast => {
-    cases = [cast.signed_case(everyone), cast.signed_case(home_students)]
+    cases = [cast.draft(by_year()).sign(), cast.draft(by_year_of(home_students)).sign()]
     officers = [cast.officer, hire("pia", "privacy_officer")]
     statuses = simulate(only: [], () => {
-      tasks.map_index(2, i => sign_as_officer(officers[i], cases[i].table).status())
+      tasks.map_index(2, i => sign_as_officer(officers[i], cases[i].table, accepting([])).status())
     })
 
     expect statuses.sorted() == [200, 409]
   })
 }
 
-fn collect(member: TestClient, request: Str) -> Reply { member.get("/requests/{request}/table") }
+fn collect(member: TestClient, request: Str, percent: Str? = none) -> Reply {
+  query = if percent is some(basis) { "?percent={basis}" } else { "" }
+  member.get("/requests/{request}/table" + query)
+}
 
 test "only the requester collects a table, and only after both signatures" with scenarios {
   with_cast(cast => {
-    Case { request, table } = cast.open_case(everyone)
+    Case { request, table, .. } = cast.draft(by_year())
     expect collect(cast.ann, request).text_at("error") == "not_released"
     expect sign_as_steward(cast.steward, table).status() == 200
     expect collect(cast.ann, request).text_at("error") == "not_released"
@@ -1194,12 +1184,10 @@ test "only the requester collects a table, and only after both signatures" with 
 
 test "the requester gets the table that was signed, and nothing of its review" with scenarios {
   with_cast(cast => {
-    earlier = cast.released_case(home_students).table
-    Case { request, table: first } = cast.signed_case(juniors)
+    earlier = cast.draft(by_year_of(home_students)).release().table
+    Case { request, table: first, .. } = cast.draft(by_year_of(juniors)).sign()
     expect reject(cast.officer, first).status() == 200
-    second = submit(cast.analyst, request, cast.dataset, everyone).text_at("id")
-    expect sign_as_steward(cast.steward, second).status() == 200
-    expect sign_as_officer(cast.officer, second, [earlier]).status() == 200
+    _ = cast.answer(request, by_year()).release([earlier])
 
     collected = collect(cast.ann, request)
     expect collected.json_at("sheet") == census_sheet
@@ -1207,16 +1195,6 @@ test "the requester gets the table that was signed, and nothing of its review" w
       expect not collected.contains(secret)
     }
   })
-}
-
-fn collect_with(member: TestClient, request: Str, percent: Str) -> Reply {
-  member.get("/requests/{request}/table?percent={percent}")
-}
-
-// Releases the table in this review, whatever is near it, and returns its request's id.
-fn Cast.publish(self, review: Reply) -> Text {
-  _ = @release(review, near_ids(review))
-  review.text_at("request")
 }
 
 data PercentRow is Json { counts: List<F64?>, total: F64? }
@@ -1229,7 +1207,7 @@ fn percent_lines_of(reply: Reply) -> List<List<F64?>> {
 
 // The percentages that Ann collects, with an x for each null and a slash between rows.
 fn Cast.percentages(self, request: Str, percent: Str) -> Text {
-  lines = percent_lines_of(collect_with(@ann, request, percent))
+  lines = percent_lines_of(collect(@ann, request, percent))
   lines.map(line => line.map(cell => cell.map(n => "{n}") else "x").join(" ")).join(" / ")
 }
 
@@ -1243,13 +1221,12 @@ fn Cast.with_majors(self, majors: [(Label, Int, Int)]) -> Cast {
     }
   }
 
-  uploaded = @steward.post("/datasets", dataset_of(["major", "year"], students))
-  Cast { ..self, dataset: uploaded.text_at("id") }
+  @with_dataset(dataset_of(["major", "year"], students))
 }
 
 test "percentages have the form and the labels of the sheet" with scenarios {
   with_cast(cast => {
-    reply = collect_with(cast.ann, cast.publish(cast.draft(by_year())), "row")
+    reply = collect(cast.ann, cast.draft(by_year()).release().request, "row")
     expect reply.json_at("sheet") == census_sheet
     expect reply.json_at("percentages")
       == `{"columns":["junior","senior"],"rows":[`
@@ -1262,13 +1239,13 @@ test "percentages have the form and the labels of the sheet" with scenarios {
 
 test "an earlier release has percentages too, and they change nothing else" with scenarios {
   with_cast(cast => {
-    request = cast.publish(cast.draft(by_year()))
+    request = cast.draft(by_year()).release().request
     plain = collect(cast.ann, request).body
     kill()
     start([])
     expect cast.percentages(request, "column") == "x x 14 / x x 26 / 55.6 67.6 60 / 100 100 100"
 
-    reply = collect_with(cast.ann, request, "column")
+    reply = collect(cast.ann, request, "column")
     expect reply.body.replace(`,"percentages":` + reply.json_at("percentages"), "") == plain
     expect collect(cast.ann, request).body == plain and not plain.contains("percentages")
   })
@@ -1276,14 +1253,14 @@ test "an earlier release has percentages too, and they change nothing else" with
 
 test "each percentage is rounded by itself, and a zero has one" with scenarios {
   with_cast(cast => {
-    request = cast.publish(cast.with_majors([("Art", 5, 75), ("Law", 0, 20)]).draft(by_year()))
+    request = cast.with_majors([("Art", 5, 75), ("Law", 0, 20)]).draft(by_year()).release().request
     expect cast.percentages(request, "row") == "6.3 93.8 100 / 0 100 100 / 5 95 100"
   })
 }
 
 test "a table of one column has percentages both ways" with scenarios {
   with_cast(cast => {
-    request = cast.publish(cast.in_term(0, 0).draft(by_major()))
+    request = cast.in_term(0, 0).draft(by_major()).release().request
     expect cast.percentages(request, "column") == "13.3 13.3 / 20 20 / 26.7 26.7 / 40 40 / 100 100"
     expect cast.percentages(request, "row") == "100 100 / 100 100 / 100 100 / 100 100 / 100 100"
   })
@@ -1291,8 +1268,8 @@ test "a table of one column has percentages both ways" with scenarios {
 
 test "a protected table's hidden counts have no percentages" with scenarios {
   with_cast(cast => {
-    _ = cast.publish(cast.draft(by_year()))
-    request = cast.publish(cast.protect(the_juniors()))
+    _ = cast.draft(by_year()).release()
+    request = cast.draft(protected(the_juniors())).release().request
     expect cast.percentages(request, "column") == "x x / x x / 55.6 55.6 / 100 100"
   })
 }
@@ -1300,8 +1277,9 @@ test "a protected table's hidden counts have no percentages" with scenarios {
 // Law's 30 at 20.3% would tell the total of 148, and so that 2 of Art's 20 students have left.
 test "no percentage tells a hidden grand total" with scenarios {
   with_cast(cast => {
-    _ = cast.publish(cast.in_term(0, 0).draft(by_major()))
-    request = cast.publish(cast.in_term(2, 0).protect(by_major()))
+    _ = cast.in_term(0, 0).draft(by_major()).release()
+    spring = cast.in_term(2, 0).draft(protected(by_major()))
+    request = spring.release(near_ids(spring.review)).request
     expect counts_in(collect(cast.ann, request)) == "x x / 30 30 / 40 40 / 60 60 / x x"
     expect cast.percentages(request, "column") == "x x / x x / x x / x x / x x"
     expect cast.percentages(request, "row") == "x x / 100 100 / 100 100 / 100 100 / x x"
@@ -1311,8 +1289,8 @@ test "no percentage tells a hidden grand total" with scenarios {
 // Math's 20 juniors at 40% would tell its hidden total of 50, and its 30 seniors.
 test "without protection too, only a zero has a percentage of a hidden total" with scenarios {
   with_cast(cast => {
-    review = cast.with_majors([("Art", 2, 0), ("Law", 8, 0), ("Math", 20, 30)]).draft(by_year())
-    request = cast.publish(review)
+    Case { request, review, .. } =
+      cast.with_majors([("Art", 2, 0), ("Law", 8, 0), ("Math", 20, 30)]).draft(by_year()).release()
     expect counts_in(review) == "x x x / x 0 x / 20 x x / 30 30 60"
     expect cast.percentages(request, "row") == "x x x / x 0 x / x x x / 50 50 100"
     expect cast.percentages(request, "column") == "x x x / x 0 x / 66.7 x x / 100 100 100"
@@ -1321,19 +1299,19 @@ test "without protection too, only a zero has a percentage of a hidden total" wi
 
 test "percentages go only to whoever may collect the table, by row or by column" with scenarios {
   with_cast(cast => {
-    Case { request, table } = cast.signed_case(everyone)
-    early = collect_with(cast.ann, request, "row")
+    Case { request, table, .. } = cast.draft(by_year()).sign()
+    early = collect(cast.ann, request, "row")
     expect early.status() == 409 and early.text_at("error") == "not_released"
-    expect collect_with(cast.ann, request, "total").status() == 400
+    expect collect(cast.ann, request, "total").status() == 400
 
     expect sign_as_officer(cast.officer, table).status() == 200
-    expect collect_with(sign_up("bo"), request, "row").status() == 404
-    expect collect_with(cast.analyst, request, "row").status() == 403
-    expect collect_with(anonymous(), request, "row").status() == 401
+    expect collect(sign_up("bo"), request, "row").status() == 404
+    expect collect(cast.analyst, request, "row").status() == 403
+    expect collect(anonymous(), request, "row").status() == 401
     for percent in [
       "total", "Row", "", "row%20", "0", "row,column", "row&percent=total", "total&percent=row",
     ] {
-      expect collect_with(cast.ann, request, percent).status() == 400
+      expect collect(cast.ann, request, percent).status() == 400
     }
   })
 }
@@ -1342,12 +1320,13 @@ test "percentages agree with a plain model" (headcounts: [Headcount; 8], drafts:
     with scenarios {
   set_time_limit(5m)
   students = students_of(headcounts)
-  with_cast(cast => {
-    dataset = cast.steward.post("/datasets", dataset_of(["a", "b", "c"], students)).text_at("id")
+  with_cast(office => {
+    cast = office.with_dataset(dataset_of(["a", "b", "c"], students))
     for draft in drafts {
-      request = cast.publish(draft.submit(cast, dataset))
+      case = cast.draft(draft.body())
+      request = case.release(near_ids(case.review)).request
       for percent in ["row", "column"] {
-        reply = collect_with(cast.ann, request, percent)
+        reply = collect(cast.ann, request, percent)
         figures = draft.figures(students, reply)
         expect percent_lines_of(reply).join([])
           == figures.map(it => it.percentage(figures, percent))
@@ -1365,7 +1344,7 @@ fn Figure.percentage(self, figures: [Figure], percent: Str) -> F64? {
 
 test "each reviewer can list the tables that wait for them" with scenarios {
   with_cast(cast => {
-    (fresh, signed) = (cast.open_case(everyone), cast.signed_case(juniors))
+    (fresh, signed) = (cast.draft(by_year()), cast.draft(by_year_of(juniors)).sign())
     expect ids_in(cast.steward.get("/tables?status=awaiting_steward")) == [fresh.table]
     expect ids_in(cast.officer.get("/tables?status=awaiting_officer")) == [signed.table]
     expect ids_in(cast.analyst.get("/tables")) == [fresh.table, signed.table]
@@ -1381,14 +1360,14 @@ test "whatever fails, a table is released whole or not at all, and is then compa
     with scenarios {
   set_time_limit(120s)
   with_cast(cast => {
-    Case { request, table } = cast.signed_case(everyone)
+    Case { request, table, .. } = cast.draft(by_year()).sign()
     reply = simulate(() => sign_as_officer(cast.officer, table))
 
     is_released = collect(cast.ann, request).status() == 200
     if reply.end is :status(200) { expect is_released }
     status = cast.ann.get("/requests/{request}").text_at("status")
     expect status == if is_released { "released" } else { "in_review" }
-    next = submit(cast.analyst, ask(cast.ann), cast.dataset, home_students)
+    next = cast.draft(by_year_of(home_students)).review
     expect next.int_at("near_releases.size") == if is_released { 1 } else { 0 }
   })
 }
@@ -1396,7 +1375,7 @@ test "whatever fails, a table is released whole or not at all, and is then compa
 test "when a signature and a rejection race, the table is collected only if the signature won"
     with scenarios {
   with_cast(cast => {
-    Case { request, table } = cast.signed_case(everyone)
+    Case { request, table, .. } = cast.draft(by_year()).sign()
     statuses = simulate(only: [], () => tasks.map_index(2, i => {
       (if i == 0 {
         sign_as_officer(cast.officer, table)
@@ -1416,10 +1395,10 @@ test "when an answer and a refusal race, the request has a table only if the ans
     (request, amy) = (ask(cast.ann), hire("amy", "analyst"))
     statuses = simulate(only: [], () => tasks.map_index(2, i => {
       if i == 0 {
-        return submit(cast.analyst, request, cast.dataset, everyone).status()
+        return submit(cast.analyst, request, cast.dataset, by_year()).status()
       }
 
-      amy.post("/requests/{request}/decline", "").status()
+      decline(amy, request).status()
     }))
 
     is_answered = statuses == [201, 409]
@@ -1466,7 +1445,7 @@ fn Model.submit(edit self, cast: Cast, request: Which, cohort: Cohort) {
     :math_junior => math_juniors
   }
 
-  reply = submit(cast.analyst, @requests[request], cast.dataset, filters)
+  reply = submit(cast.analyst, @requests[request], cast.dataset, by_year_of(filters))
   expect reply.status() == if @status(request) == "open" { 201 } else { 409 }
   if reply.status() != 201 { return }
   (id, sheet) = (reply.text_at("id"), reply.json_at("sheet"))
@@ -1494,8 +1473,8 @@ fn Model.review(edit self, cast: Cast, at: Int, review: Review) {
 
   reply = match review {
     :steward_signs => sign_as_steward(cast.steward, id)
-    :officer_signs => sign_as_officer(cast.officer, id)
-    :officer_accepts => sign_as_officer(cast.officer, id, near)
+    :officer_signs => sign_as_officer(cast.officer, id, accepting([]))
+    :officer_accepts => sign_as_officer(cast.officer, id, accepting(near))
     :rejects => reject(cast.analyst, id)
   }
 
@@ -1516,7 +1495,7 @@ fn Model.apply(edit self, cast: Cast, step: Step) {
     }
     :decline(request) => {
       is_open = @status(request) == "open"
-      reply = cast.analyst.post("/requests/{@requests[request]}/decline", "")
+      reply = decline(cast.analyst, @requests[request])
       expect reply.status() == if is_open { 200 } else { 409 }
       if is_open { @declined.add(request) }
     }
@@ -1570,13 +1549,13 @@ test "until it's released, the requester learns nothing of a table" with scenari
       values: ["Art", if number < 5 { "junior" } else { "senior" }],
     })
 
-    dataset = steward.post("/datasets", dataset_of(["major", "year"], students)).text_at("id")
+    dataset = upload(steward, dataset_of(["major", "year"], students)).text_at("id")
     request = ask(ann)
     submitted = worlds.secretly_either(
       owner: analyst,
       outsiders: [ann, anonymous()],
-      () => submit(analyst, request, dataset, everyone),
-      () => submit(analyst, request, dataset, juniors),
+      () => submit(analyst, request, dataset, by_year()),
+      () => submit(analyst, request, dataset, by_year_of(juniors)),
     )
     expect sign_as_steward(steward, submitted.text_at("id")).status() == 200
   })
@@ -1610,28 +1589,28 @@ test "records and hidden counts stay out of every reply, before and after a rele
       uploaded = worlds.secretly_either(
         owner: drafter,
         outsiders: [ann, anonymous(), analyst, steward, officer, log_in("root")],
-        () => steward.post("/datasets", twelve_students(2, 7_000, "home")),
-        () => steward.post("/datasets", twelve_students(4, 8_000, "exchange")),
+        () => upload(steward, twelve_students(2, 7_000, "home")),
+        () => upload(steward, twelve_students(4, 8_000, "exchange")),
       )
 
       cast = Cast { ann, analyst, steward, officer, dataset: uploaded.text_at("id") }
-      released = cast.released_case(everyone)
+      released = cast.draft(by_year()).release()
       expect collect(ann, released.request).json_at("sheet.rows.0")
         == `{"label":"Art","counts":[null,null],"total":6}`
       expect cast.percentages(released.request, "row") == "x x 100 / x x 100 / 50 50 100"
       expect cast.percentages(released.request, "column") == "x x 50 / x x 50 / 100 100 100"
-      expect reject(officer, cast.open_case(everyone).table).status() == 200
-      expect sign_as_officer(officer, cast.signed_case(everyone).table, [released.table]).status()
-        == 200
-      expect sign_as_officer(officer, cast.signed_case(everyone).table).status() == 409
-      _ = cast.open_case(everyone)
-      expect cast.protect(by_year()).status() == 201
+      expect reject(officer, cast.draft(by_year()).table).status() == 200
+      _ = cast.draft(by_year()).release([released.table])
+      expect sign_as_officer(officer, cast.draft(by_year()).sign().table, accepting([])).status()
+        == 409
+      _ = cast.draft(by_year())
+      _ = cast.draft(protected(by_year()))
 
       // An analyst can tell the worlds apart by how a draft is refused, and nobody else can.
       request = ask(ann)
       two_or_unknown = home_students + juniors + [Filter { attribute: "major", values: ["Art"] }]
       for member in [drafter, ann, steward, officer] {
-        _ = submit(member, request, cast.dataset, two_or_unknown)
+        _ = submit(member, request, cast.dataset, by_year_of(two_or_unknown))
       }
     },
     except: ["POST /requests/:id/tables"],
@@ -1652,10 +1631,7 @@ fn with_office(scene: fn()) {
       }
     }
 
-    expect hire("sue", "steward")
-        .post("/datasets", dataset_of(["major", "year"], students))
-        .status()
-      == 201
+    expect upload(hire("sue", "steward"), dataset_of(["major", "year"], students)).status() == 201
     scene()
   })
 }
@@ -1666,22 +1642,24 @@ fn set_up_customer(name: Str) -> Customer {
   (requester, spare) = (sign_up(name), log_in(name))
   (admin, analyst, steward, officer) = (log_in("root"), log_in("al"), log_in("sue"), log_in("pat"))
   dataset = steward.get("/datasets").text_at("items.0.id")
-  _ = hand_over(admin, steward.post("/datasets", census()).text_at("id"), to: steward)
+  _ = hand_over(admin, upload(steward, census()).text_at("id"), to: steward)
   _ = ask(requester)
-  _ = analyst.post("/requests/{ask(requester)}/decline", "")
+  _ = decline(analyst, ask(requester))
 
   filters = [
     Filter { attribute: "year", values: ["junior", "senior"] },
     Filter { attribute: "major", values: [name] },
   ]
-  tables = List.filled_by(3, _ => submit(analyst, ask(requester), dataset, filters).text_at("id"))
+  tables = List.filled_by(
+    3,
+    _ => submit(analyst, ask(requester), dataset, by_year_of(filters)).text_at("id"),
+  )
   _ = reject(steward, tables[0])
   _ = sign_as_steward(steward, tables[1])
-  released = submit(analyst, ask(requester), dataset, filters + juniors).text_at("id")
+  released = submit(analyst, ask(requester), dataset, by_year_of(filters + juniors)).text_at("id")
   _ = sign_as_steward(steward, released)
-  _ = sign_as_officer(officer, released)
-  protected = by_year().put("dataset", dataset).put("filters", filters).put("protect", true)
-  reply = analyst.post("/requests/{ask(requester)}/tables", protected.finish())
+  _ = sign_as_officer(officer, released, accepting([]))
+  reply = submit(analyst, ask(requester), dataset, protected(by_year_of(filters)))
   _ = sign_as_steward(steward, reply.text_at("id"))
   Customer {
     people: [requester],
