@@ -129,24 +129,34 @@ fn dataset_of(take attributes: List<Text>, take students: List<Student>) -> Text
     .finish()
 }
 
-// A dataset of 100 students. Two of them are exchange students, and two are seniors in Art.
-fn census() -> Text {
+// Some values, and how many students have them.
+type Class = (List<Label>, Int)
+
+// The students are numbered in order.
+fn students_in(classes: [Class], first_number: Int = 0) -> List<Student> {
   var students = List<Student>()
-  for (major, year, count) in [
-    ("Art", "junior", 12),
-    ("Art", "senior", 2),
-    ("Law", "junior", 16),
-    ("Law", "senior", 10),
-    ("Math", "junior", 35),
-    ("Math", "senior", 25),
-  ] {
-    for _ in 0..count {
-      kind = if students.size < 98 { "home" } else { "exchange" }
-      students.push(Student { number: 7_000 + students.size, values: [major, year, kind] })
+  for (values, size) in classes {
+    for _ in 0..size {
+      students.push(Student { number: first_number + students.size, values })
     }
   }
 
-  dataset_of(["major", "year", "kind"], students)
+  students
+}
+
+// A dataset of 100 students. Two of them are exchange students, and two are seniors in Art.
+fn census() -> Text {
+  classes: List<Class> = [
+    (["Art", "junior", "home"], 12),
+    (["Art", "senior", "home"], 2),
+    (["Law", "junior", "home"], 16),
+    (["Law", "senior", "home"], 10),
+    (["Math", "junior", "home"], 35),
+    (["Math", "senior", "home"], 23),
+    (["Math", "senior", "exchange"], 2),
+  ]
+
+  dataset_of(["major", "year", "kind"], students_in(classes, first_number: 7_000))
 }
 
 fn upload(member: TestClient, dataset: Str) -> Reply { member.post("/datasets", dataset) }
@@ -656,21 +666,11 @@ test "a protected table takes its covers from the counts that aren't public" wit
   })
 }
 
-// The same cast, with a dataset of 150 students by major, less those who have left.
+// The same cast, with a dataset of 150 students by major, less the last of Art's and of Nursing's.
 fn Cast.in_term(self, left_art: Int, left_nursing: Int) -> Cast {
-  var students = List<Student>()
-  for at, (major, count) in [
-    ("Art", 20 - left_art),
-    ("Law", 30),
-    ("Math", 40),
-    ("Nursing", 60 - left_nursing),
-  ] {
-    for n in 0..count {
-      students.push(Student { number: 100 * at + n, values: [major] })
-    }
-  }
-
-  @with_dataset(dataset_of(["major"], students))
+  art = students_in([(["Art"], 20 - left_art)])
+  others = students_in([(["Law"], 30), (["Math"], 40), (["Nursing"], 60 - left_nursing)], 100)
+  @with_dataset(dataset_of(["major"], art + others))
 }
 
 test "a row that has changed is hidden in place of a smaller one that's public" with scenarios {
@@ -983,17 +983,12 @@ fn is_telling(whole: Figure, part: Figure) -> Bool {
   }
 }
 
-fn students_of(headcounts: [Headcount]) -> List<Student> {
-  var students = List<Student>()
-  for kind, headcount in headcounts {
-    // The first and the last kind are large, so that every table counts enough students.
-    for _ in 0..headcount + (if kind is 0 | 7 { 9 } else { 0 }) {
-      values: List<Label> = ["{kind / 4}", "{kind / 2 % 2}", "{kind % 2}"]
-      students.push(Student { number: students.size, values })
-    }
-  }
-
-  students
+// The first and the last kind are large, so that every table counts enough students.
+fn students_of_each_kind(headcounts: [Headcount]) -> List<Student> {
+  students_in(List.filled_by<Class>(headcounts.size, kind => {
+    extra = if kind is 0 | 7 { 9 } else { 0 }
+    (["{kind / 4}", "{kind / 2 % 2}", "{kind % 2}"], headcounts[kind] + extra)
+  }))
 }
 
 test "a table is near a release if the two expose a small or a hidden count" (
@@ -1001,7 +996,7 @@ test "a table is near a release if the two expose a small or a hidden count" (
   first: Draft,
 ) with scenarios {
   set_time_limit(5m)
-  students = students_of(headcounts)
+  students = students_of_each_kind(headcounts)
   with_cast(office => {
     cast = office.with_dataset(dataset_of(["a", "b", "c"], students))
     earlier = first.figures(students, cast.draft(first.body()).release().review)
@@ -1102,7 +1097,7 @@ test "near releases, giveaways and outdated protection agree with a plain model"
   drafts: [Draft; 4],
 ) with scenarios {
   set_time_limit(5m)
-  students = students_of(headcounts)
+  students = students_of_each_kind(headcounts)
   with_cast(office => {
     cast = office.with_dataset(dataset_of(["a", "b", "c"], students))
     var released = List<Release>()
@@ -1211,17 +1206,17 @@ fn Cast.percentages(self, request: Str, percent: Str) -> Text {
   lines.map(line => line.map(cell => cell.map(n => "{n}") else "x").join(" ")).join(" / ")
 }
 
-// The same cast, with a dataset that has these numbers of juniors and seniors in each major.
-fn Cast.with_majors(self, majors: [(Label, Int, Int)]) -> Cast {
-  var students = List<Student>()
-  for (major, junior_count, senior_count) in majors {
-    for at in 0..junior_count + senior_count {
-      year = if at < junior_count { "junior" } else { "senior" }
-      students.push(Student { number: students.size, values: [major, year] })
-    }
-  }
+// A dataset that has these numbers of juniors and seniors in each major.
+fn dataset_of_majors(majors: [(Label, Int, Int)]) -> Text {
+  classes = majors.flat_map<Class>(((major, junior_count, senior_count)) => {
+    [([major, "junior"], junior_count), ([major, "senior"], senior_count)]
+  })
 
-  @with_dataset(dataset_of(["major", "year"], students))
+  dataset_of(["major", "year"], students_in(classes))
+}
+
+fn Cast.with_majors(self, majors: [(Label, Int, Int)]) -> Cast {
+  @with_dataset(dataset_of_majors(majors))
 }
 
 test "percentages have the form and the labels of the sheet" with scenarios {
@@ -1319,7 +1314,7 @@ test "percentages go only to whoever may collect the table, by row or by column"
 test "percentages agree with a plain model" (headcounts: [Headcount; 8], drafts: [Draft; 2])
     with scenarios {
   set_time_limit(5m)
-  students = students_of(headcounts)
+  students = students_of_each_kind(headcounts)
   with_cast(office => {
     cast = office.with_dataset(dataset_of(["a", "b", "c"], students))
     for draft in drafts {
@@ -1544,12 +1539,7 @@ test "reviews agree with a plain model" (steps: Steps) with scenarios {
 test "until it's released, the requester learns nothing of a table" with scenarios {
   two_worlds.run(with_server, worlds => {
     (ann, analyst, steward) = (sign_up("ann"), hire("al", "analyst"), hire("sue", "steward"))
-    students = List.filled_by(7, number => Student {
-      number,
-      values: ["Art", if number < 5 { "junior" } else { "senior" }],
-    })
-
-    dataset = upload(steward, dataset_of(["major", "year"], students)).text_at("id")
+    dataset = upload(steward, dataset_of_majors([("Art", 5, 2)])).text_at("id")
     request = ask(ann)
     submitted = worlds.secretly_either(
       owner: analyst,
@@ -1563,16 +1553,14 @@ test "until it's released, the requester learns nothing of a table" with scenari
 
 // Twelve students, six in each major and each year, whose table hides all four of its cells.
 fn twelve_students(art_juniors: Int, first_number: Int, kind: Label) -> Text {
-  students = List.filled_by(12, at => Student {
-    number: first_number + at,
-    values: [
-      if at < 6 { "Art" } else { "Law" },
-      if at < art_juniors or at >= 6 + art_juniors { "junior" } else { "senior" },
-      kind,
-    ],
-  })
+  classes: List<Class> = [
+    (["Art", "junior", kind], art_juniors),
+    (["Art", "senior", kind], 6 - art_juniors),
+    (["Law", "senior", kind], art_juniors),
+    (["Law", "junior", kind], 6 - art_juniors),
+  ]
 
-  dataset_of(["major", "year", "kind"], students)
+  dataset_of(["major", "year", "kind"], students_in(classes, first_number))
 }
 
 // The two worlds' records differ in every hidden count, in the students' numbers and in a value
@@ -1622,16 +1610,8 @@ test "records and hidden counts stay out of every reply, before and after a rele
 fn with_office(scene: fn()) {
   with_server(() => {
     _ = (hire("al", "analyst"), hire("pat", "privacy_officer"))
-    var students = List<Student>()
-    for name in access_test.names {
-      for year in ["junior", "senior"] {
-        for _ in 0..6 {
-          students.push(Student { number: students.size, values: [name, year] })
-        }
-      }
-    }
-
-    expect upload(hire("sue", "steward"), dataset_of(["major", "year"], students)).status() == 201
+    majors = access_test.names.map<(Label, Int, Int)>(name => (name, 6, 6))
+    expect upload(hire("sue", "steward"), dataset_of_majors(majors)).status() == 201
     scene()
   })
 }
