@@ -573,15 +573,34 @@ test "the review names the count that gives something away, whichever table came
   })
 }
 
-fn lines_of(reply: Reply) -> List<List<Int?>> {
-  sheet = json.decode<SentSheet>(reply.json_at("sheet"))
-  sheet.rows.map(it => it.counts + [it.total]) + [sheet.column_totals + [sheet.total]]
+// A reply's `sheet` has counts, and its `percentages` has the same form.
+data SentRow<T> { label: Text, counts: List<T?>, total: T? }
+SentRow<T: Json> is Json
+
+data SentSheet<T> {
+  columns: List<Text>,
+  rows: List<SentRow<T>>,
+  column_totals: List<T?>,
+  total: T?,
 }
 
-// A reply's sheet, with an x for each hidden count and a slash between rows.
-fn counts_in(reply: Reply) -> Text {
-  lines_of(reply).map(line => line.map(cell => cell.map(n => "{n}") else "x").join(" ")).join(" / ")
+SentSheet<T: Json> is Json
+
+fn sheet_in(reply: Reply) -> SentSheet<Int> { json.decode(reply.json_at("sheet")) }
+
+fn percentage_sheet_in(reply: Reply) -> SentSheet<F64> { json.decode(reply.json_at("percentages")) }
+
+// Each row with its total, and then the row of totals.
+fn SentSheet.lines<T: Plain>(self) -> List<List<T?>> {
+  @rows.map(it => it.counts + [it.total]) + [@column_totals + [@total]]
 }
+
+// The lines, with an x for each null and a slash between rows.
+fn SentSheet.picture<T: Plain + Shown>(self) -> Text {
+  @lines().map(line => line.map(cell => cell.map(n => "{n}") else "x").join(" ")).join(" / ")
+}
+
+fn counts_in(reply: Reply) -> Text { sheet_in(reply).picture() }
 
 const all_juniors = "12 12 / 16 16 / 35 35 / 63 63"
 const protected_juniors = "x x / x x / 35 35 / 63 63"
@@ -811,7 +830,7 @@ fn total_of_juniors(take majors: List<Label>) -> json.Writer {
 fn the_51() -> json.Writer { total_of_juniors(["Law", "Math"]) }
 
 fn only_near_release(review: Reply) -> NearRelease {
-  near = json.decode<List<NearRelease>>(review.json_at("near_releases"))
+  near = near_releases_in(review)
   expect near.size == 1
   near[0]
 }
@@ -930,15 +949,6 @@ type Bit = Int where 0 <= it <= 1
 type Headcount = Int where 0 <= it <= 8
 data Draft { rows: Attribute, columns: Attribute?, only: (Attribute, Bit)?, protect: Bool = false }
 
-data SentRow is Json { label: Text, counts: List<Int?>, total: Int? }
-
-data SentSheet is Json {
-  columns: List<Text>,
-  rows: List<SentRow>,
-  column_totals: List<Int?>,
-  total: Int?,
-}
-
 // A cell or a total, and the numbers of its students.
 data Figure { cell: Cell, shown: Int?, students: Set<Int> }
 
@@ -953,9 +963,9 @@ fn Draft.body(self) -> json.Writer {
 }
 
 fn Draft.figures(self, students: [Student], reply: Reply) -> List<Figure> {
-  sheet = json.decode<SentSheet>(reply.json_at("sheet"))
+  sheet = sheet_in(reply)
   var figures = List<Figure>()
-  for r, line in lines_of(reply) {
+  for r, line in sheet.lines() {
     for c, shown in line {
       (row, column) = (sheet.rows.get(r)?.label, sheet.columns.get(c))
       inside = students.filter(it => {
@@ -974,7 +984,7 @@ fn Draft.figures(self, students: [Student], reply: Reply) -> List<Figure> {
 
 // Whether taking `part` from `whole` leaves a small group, or one of them is the other's hidden
 // count.
-fn is_telling(whole: Figure, part: Figure) -> Bool {
+fn exposes_by_subtracting(whole: Figure, part: Figure) -> Bool {
   if part.students.is_empty() or not whole.students.has_all(part.students) { return false }
   match (whole.shown, part.shown) {
     (some(more), some(fewer)) => 1 <= more - fewer <= 4
@@ -1009,7 +1019,9 @@ test "a table is near a release if the two expose a small or a hidden count" (
         second = Draft { rows, columns, only }
         reply = cast.draft(second.body()).review
         later = second.figures(students, reply)
-        if earlier.any(a => later.any(b => is_telling(a, b) or is_telling(b, a))) {
+        if earlier.any(
+          a => later.any(b => exposes_by_subtracting(a, b) or exposes_by_subtracting(b, a))
+        ) {
           expect reply.int_at("near_releases.size") == 1
         }
       }
@@ -1080,15 +1092,17 @@ fn Release.entries_for(self, figures: [Figure]) -> List<NearRelease> {
 }
 
 fn check_near_releases(review: Reply, figures: [Figure], releases: [Release]) {
-  near = json.decode<List<NearRelease>>(review.json_at("near_releases"))
+  near = near_releases_in(review)
   allowed = releases.map(it => it.entries_for(figures)).filter(it => not it.is_empty())
   expect near.size == allowed.size
   for at, entry in near { expect allowed[at].has(entry) }
 }
 
-fn near_ids(review: Reply) -> List<Text> {
-  json.decode<List<NearRelease>>(review.json_at("near_releases")).map(it => it.table)
+fn near_releases_in(review: Reply) -> List<NearRelease> {
+  json.decode(review.json_at("near_releases"))
 }
+
+fn near_ids(review: Reply) -> List<Text> { near_releases_in(review).map(it => it.table) }
 
 // The first two drafts are submitted together, and so are the last two. So the second of each pair
 // may be outdated by the time that it's signed.
@@ -1192,18 +1206,9 @@ test "the requester gets the table that was signed, and nothing of its review" w
   })
 }
 
-data PercentRow is Json { counts: List<F64?>, total: F64? }
-data PercentSheet is Json { rows: List<PercentRow>, column_totals: List<F64?>, total: F64? }
-
-fn percent_lines_of(reply: Reply) -> List<List<F64?>> {
-  sheet = json.decode<PercentSheet>(reply.json_at("percentages"))
-  sheet.rows.map(it => it.counts + [it.total]) + [sheet.column_totals + [sheet.total]]
-}
-
-// The percentages that Ann collects, with an x for each null and a slash between rows.
+// The percentages that Ann collects.
 fn Cast.percentages(self, request: Str, percent: Str) -> Text {
-  lines = percent_lines_of(collect(@ann, request, percent))
-  lines.map(line => line.map(cell => cell.map(n => "{n}") else "x").join(" ")).join(" / ")
+  percentage_sheet_in(collect(@ann, request, percent)).picture()
 }
 
 // A dataset that has these numbers of juniors and seniors in each major.
@@ -1323,7 +1328,7 @@ test "percentages agree with a plain model" (headcounts: [Headcount; 8], drafts:
       for percent in ["row", "column"] {
         reply = collect(cast.ann, request, percent)
         figures = draft.figures(students, reply)
-        expect percent_lines_of(reply).join([])
+        expect percentage_sheet_in(reply).lines().join([])
           == figures.map(it => it.percentage(figures, percent))
       }
     }
