@@ -1,46 +1,32 @@
 // These tests run the real server on a simulated network, disk and clock.
-import json { Json }
+import json
 import tasks
 import server/access_test { Customer }
 import server/request_search
 import server/rules
-import server/scenarios { Reply, TestClient, anonymous, as_user, kill, start }
+import server/scenarios { Reply, anonymous, kill, start }
 import server/two_worlds
 import ./groups { Cell }
 import ./records { Label, Student }
 import ./submission { NearRelease, TableStatus }
 import ./tabulation { Filter }
+import ./scenes/helpers/calls {
+  accepting, ask, collect, decline, hand_over, hire, id_of, log_in, reject, set_role,
+  sign_as_officer, sign_as_steward, sign_up, submit, upload,
+}
+import ./scenes/helpers/office { Case, Cast, hire_cast, with_cast }
+import ./scenes/helpers/reading {
+  counts_in, ids_in, is_clear, is_outdated, near_ids, near_releases_in, percentage_sheet_in,
+  sheet_in,
+}
+import ./scenes/helpers/samples {
+  Class, by_major, by_year, by_year_of, census, census_sheet, dataset_of, dataset_of_majors,
+  home_students, juniors, major, math_juniors, protected, students_in, the_juniors,
+}
 
 const admin_settings = ["ADMIN_NAME=root", "ADMIN_PASSWORD=root password"]
 
-fn with_server(scene: fn()) { scenarios.run(main, settings: admin_settings, scene) }
-
-fn enter(path: Str, name: Str) -> TestClient {
-  as_user(name).with_login(anonymous().post(path, "name={name}&password={name}+password", :form))
-}
-
-fn sign_up(name: Str) -> TestClient { enter("/join", name) }
-
-fn log_in(name: Str) -> TestClient { enter("/login", name) }
-
-fn id_of(member: TestClient) -> Text { member.get("/me").text_at("id") }
-
-fn set_role(member: TestClient, role: Str) {
-  body = json.object().put("role", role).finish()
-  expect log_in("root").put("/members/{id_of(member)}/role", body).status() == 200
-}
-
-fn hire(name: Str, role: Str) -> TestClient {
-  member = sign_up(name)
-  set_role(member, role)
-  member
-}
-
-// Returns the new request's id.
-fn ask(requester: TestClient) -> Text {
-  question = json.object().put("question", "Majors by year, for {requester.name}").finish()
-  requester.post("/requests", question).text_at("id")
-}
+pub fn with_server(scene: fn()) { scenarios.run(main, settings: admin_settings, scene) }
 
 test "a request is saved once for each idempotency key, even across a crash" with scenarios {
   with_server(() => {
@@ -78,10 +64,6 @@ test "only an admin gives roles, and they apply at once" with scenarios {
   })
 }
 
-fn ids_in(list: Reply) -> List<Text> {
-  List.filled_by(list.int_at("items.size"), at => list.text_at("items.{at}.id"))
-}
-
 test "a requester sees their own requests, and the office sees all" with scenarios {
   with_server(() => {
     (ann, bo, analyst) = (sign_up("ann"), sign_up("bo"), hire("al", "analyst"))
@@ -91,10 +73,6 @@ test "a requester sees their own requests, and the office sees all" with scenari
     expect ann.get("/requests/{bos}").status() == 404
     expect ids_in(analyst.get("/requests")) == [anns, bos]
   })
-}
-
-fn decline(member: TestClient, request: Str) -> Reply {
-  member.post("/requests/{request}/decline", "")
 }
 
 test "an analyst can decline an open request, once" with scenarios {
@@ -120,46 +98,6 @@ test "a requester may have 100 requests open" with scenarios {
     expect ann.post("/requests", `{"question":"One more"}`).status() == 201
   })
 }
-
-fn dataset_of(take attributes: List<Text>, take students: List<Student>) -> Text {
-  json.object()
-    .put("name", "Census")
-    .put("attributes", attributes)
-    .put("students", students)
-    .finish()
-}
-
-// Some values, and how many students have them.
-type Class = (List<Label>, Int)
-
-// The students are numbered in order.
-fn students_in(classes: [Class], first_number: Int = 0) -> List<Student> {
-  var students = List<Student>()
-  for (values, size) in classes {
-    for _ in 0..size {
-      students.push(Student { number: first_number + students.size, values })
-    }
-  }
-
-  students
-}
-
-// A dataset of 100 students. Two of them are exchange students, and two are seniors in Art.
-fn census() -> Text {
-  classes: List<Class> = [
-    (["Art", "junior", "home"], 12),
-    (["Art", "senior", "home"], 2),
-    (["Law", "junior", "home"], 16),
-    (["Law", "senior", "home"], 10),
-    (["Math", "junior", "home"], 35),
-    (["Math", "senior", "home"], 23),
-    (["Math", "senior", "exchange"], 2),
-  ]
-
-  dataset_of(["major", "year", "kind"], students_in(classes, first_number: 7_000))
-}
-
-fn upload(member: TestClient, dataset: Str) -> Reply { member.post("/datasets", dataset) }
 
 test "a steward uploads a dataset, and the office sees it without its records" with scenarios {
   with_server(() => {
@@ -192,10 +130,6 @@ test "a dataset with a repeated student, a missing value or a repeated attribute
   })
 }
 
-fn hand_over(by: TestClient, dataset: Str, to: TestClient) -> Reply {
-  by.put("/datasets/{dataset}/steward", json.object().put("steward", id_of(to)).finish())
-}
-
 test "an admin hands a dataset to another steward" with scenarios {
   with_server(() => {
     (admin, sue, sam) = (log_in("root"), hire("sue", "steward"), hire("sam", "steward"))
@@ -205,55 +139,6 @@ test "an admin hands a dataset to another steward" with scenarios {
     expect hand_over(admin, id, to: sam).text_at("steward") == id_of(sam)
   })
 }
-
-// A requester, a member in each of the office's roles, and the id of the steward's dataset.
-data Cast {
-  ann: TestClient,
-  analyst: TestClient,
-  steward: TestClient,
-  officer: TestClient,
-  dataset: Text,
-}
-
-fn hire_cast() -> Cast {
-  steward = hire("sue", "steward")
-  Cast {
-    ann: sign_up("ann"),
-    analyst: hire("al", "analyst"),
-    steward,
-    officer: hire("pat", "privacy_officer"),
-    dataset: upload(steward, census()).text_at("id"),
-  }
-}
-
-// The same cast, with another dataset.
-fn Cast.with_dataset(self, dataset: Str) -> Cast {
-  Cast { ..self, dataset: upload(@steward, dataset).text_at("id") }
-}
-
-fn with_cast(scene: fn(Cast)) { with_server(() => scene(hire_cast())) }
-
-const everyone: List<Filter> = []
-
-// These are the bodies of submissions, apart from their dataset.
-fn by_major() -> json.Writer { json.object().put("rows", "major") }
-
-fn by_year() -> json.Writer { by_major().put("columns", "year") }
-
-fn by_year_of(filters: [Filter]) -> json.Writer { by_year().put("filters", copy filters) }
-
-fn the_juniors() -> json.Writer { by_major().put("filters", juniors) }
-
-fn protected(take body: json.Writer) -> json.Writer { body.put("protect", true) }
-
-fn submit(member: TestClient, request: Str, dataset: Str, take body: json.Writer) -> Reply {
-  member.post("/requests/{request}/tables", body.put("dataset", dataset).finish())
-}
-
-const census_sheet = `{"columns":["junior","senior"],"rows":[`
-  + `{"label":"Art","counts":[null,null],"total":14},`
-  + `{"label":"Law","counts":[null,null],"total":26},`
-  + `{"label":"Math","counts":[35,25],"total":60}],"column_totals":[63,37],"total":100}`
 
 test "an analyst's table has its cells hidden, and only the office sees it" with scenarios {
   with_cast(cast => {
@@ -373,48 +258,6 @@ test "a requester who becomes an analyst can't answer their own request" with sc
   })
 }
 
-fn sign_as_steward(member: TestClient, table: Str) -> Reply {
-  member.post("/tables/{table}/steward-signature", "")
-}
-
-fn sign_as_officer(member: TestClient, table: Str, judgment: Str = `{}`) -> Reply {
-  member.post("/tables/{table}/officer-signature", judgment)
-}
-
-// An officer's judgment that accepts these releases, with a reason.
-fn accepting(releases: [Text]) -> Text {
-  json.object().put("accepted", copy releases).put("reason", "Nobody is singled out").finish()
-}
-
-// A request of Ann's, its table, and the review that the analyst got on submitting that.
-data Case { cast: Cast, request: Text, table: Text, review: Reply }
-
-// Submits a table for a new request.
-fn Cast.draft(self, take body: json.Writer) -> Case { @answer(ask(@ann), body) }
-
-fn Cast.answer(self, request: Str, take body: json.Writer) -> Case {
-  review = submit(@analyst, request, @dataset, body)
-  expect review.status() == 201
-  Case { cast: self, request, table: review.text_at("id"), review }
-}
-
-// Has the steward sign a draft, which then awaits the officer.
-fn Case.sign(self) -> Case {
-  expect sign_as_steward(@cast.steward, @table).status() == 200
-  self
-}
-
-// Has both sign a draft.
-fn Case.release(self, accepted: [Text] = []) -> Case {
-  signed = sign_as_officer(@cast.officer, @sign().table, accepting(accepted))
-  expect signed.text_at("status") == "released"
-  self
-}
-
-fn reject(member: TestClient, table: Str) -> Reply {
-  member.post("/tables/{table}/rejection", `{"reason":"It singles out two seniors"}`)
-}
-
 test "only the dataset's steward signs for it, once" with scenarios {
   with_cast(cast => {
     table = cast.draft(by_year()).table
@@ -495,13 +338,6 @@ test "a rejection reopens the request, and the next table starts unsigned" with 
   })
 }
 
-// This leaves out just the two exchange students.
-const home_students: List<Filter> = [Filter { attribute: "kind", values: ["home"] }]
-const juniors: List<Filter> = [Filter { attribute: "year", values: ["junior"] }]
-
-// The whole census shows these 35 students too, so a table of them tells nothing new.
-const math_juniors: List<Filter> = juniors + [Filter { attribute: "major", values: ["Math"] }]
-
 test "an officer's signature follows the steward's, and is final" with scenarios {
   with_cast(cast => {
     Case { request, table, .. } = cast.draft(by_year())
@@ -547,8 +383,6 @@ test "a table near an earlier release needs the officer to accept it, with a rea
   })
 }
 
-fn major(name: Label) -> Filter { Filter { attribute: "major", values: [name] } }
-
 // The first release shows 14 students in Art, and hides its 12 juniors and 2 seniors. It hides
 // Law's 16 and 10 too, since the columns' totals would then tell Art's.
 test "a table that gives away an earlier release's hidden count is near it" with scenarios {
@@ -572,35 +406,6 @@ test "the review names the count that gives something away, whichever table came
     expect reply.int_at("near_releases.0.differs_by") == 0
   })
 }
-
-// A reply's `sheet` has counts, and its `percentages` has the same form.
-data SentRow<T> { label: Text, counts: List<T?>, total: T? }
-SentRow<T: Json> is Json
-
-data SentSheet<T> {
-  columns: List<Text>,
-  rows: List<SentRow<T>>,
-  column_totals: List<T?>,
-  total: T?,
-}
-
-SentSheet<T: Json> is Json
-
-fn sheet_in(reply: Reply) -> SentSheet<Int> { json.decode(reply.json_at("sheet")) }
-
-fn percentage_sheet_in(reply: Reply) -> SentSheet<F64> { json.decode(reply.json_at("percentages")) }
-
-// Each row with its total, and then the row of totals.
-fn SentSheet.lines<T: Plain>(self) -> List<List<T?>> {
-  @rows.map(it => it.counts + [it.total]) + [@column_totals + [@total]]
-}
-
-// The lines, with an x for each null and a slash between rows.
-fn SentSheet.picture<T: Plain + Shown>(self) -> Text {
-  @lines().map(line => line.map(cell => cell.map(n => "{n}") else "x").join(" ")).join(" / ")
-}
-
-fn counts_in(reply: Reply) -> Text { sheet_in(reply).picture() }
 
 const all_juniors = "12 12 / 16 16 / 35 35 / 63 63"
 const protected_juniors = "x x / x x / 35 35 / 63 63"
@@ -633,10 +438,6 @@ test "a review lists each hidden count that's public" with scenarios {
       == `[{"row":"Art","column":"junior"},{"row":"Art","column":null},`
         + `{"row":"Law","column":"junior"}]`
   })
-}
-
-fn is_clear(review: Reply) -> Bool {
-  review.json_at("giveaways") == "[]" and review.json_at("near_releases") == "[]"
 }
 
 test "only the review says that a table is protected" with scenarios {
@@ -685,13 +486,6 @@ test "a protected table takes its covers from the counts that aren't public" wit
   })
 }
 
-// The same cast, with a dataset of 150 students by major, less the last of Art's and of Nursing's.
-fn Cast.in_term(self, left_art: Int, left_nursing: Int) -> Cast {
-  art = students_in([(["Art"], 20 - left_art)])
-  others = students_in([(["Law"], 30), (["Math"], 40), (["Nursing"], 60 - left_nursing)], 100)
-  @with_dataset(dataset_of(["major"], art + others))
-}
-
 test "a row that has changed is hidden in place of a smaller one that's public" with scenarios {
   with_cast(cast => {
     _ = cast.in_term(0, 0).draft(by_major()).release()
@@ -730,10 +524,6 @@ test "a table is protected against a release that goes out while it's being buil
     expect replies[1].status() == 200 and is_clear(replies[0])
     expect [all_juniors, protected_juniors].has(counts_in(replies[0]))
   })
-}
-
-fn is_outdated(reply: Reply) -> Bool {
-  reply.status() == 409 and reply.text_at("error") == "protection_outdated"
 }
 
 test "a protected table that a later release makes telling has to be submitted again"
@@ -1098,12 +888,6 @@ fn check_near_releases(review: Reply, figures: [Figure], releases: [Release]) {
   for at, entry in near { expect allowed[at].has(entry) }
 }
 
-fn near_releases_in(review: Reply) -> List<NearRelease> {
-  json.decode(review.json_at("near_releases"))
-}
-
-fn near_ids(review: Reply) -> List<Text> { near_releases_in(review).map(it => it.table) }
-
 // The first two drafts are submitted together, and so are the last two. So the second of each pair
 // may be outdated by the time that it's signed.
 test "near releases, giveaways and outdated protection agree with a plain model" (
@@ -1173,11 +957,6 @@ test "when two officers sign near tables at once, the second is stopped" with sc
   })
 }
 
-fn collect(member: TestClient, request: Str, percent: Str? = none) -> Reply {
-  query = if percent is some(basis) { "?percent={basis}" } else { "" }
-  member.get("/requests/{request}/table" + query)
-}
-
 test "only the requester collects a table, and only after both signatures" with scenarios {
   with_cast(cast => {
     Case { request, table, .. } = cast.draft(by_year())
@@ -1204,24 +983,6 @@ test "the requester gets the table that was signed, and nothing of its review" w
       expect not collected.contains(secret)
     }
   })
-}
-
-// The percentages that Ann collects.
-fn Cast.percentages(self, request: Str, percent: Str) -> Text {
-  percentage_sheet_in(collect(@ann, request, percent)).picture()
-}
-
-// A dataset that has these numbers of juniors and seniors in each major.
-fn dataset_of_majors(majors: [(Label, Int, Int)]) -> Text {
-  classes = majors.flat_map<Class>(((major, junior_count, senior_count)) => {
-    [([major, "junior"], junior_count), ([major, "senior"], senior_count)]
-  })
-
-  dataset_of(["major", "year"], students_in(classes))
-}
-
-fn Cast.with_majors(self, majors: [(Label, Int, Int)]) -> Cast {
-  @with_dataset(dataset_of_majors(majors))
 }
 
 test "percentages have the form and the labels of the sheet" with scenarios {
@@ -1439,7 +1200,7 @@ fn Model.status(self, request: Which) -> Str {
 
 fn Model.submit(edit self, cast: Cast, request: Which, cohort: Cohort) {
   filters = match cohort {
-    :all => everyone
+    :all => List<Filter>()
     :home => home_students
     :junior => juniors
     :math_junior => math_juniors
