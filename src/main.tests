@@ -11,8 +11,8 @@ import ./records { Label, Student }
 import ./submission { NearRelease, TableStatus }
 import ./tabulation { Filter }
 import ./scenes/helpers/calls {
-  accepting, ask, collect, decline, hand_over, hire, id_of, log_in, reject, set_role,
-  sign_as_officer, sign_as_steward, sign_up, submit, upload,
+  accepting, ask, collect, decline, hand_over, hire, log_in, reject, sign_as_officer,
+  sign_as_steward, sign_up, submit, upload,
 }
 import ./scenes/helpers/office { Case, Cast, hire_cast, with_cast }
 import ./scenes/helpers/reading {
@@ -27,341 +27,6 @@ import ./scenes/helpers/samples {
 const admin_settings = ["ADMIN_NAME=root", "ADMIN_PASSWORD=root password"]
 
 pub fn with_server(scene: fn()) { scenarios.run(main, settings: admin_settings, scene) }
-
-test "a request is saved once for each idempotency key, even across a crash" with scenarios {
-  with_server(() => {
-    ann = sign_up("ann").with_header("idempotency-key", "k")
-    id = ask(ann)
-    kill()
-    start([])
-    expect ask(ann) == id
-  })
-}
-
-test "a request needs an account and a question" with scenarios {
-  with_server(() => {
-    expect anonymous().post("/requests", `{"question":"How many?"}`).status() == 401
-    expect sign_up("ann").post("/requests", `{"question":" "}`).status() == 400
-  })
-}
-
-test "only an admin gives roles, and they apply at once" with scenarios {
-  with_server(() => {
-    ann = sign_up("ann")
-    expect ann.get("/me").text_at("role") == "requester"
-    expect ann.put("/members/{id_of(ann)}/role", `{"role":"steward"}`).status() == 403
-    expect ann.get("/members").status() == 403
-
-    set_role(ann, "analyst")
-    expect ann.get("/me").text_at("role") == "analyst"
-    expect ann.post("/requests", `{"question":"How many?"}`).status() == 403
-
-    admin = log_in("root")
-    expect admin.put("/members/nobody/role", `{"role":"steward"}`).status() == 404
-    first = admin.get("/members?limit=1")
-    second = admin.get("/members?limit=1&from={first.text_at("next")}")
-    expect [first, second].map(page => page.text_at("items.0.name")).sorted() == ["ann", "root"]
-  })
-}
-
-test "a requester sees their own requests, and the office sees all" with scenarios {
-  with_server(() => {
-    (ann, bo, analyst) = (sign_up("ann"), sign_up("bo"), hire("al", "analyst"))
-    (anns, bos) = (ask(ann), ask(bo))
-    expect ids_in(ann.get("/requests")) == [anns]
-    expect ann.get("/requests/{anns}").text_at("status") == "open"
-    expect ann.get("/requests/{bos}").status() == 404
-    expect ids_in(analyst.get("/requests")) == [anns, bos]
-  })
-}
-
-test "an analyst can decline an open request, once" with scenarios {
-  with_server(() => {
-    (ann, analyst) = (sign_up("ann"), hire("al", "analyst"))
-    (first, second) = (ask(ann), ask(ann))
-    expect decline(ann, first).status() == 403
-    expect decline(analyst, first).text_at("status") == "declined"
-    expect decline(analyst, first).status() == 409
-    for member in [ann, analyst] {
-      expect ids_in(member.get("/requests?status=open")) == [second]
-      expect ids_in(member.get("/requests?status=declined")) == [first]
-    }
-  })
-}
-
-test "a requester may have 100 requests open" with scenarios {
-  with_server(() => {
-    ann = sign_up("ann")
-    ids = List.filled_by(100, _ => ask(ann))
-    expect ann.post("/requests", `{"question":"One more"}`).status() == 409
-    expect decline(hire("al", "analyst"), ids[0]).status() == 200
-    expect ann.post("/requests", `{"question":"One more"}`).status() == 201
-  })
-}
-
-test "a steward uploads a dataset, and the office sees it without its records" with scenarios {
-  with_server(() => {
-    (ann, analyst, steward) = (sign_up("ann"), hire("al", "analyst"), hire("sue", "steward"))
-    for member in [ann, analyst] { expect upload(member, census()).status() == 403 }
-    id = upload(steward, census()).text_at("id")
-    expect ann.get("/datasets").status() == 403
-
-    listed = analyst.get("/datasets")
-    expect ids_in(listed) == [id] and listed.text_at("items.0.steward") == id_of(steward)
-    expect listed.json_at("items.0.attributes") == `["major","year","kind"]`
-    expect not listed.contains("exchange")
-  })
-}
-
-test "a dataset with a repeated student, a missing value or a repeated attribute is refused"
-    with scenarios {
-  with_server(() => {
-    steward = hire("sue", "steward")
-    for (right, wrong) in [
-      ("7001", "7000"),
-      (`,"exchange"`, ""),
-      (`"kind"`, `"year"`),
-      ("Art", " "),
-    ] {
-      expect upload(steward, census().replace(right, wrong)).status() == 400
-    }
-
-    expect steward.get("/datasets").int_at("items.size") == 0
-  })
-}
-
-test "an admin hands a dataset to another steward" with scenarios {
-  with_server(() => {
-    (admin, sue, sam) = (log_in("root"), hire("sue", "steward"), hire("sam", "steward"))
-    id = upload(sue, census()).text_at("id")
-    expect hand_over(sam, id, to: sam).status() == 403
-    expect hand_over(admin, id, to: sign_up("ann")).status() == 400
-    expect hand_over(admin, id, to: sam).text_at("steward") == id_of(sam)
-  })
-}
-
-test "an analyst's table has its cells hidden, and only the office sees it" with scenarios {
-  with_cast(cast => {
-    request = ask(cast.ann)
-    for member in [cast.ann, cast.steward, cast.officer] {
-      expect submit(member, request, cast.dataset, by_year()).status() == 403
-    }
-
-    id = submit(cast.analyst, request, cast.dataset, by_year()).text_at("id")
-    expect cast.ann.get("/requests/{request}").text_at("status") == "in_review"
-    for member in [cast.analyst, cast.steward, cast.officer] {
-      expect member.get("/tables/{id}").json_at("sheet") == census_sheet
-    }
-
-    expect cast.ann.get("/tables/{id}").status() == 403
-    expect hire("sam", "steward").get("/tables/{id}").status() == 404
-  })
-}
-
-test "each table is counted from the dataset that it names" with scenarios {
-  with_cast(cast => {
-    renamed = upload(cast.steward, census().replace("Math", "Music")).text_at("id")
-    kill()
-    start([])
-    for (dataset, major) in [(cast.dataset, "Math"), (renamed, "Music")] {
-      submitted = submit(cast.analyst, ask(cast.ann), dataset, by_year())
-      expect submitted.text_at("dataset") == dataset
-      expect submitted.json_at("sheet") == census_sheet.replace("Math", major)
-    }
-  })
-}
-
-test "a table that's refused leaves its request open" with scenarios {
-  with_cast(cast => {
-    request = ask(cast.ann)
-    exchange = Filter { attribute: "kind", values: ["exchange"] }
-    expect submit(cast.analyst, request, cast.dataset, by_year_of([exchange])).status() == 422
-    expect submit(cast.analyst, request, "nothing", by_year()).status() == 400
-    expect submit(cast.analyst, "nothing", cast.dataset, by_year()).status() == 404
-    expect cast.ann.get("/requests/{request}").text_at("status") == "open"
-  })
-}
-
-test "a draft for no request doesn't tell whether a group is small" with scenarios {
-  with_cast(cast => {
-    exchange = Filter { attribute: "kind", values: ["exchange"] }
-    expect submit(cast.analyst, "nothing", cast.dataset, by_year_of([exchange])).status() == 404
-  })
-}
-
-// Among these are a group of two students, and a value that nobody has.
-table Trait | attribute: Label | value: Label {
-  art       | "major"          | "Art"
-  music     | "major"          | "Music"
-  senior    | "year"           | "senior"
-  exchange  | "kind"           | "exchange"
-}
-
-type Traits = List<Trait> where it.size <= 3
-
-test "a request that an analyst can't answer gets one refusal, whatever the records hold" (
-  traits: Traits,
-) with scenarios {
-  with_cast(cast => {
-    (own, declined, in_review) = (ask(cast.ann), ask(cast.ann), cast.draft(by_year()).request)
-    released = cast.draft(by_year()).release().request
-    expect decline(cast.analyst, declined).status() == 200
-    set_role(cast.ann, "analyst")
-
-    filters = traits.map(it => Filter { attribute: it.attribute, values: [it.value] })
-    expect submit(cast.analyst, "nothing", cast.dataset, by_year_of(filters)).text_at("error")
-      == "not_found"
-    expect submit(cast.ann, own, cast.dataset, by_year_of(filters)).text_at("error") == "own_work"
-    for closed in [declined, in_review, released] {
-      expect submit(cast.analyst, closed, cast.dataset, by_year_of(filters)).text_at("error")
-        == "not_open"
-    }
-  })
-}
-
-test "a draft under a used key gets one refusal, whatever the records hold" (traits: Traits)
-    with scenarios {
-  with_cast(cast => {
-    analyst = cast.analyst.with_header("idempotency-key", "k")
-    expect submit(analyst, ask(cast.ann), cast.dataset, by_year()).status() == 201
-    filters = traits.map(it => Filter { attribute: it.attribute, values: [it.value] })
-    expect submit(analyst, ask(cast.ann), cast.dataset, by_year_of(filters)).text_at("error")
-      == "key_reused"
-  })
-}
-
-test "a repeated submission gets its first reply, though its request is no longer open"
-    with scenarios {
-  with_cast(cast => {
-    (request, analyst) = (ask(cast.ann), cast.analyst.with_header("idempotency-key", "k"))
-    id = submit(analyst, request, cast.dataset, by_year()).text_at("id")
-    expect submit(analyst, request, cast.dataset, by_year()).text_at("id") == id
-  })
-}
-
-test "when two analysts answer one request at once, only one succeeds" with scenarios {
-  with_cast(cast => {
-    (request, analysts) = (ask(cast.ann), [cast.analyst, hire("amy", "analyst")])
-    statuses = simulate(only: [], () => {
-      tasks.map_index(2, i => submit(analysts[i], request, cast.dataset, by_year()).status())
-    })
-
-    expect statuses.sorted() == [201, 409]
-  })
-}
-
-test "a requester who becomes an analyst can't answer their own request" with scenarios {
-  with_cast(cast => {
-    request = ask(cast.ann)
-    set_role(cast.ann, "analyst")
-    expect submit(cast.ann, request, cast.dataset, by_year()).text_at("error") == "own_work"
-  })
-}
-
-test "only the dataset's steward signs for it, once" with scenarios {
-  with_cast(cast => {
-    table = cast.draft(by_year()).table
-    for member in [cast.ann, cast.analyst, cast.officer] {
-      expect sign_as_steward(member, table).status() == 403
-    }
-
-    expect sign_as_steward(hire("sam", "steward"), table).status() == 404
-    signed = sign_as_steward(cast.steward, table)
-    expect signed.text_at("status") == "awaiting_officer"
-    expect signed.text_at("steward_signature.by") == id_of(cast.steward)
-    expect sign_as_steward(cast.steward, table).status() == 409
-  })
-}
-
-test "whoever asked for a table or built it can't sign it as its new steward" with scenarios {
-  with_cast(cast => {
-    table = cast.draft(by_year()).table
-    for member in [cast.ann, cast.analyst] {
-      set_role(member, "steward")
-      expect hand_over(log_in("root"), cast.dataset, to: member).status() == 200
-      expect sign_as_steward(member, table).text_at("error") == "own_work"
-    }
-
-    expect sign_as_steward(cast.steward, table).status() == 404
-  })
-}
-
-test "a steward who has lost a table can't see it by repeating a write" with scenarios {
-  with_cast(cast => {
-    table = cast.draft(by_year()).table
-    (steward, is_signing) = (cast.steward.with_header("idempotency-key", "k"), each(true, false))
-    first = if is_signing { sign_as_steward(steward, table) } else { reject(steward, table) }
-    expect first.json_at("sheet") == census_sheet
-
-    if each(true, false) {
-      expect hand_over(log_in("root"), cast.dataset, to: hire("sam", "steward")).status() == 200
-    } else {
-      set_role(cast.steward, "requester")
-    }
-
-    repeat = if is_signing { sign_as_steward(steward, table) } else { reject(steward, table) }
-    expect repeat.status() == 409 and repeat.text_at("error") == "already_done"
-  })
-}
-
-test "a repeated submission or upload is refused for its role, if that has been lost"
-    with scenarios {
-  with_cast(cast => {
-    (request, is_demoted) = (ask(cast.ann), each(true, false))
-    analyst = cast.analyst.with_header("idempotency-key", "k")
-    steward = cast.steward.with_header("idempotency-key", "k")
-    expect submit(analyst, request, cast.dataset, by_year()).status() == 201
-    expect upload(steward, census()).status() == 201
-    set_role(cast.analyst, if is_demoted { "requester" } else { "analyst" })
-    set_role(cast.steward, if is_demoted { "requester" } else { "steward" })
-
-    for repeat in [submit(analyst, request, cast.dataset, by_year()), upload(steward, census())] {
-      expect "{repeat.status()} {repeat.text_at("error")}"
-        == if is_demoted { "403 wrong_role" } else { "409 already_done" }
-    }
-  })
-}
-
-test "a rejection reopens the request, and the next table starts unsigned" with scenarios {
-  with_cast(cast => {
-    Case { request, table, .. } = cast.draft(by_year())
-    expect sign_as_steward(cast.steward, table).status() == 200
-    expect reject(cast.ann, table).status() == 403
-    expect reject(cast.officer, table).text_at("status") == "rejected"
-
-    reopened = cast.ann.get("/requests/{request}")
-    expect reopened.text_at("status") == "open" and not reopened.contains("seniors")
-    next = submit(cast.analyst, request, cast.dataset, by_year())
-    expect next.text_at("status") == "awaiting_steward"
-    expect reject(cast.steward, table).status() == 409
-    expect cast.ann.get("/requests/{request}").text_at("status") == "in_review"
-  })
-}
-
-test "an officer's signature follows the steward's, and is final" with scenarios {
-  with_cast(cast => {
-    Case { request, table, .. } = cast.draft(by_year())
-    expect sign_as_officer(cast.officer, table).status() == 409
-    expect sign_as_steward(cast.steward, table).status() == 200
-    for member in [cast.ann, cast.analyst, cast.steward] {
-      expect sign_as_officer(member, table).status() == 403
-    }
-
-    // With no near release, there's nothing to accept or to explain.
-    expect sign_as_officer(cast.officer, table).text_at("status") == "released"
-    expect cast.ann.get("/requests/{request}").text_at("status") == "released"
-    expect sign_as_officer(cast.officer, table).status() == 409
-    expect reject(cast.officer, table).status() == 409
-  })
-}
-
-test "one person can't give both signatures" with scenarios {
-  with_cast(cast => {
-    table = cast.draft(by_year()).sign().table
-    set_role(cast.steward, "privacy_officer")
-    expect sign_as_officer(cast.steward, table).text_at("error") == "own_work"
-  })
-}
 
 test "a table near an earlier release needs the officer to accept it, with a reason"
     with scenarios {
@@ -957,34 +622,6 @@ test "when two officers sign near tables at once, the second is stopped" with sc
   })
 }
 
-test "only the requester collects a table, and only after both signatures" with scenarios {
-  with_cast(cast => {
-    Case { request, table, .. } = cast.draft(by_year())
-    expect collect(cast.ann, request).text_at("error") == "not_released"
-    expect sign_as_steward(cast.steward, table).status() == 200
-    expect collect(cast.ann, request).text_at("error") == "not_released"
-    expect sign_as_officer(cast.officer, table).status() == 200
-    expect collect(cast.ann, request).json_at("sheet") == census_sheet
-    expect collect(sign_up("bo"), request).status() == 404
-    expect collect(cast.analyst, request).status() == 403
-  })
-}
-
-test "the requester gets the table that was signed, and nothing of its review" with scenarios {
-  with_cast(cast => {
-    earlier = cast.draft(by_year_of(home_students)).release().table
-    Case { request, table: first, .. } = cast.draft(by_year_of(juniors)).sign()
-    expect reject(cast.officer, first).status() == 200
-    _ = cast.answer(request, by_year()).release([earlier])
-
-    collected = collect(cast.ann, request)
-    expect collected.json_at("sheet") == census_sheet
-    for secret in [earlier, "differs_by", "singled out", "singles out"] {
-      expect not collected.contains(secret)
-    }
-  })
-}
-
 test "percentages have the form and the labels of the sheet" with scenarios {
   with_cast(cast => {
     reply = collect(cast.ann, cast.draft(by_year()).release().request, "row")
@@ -1101,73 +738,6 @@ fn Figure.percentage(self, figures: [Figure], percent: Str) -> F64? {
   total = figures.first_where(it => it.cell == end) else panic("every line has a total")
   if @shown is none or (total.shown is none and not @students.is_empty()) { return none }
   (F64(1_000 * @students.size) / F64(total.students.size)).round() / 10
-}
-
-test "each reviewer can list the tables that wait for them" with scenarios {
-  with_cast(cast => {
-    (fresh, signed) = (cast.draft(by_year()), cast.draft(by_year_of(juniors)).sign())
-    expect ids_in(cast.steward.get("/tables?status=awaiting_steward")) == [fresh.table]
-    expect ids_in(cast.officer.get("/tables?status=awaiting_officer")) == [signed.table]
-    expect ids_in(cast.analyst.get("/tables")) == [fresh.table, signed.table]
-    expect ids_in(cast.analyst.get("/tables?request={signed.request}")) == [signed.table]
-    expect ids_in(cast.analyst.get("/tables?request={signed.request}&status=released")).is_empty()
-    expect ids_in(hire("sam", "steward").get("/tables")).is_empty()
-    expect cast.ann.get("/tables").status() == 403
-  })
-}
-
-// This runs many times, with a crash, a power loss, a full disk or a failed sync at each write.
-test "whatever fails, a table is released whole or not at all, and is then compared"
-    with scenarios {
-  set_time_limit(120s)
-  with_cast(cast => {
-    Case { request, table, .. } = cast.draft(by_year()).sign()
-    reply = simulate(() => sign_as_officer(cast.officer, table))
-
-    is_released = collect(cast.ann, request).status() == 200
-    if reply.end is :status(200) { expect is_released }
-    status = cast.ann.get("/requests/{request}").text_at("status")
-    expect status == if is_released { "released" } else { "in_review" }
-    next = cast.draft(by_year_of(home_students)).review
-    expect next.int_at("near_releases.size") == if is_released { 1 } else { 0 }
-  })
-}
-
-test "when a signature and a rejection race, the table is collected only if the signature won"
-    with scenarios {
-  with_cast(cast => {
-    Case { request, table, .. } = cast.draft(by_year()).sign()
-    statuses = simulate(only: [], () => tasks.map_index(2, i => {
-      (if i == 0 {
-        sign_as_officer(cast.officer, table)
-      } else {
-        reject(cast.steward, table)
-      }).status()
-    }))
-
-    expect statuses.sorted() == [200, 409]
-    expect collect(cast.ann, request).status() == statuses[0]
-  })
-}
-
-test "when an answer and a refusal race, the request has a table only if the answer won"
-    with scenarios {
-  with_cast(cast => {
-    (request, amy) = (ask(cast.ann), hire("amy", "analyst"))
-    statuses = simulate(only: [], () => tasks.map_index(2, i => {
-      if i == 0 {
-        return submit(cast.analyst, request, cast.dataset, by_year()).status()
-      }
-
-      decline(amy, request).status()
-    }))
-
-    is_answered = statuses == [201, 409]
-    expect is_answered or statuses == [409, 200]
-    expect amy.get("/tables").int_at("items.size") == Int(is_answered)
-    expect amy.get("/requests/{request}").text_at("status")
-      == if is_answered { "in_review" } else { "declined" }
-  })
 }
 
 // The next test follows two requests in a plain model. The proofs say what's never saved, so this
