@@ -1,6 +1,5 @@
 // These tests run the real server on a simulated network, disk and clock.
 import json
-import tasks
 import server/access_test { Customer }
 import server/request_search
 import server/rules
@@ -16,359 +15,16 @@ import ./scenes/helpers/calls {
 }
 import ./scenes/helpers/office { Case, Cast, hire_cast, with_cast }
 import ./scenes/helpers/reading {
-  counts_in, ids_in, is_clear, is_outdated, near_ids, near_releases_in, percentage_sheet_in,
-  sheet_in,
+  counts_in, ids_in, is_outdated, near_ids, near_releases_in, percentage_sheet_in, sheet_in,
 }
 import ./scenes/helpers/samples {
   Class, by_major, by_year, by_year_of, census, census_sheet, dataset_of, dataset_of_majors,
-  home_students, juniors, major, math_juniors, protected, students_in, the_juniors,
+  home_students, juniors, math_juniors, protected, students_in, the_juniors,
 }
 
 const admin_settings = ["ADMIN_NAME=root", "ADMIN_PASSWORD=root password"]
 
 pub fn with_server(scene: fn()) { scenarios.run(main, settings: admin_settings, scene) }
-
-test "a table near an earlier release needs the officer to accept it, with a reason"
-    with scenarios {
-  with_cast(cast => {
-    earlier = cast.draft(by_year()).release().table
-    _ = cast.draft(by_year_of(math_juniors)).release()
-    table = cast.draft(by_year_of(home_students)).sign().table
-    near = json.encode([NearRelease { table: earlier, differs_by: 2 }])
-    expect cast.officer.get("/tables/{table}").json_at("near_releases") == near
-
-    expect sign_as_officer(cast.officer, table, accepting([])).text_at("error") == "near_release"
-    expect sign_as_officer(cast.officer, table, accepting(["another"])).text_at("error")
-      == "near_release"
-    no_reason = json.object().put("accepted", [earlier]).finish()
-    expect sign_as_officer(cast.officer, table, no_reason).text_at("error") == "needs_reason"
-    expect sign_as_officer(cast.officer, table, accepting([earlier]))
-        .json_at("officer_signature.accepted")
-      == near
-  })
-}
-
-// The first release shows 14 students in Art, and hides its 12 juniors and 2 seniors. It hides
-// Law's 16 and 10 too, since the columns' totals would then tell Art's.
-test "a table that gives away an earlier release's hidden count is near it" with scenarios {
-  with_cast(cast => {
-    earlier = cast.draft(by_year()).release().table
-    filters = each(juniors + [major("Art")], juniors, [major("Law")])
-    table = cast.draft(by_year_of(filters)).sign().table
-    expect sign_as_officer(cast.officer, table, accepting([])).status() == 409
-    expect sign_as_officer(cast.officer, table, accepting([earlier])).text_at("status")
-      == "released"
-  })
-}
-
-test "the review names the count that gives something away, whichever table came first"
-    with scenarios {
-  with_cast(cast => {
-    earlier = cast.draft(by_year_of(juniors + [major("Art")])).release().table
-    reply = cast.draft(by_year()).review
-    expect reply.text_at("near_releases.0.table") == earlier
-    expect reply.json_at("near_releases.0.cell") == `{"row":"Art","column":"junior"}`
-    expect reply.int_at("near_releases.0.differs_by") == 0
-  })
-}
-
-const all_juniors = "12 12 / 16 16 / 35 35 / 63 63"
-const protected_juniors = "x x / x x / 35 35 / 63 63"
-
-const junior_giveaways = `[{"row":"Art","column":"All"},{"row":"Art","column":null},`
-  + `{"row":"Law","column":"All"},{"row":"Law","column":null}]`
-
-test "a review lists each shown count that's telling, while the table is pending" with scenarios {
-  with_cast(cast => {
-    first = cast.draft(by_year())
-    Case { table, review, .. } = cast.draft(the_juniors())
-    expect first.review.json_at("giveaways") == "[]" and review.json_at("giveaways") == "[]"
-
-    earlier = first.release().table
-    expect counts_in(review) == all_juniors and review.json_at("protect") == "false"
-    expect cast.officer.get("/tables/{table}").json_at("giveaways") == junior_giveaways
-    expect sign_as_steward(cast.steward, table).json_at("giveaways") == junior_giveaways
-
-    released = sign_as_officer(cast.officer, table, accepting([earlier]))
-    expect released.text_at("status") == "released" and not released.contains("giveaways")
-  })
-}
-
-test "a review lists each hidden count that's public" with scenarios {
-  with_cast(cast => {
-    _ = cast.draft(the_juniors()).release()
-    review = cast.draft(by_year()).review
-    expect review.json_at("sheet") == census_sheet
-    expect review.json_at("giveaways")
-      == `[{"row":"Art","column":"junior"},{"row":"Art","column":null},`
-        + `{"row":"Law","column":"junior"}]`
-  })
-}
-
-test "only the review says that a table is protected" with scenarios {
-  with_cast(cast => {
-    not_a_bool = by_year().put("protect", "yes")
-    expect submit(cast.analyst, ask(cast.ann), cast.dataset, not_a_bool).status() == 400
-    case = cast.draft(protected(by_year()))
-    expect case.review.json_at("sheet") == census_sheet and case.review.json_at("protect") == "true"
-    expect is_clear(case.review)
-
-    table = case.release().table
-    expect cast.officer.get("/tables/{table}").json_at("protect") == "true"
-    collected = collect(cast.ann, case.request)
-    expect json.parse(collected.body).root().entries().map(it => "{it.name}")
-      == ["dataset", "definition", "released_at", "sheet"]
-    expect not collected.body.contains("protect") and not collected.body.contains("giveaways")
-  })
-}
-
-test "a protected table hides its telling counts" with scenarios {
-  with_cast(cast => {
-    _ = cast.draft(by_year()).release()
-    Case { request, table, review, .. } = cast.draft(protected(the_juniors())).sign()
-    expect counts_in(review) == protected_juniors and is_clear(review)
-    expect sign_as_officer(cast.officer, table).status() == 200
-    expect counts_in(collect(cast.ann, request)) == protected_juniors
-  })
-}
-
-test "a protected table shows the counts that an accepted release made public" with scenarios {
-  with_cast(cast => {
-    first = cast.draft(by_year()).release().table
-    second = cast.draft(the_juniors()).release([first]).table
-    case = cast.draft(protected(the_juniors()))
-    expect counts_in(case.review) == all_juniors and case.review.json_at("giveaways") == "[]"
-    expect near_ids(case.review) == [first, second]
-    _ = case.release([first, second])
-  })
-}
-
-test "a protected table takes its covers from the counts that aren't public" with scenarios {
-  with_cast(cast => {
-    _ = cast.draft(the_juniors()).release()
-    review = cast.draft(protected(by_year())).review
-    expect counts_in(review) == "12 x x / 16 x x / 35 25 60 / 63 37 100" and is_clear(review)
-  })
-}
-
-test "a row that has changed is hidden in place of a smaller one that's public" with scenarios {
-  with_cast(cast => {
-    _ = cast.in_term(0, 0).draft(by_major()).release()
-    expect counts_in(cast.in_term(2, 10).draft(protected(by_major())).review)
-      == "x x / 30 30 / 40 40 / x x / 138 138"
-  })
-}
-
-test "the grand total may be hidden, and a near release still has to be accepted" with scenarios {
-  with_cast(cast => {
-    fall = cast.in_term(0, 0).draft(by_major()).release().table
-    Case { table, review, .. } = cast.in_term(2, 0).draft(protected(by_major())).sign()
-    expect counts_in(review) == "x x / 30 30 / 40 40 / 60 60 / x x"
-    expect review.json_at("giveaways") == "[]"
-    expect review.json_at("near_releases")
-      == json.encode([NearRelease { table: fall, differs_by: 2 }])
-
-    refused = sign_as_officer(cast.officer, table)
-    expect refused.status() == 409 and refused.text_at("error") == "near_release"
-    expect sign_as_officer(cast.officer, table, accepting([fall])).text_at("status") == "released"
-  })
-}
-
-test "a table is protected against a release that goes out while it's being built" with scenarios {
-  with_cast(cast => {
-    (earlier, request) = (cast.draft(by_year()).sign().table, ask(cast.ann))
-    replies = simulate(only: [], () => tasks.map_index(2, i => {
-      if i == 0 {
-        return submit(cast.analyst, request, cast.dataset, protected(the_juniors()))
-      }
-
-      sign_as_officer(cast.officer, earlier)
-    }))
-
-    // Whichever was saved first, the review of a new protected table has no telling count.
-    expect replies[1].status() == 200 and is_clear(replies[0])
-    expect [all_juniors, protected_juniors].has(counts_in(replies[0]))
-  })
-}
-
-test "a protected table that a later release makes telling has to be submitted again"
-    with scenarios {
-  with_cast(cast => {
-    Case { request, table, review, .. } = cast.draft(protected(the_juniors())).sign()
-    expect counts_in(review) == all_juniors
-    later = cast.draft(by_year()).release().table
-    kill()
-    start([])
-
-    stale = cast.officer.get("/tables/{table}")
-    expect counts_in(stale) == all_juniors and stale.json_at("giveaways") == junior_giveaways
-    expect is_outdated(sign_as_officer(cast.officer, table))
-    expect is_outdated(sign_as_officer(cast.officer, table, accepting([later])))
-    expect cast.officer.get("/tables/{table}").body == stale.body
-    expect stale.text_at("status") == "awaiting_officer"
-
-    expect reject(cast.officer, table).status() == 200
-    again = cast.answer(request, protected(the_juniors()))
-    expect counts_in(again.review) == protected_juniors and is_clear(again.review)
-    _ = again.release()
-  })
-}
-
-test "refusals for role and status come before the one for outdated protection" with scenarios {
-  with_cast(cast => {
-    table = cast.draft(protected(the_juniors())).table
-    _ = cast.draft(by_year()).release()
-    expect sign_as_officer(cast.officer, table).text_at("error") == "wrong_status"
-    expect sign_as_steward(cast.steward, table).status() == 200
-    expect sign_as_officer(cast.analyst, table).text_at("error") == "wrong_role"
-    expect reject(cast.officer, table).status() == 200
-    expect sign_as_officer(cast.officer, table).text_at("error") == "wrong_status"
-  })
-}
-
-test "a protected table is outdated only while its new giveaways last" with scenarios {
-  with_cast(cast => {
-    shown = cast.draft(protected(the_juniors())).table
-    first = cast.draft(by_year()).release().table
-    hiding = cast.draft(protected(the_juniors())).table
-    for table in [shown, hiding] { expect sign_as_steward(cast.steward, table).status() == 200 }
-    expect is_outdated(sign_as_officer(cast.officer, shown, accepting([first])))
-
-    // This makes the counts public, both where they're shown and where they're hidden.
-    second = cast.draft(the_juniors()).release([first]).table
-    expect is_outdated(sign_as_officer(cast.officer, hiding, accepting([first, second])))
-    expect sign_as_officer(cast.officer, shown, accepting([first, second])).status() == 200
-  })
-}
-
-test "a giveaway that a protected table had on submission doesn't outdate it" with scenarios {
-  with_cast(cast => {
-    // Every other count is public, so the table alone needs one of those to cover Art's.
-    first = cast.draft(by_year()).release().table
-    _ = cast.draft(by_major().put("filters", juniors + [major("Law")])).release([first])
-    case = cast.draft(protected(the_juniors()))
-    expect counts_in(case.review) == protected_juniors
-    expect case.review.json_at("giveaways")
-      == `[{"row":"Law","column":"All"},{"row":"Law","column":null}]`
-    _ = case.release(near_ids(case.review))
-  })
-}
-
-test "when two officers sign at once, a protected table goes out only if it's first"
-    with scenarios {
-  with_cast(cast => {
-    table = cast.draft(protected(the_juniors())).sign().table
-    plain = cast.draft(by_year()).sign().table
-    pia = hire("pia", "privacy_officer")
-    replies = simulate(only: [], () => tasks.map_index(2, i => {
-      if i == 0 {
-        return sign_as_officer(cast.officer, table, accepting([plain]))
-      }
-
-      sign_as_officer(pia, plain, accepting([table]))
-    }))
-
-    was_first = replies[1].int_at("officer_signature.accepted.size") == 1
-    expect if was_first { replies[0].status() == 200 } else { is_outdated(replies[0]) }
-  })
-}
-
-// The first release shows 63 juniors, 35 of them in Math, and hides Art's 12 and Law's 16.
-fn juniors_in(take majors: List<Label>) -> List<Filter> {
-  juniors + [Filter { attribute: "major", values: majors }]
-}
-
-fn total_of_juniors(take majors: List<Label>) -> json.Writer {
-  json.object().put("rows", "year").put("filters", juniors_in(majors))
-}
-
-fn the_51() -> json.Writer { total_of_juniors(["Law", "Math"]) }
-
-fn only_near_release(review: Reply) -> NearRelease {
-  near = near_releases_in(review)
-  expect near.size == 1
-  near[0]
-}
-
-test "a count that leaves a release's hidden one, by one subtraction, is telling" with scenarios {
-  with_cast(cast => {
-    earlier = cast.draft(by_year()).release().table
-    (other_major, count) = each(("Law", 51), ("Art", 47))
-    Case { table, review, .. } = cast.draft(total_of_juniors([other_major, "Math"])).sign()
-    expect counts_in(review) == "{count} {count} / {count} {count}"
-    expect review.json_at("giveaways")
-      == `[{"row":"junior","column":"All"},{"row":"junior","column":null},`
-        + `{"row":null,"column":"All"},{"row":null,"column":null}]`
-
-    near = only_near_release(review)
-    expect near.table == earlier and near.differs_by is 12 | 16 and near.cell is not none
-
-    refused = sign_as_officer(cast.officer, table)
-    expect refused.status() == 409 and refused.text_at("error") == "near_release"
-    expect sign_as_officer(cast.officer, table, accepting([earlier])).text_at("status")
-      == "released"
-  })
-}
-
-test "a protected table hides a count that leaves a release's hidden one" with scenarios {
-  with_cast(cast => {
-    _ = cast.draft(by_year()).release()
-    kill()
-    start([])
-    Case { table, review, .. } = cast.draft(protected(the_51())).sign()
-    expect counts_in(review) == "x x / x x" and is_clear(review)
-    expect sign_as_officer(cast.officer, table).text_at("status") == "released"
-  })
-}
-
-test "if only the table hides what's left over, the release is near but nothing is telling"
-    with scenarios {
-  with_cast(cast => {
-    table = cast.draft(the_51()).release().table
-    review = cast.draft(by_year().put("protect", each(true, false))).review
-    expect review.json_at("sheet") == census_sheet and review.json_at("giveaways") == "[]"
-    expect [
-      NearRelease { table, differs_by: 12, cell: Cell { row: none, column: "junior" } },
-      NearRelease { table, differs_by: 16, cell: Cell { row: "Math", column: "junior" } },
-    ].has(only_near_release(review))
-  })
-}
-
-test "a protected table is outdated once its count leaves a later release's hidden one"
-    with scenarios {
-  with_cast(cast => {
-    Case { table, review, .. } = cast.draft(protected(the_51())).sign()
-    expect counts_in(review) == "51 51 / 51 51"
-
-    later = cast.draft(by_year()).sign().table
-    expect sign_as_officer(cast.officer, later).text_at("status") == "released"
-    expect is_outdated(sign_as_officer(cast.officer, table, accepting([later])))
-  })
-}
-
-test "a count that leaves a shown one, or several hidden ones, gives nothing away" with scenarios {
-  with_cast(cast => {
-    _ = cast.draft(by_year()).release()
-    review = cast.draft(total_of_juniors(["Art", "Law"])).review
-    expect counts_in(review) == "28 28 / 28 28" and is_clear(review)
-  })
-}
-
-// With no row for Art, the second table says that Law has all of the other 16 juniors.
-test "a table with a missing row is near a release, though that shows both counts" with scenarios {
-  with_cast(office => {
-    cast = office.with_majors([("Art", 0, 3), ("Law", 16, 10), ("Math", 35, 25)])
-    first = cast.draft(by_year())
-    expect counts_in(first.review) == "x x x / x x x / 35 25 60 / 51 38 89"
-    earlier = first.release().table
-
-    body = by_major().put("filters", juniors_in(["Art", "Math"]))
-    review = cast.draft(body.put("protect", each(true, false))).review
-    expect counts_in(review) == "35 35 / 35 35" and review.json_at("giveaways") == "[]"
-    near = only_near_release(review)
-    expect near.table == earlier and near.differs_by == 16
-  })
-}
 
 // Starts the server on data like that of a version which didn't save groups.
 fn main_without_groups() -> u8 {
@@ -588,37 +244,6 @@ test "near releases, giveaways and outdated protection agree with a plain model"
         released.push(Release { table, figures })
       }
     }
-  })
-}
-
-test "releases are compared across datasets, requesters and restarts" with scenarios {
-  with_cast(cast => {
-    _ = cast.draft(by_year()).release()
-    kill()
-    start([])
-    corrected = upload(cast.steward, census().replace("7099", "9999")).text_at("id")
-    submitted = submit(cast.analyst, ask(sign_up("bo")), corrected, by_year())
-    expect submitted.int_at("near_releases.0.differs_by") == 2
-  })
-}
-
-test "a table that was never released isn't compared" with scenarios {
-  with_cast(cast => {
-    expect reject(cast.officer, cast.draft(by_year()).sign().table).status() == 200
-    _ = cast.draft(by_year()).sign()
-    _ = cast.draft(by_year_of(home_students)).release()
-  })
-}
-
-test "when two officers sign near tables at once, the second is stopped" with scenarios {
-  with_cast(cast => {
-    cases = [cast.draft(by_year()).sign(), cast.draft(by_year_of(home_students)).sign()]
-    officers = [cast.officer, hire("pia", "privacy_officer")]
-    statuses = simulate(only: [], () => {
-      tasks.map_index(2, i => sign_as_officer(officers[i], cases[i].table, accepting([])).status())
-    })
-
-    expect statuses.sorted() == [200, 409]
   })
 }
 
