@@ -12,7 +12,7 @@ import ./helpers/calls {
 }
 import ./helpers/office { Cast }
 import ./helpers/samples {
-  Class, by_year, by_year_of, census, dataset_of, dataset_of_majors, home_students, juniors,
+  Class, by_year, by_year_of, census, dataset_of, dataset_of_majors, home_students, juniors, major,
   protected, students_in,
 }
 
@@ -79,7 +79,7 @@ test "records and hidden counts stay out of every reply, before and after a rele
 
       // An analyst can tell the worlds apart by how a draft is refused, and nobody else can.
       request = ask(ann)
-      two_or_unknown = home_students + juniors + [Filter { attribute: "major", values: ["Art"] }]
+      two_or_unknown = home_students + juniors + [major("Art")]
       for member in [drafter, ann, steward, officer] {
         _ = submit(member, request, cast.dataset, by_year_of(two_or_unknown))
       }
@@ -108,21 +108,13 @@ fn set_up_customer(name: Str) -> Customer {
   _ = ask(requester)
   _ = decline(analyst, ask(requester))
 
-  filters = [
-    Filter { attribute: "year", values: ["junior", "senior"] },
-    Filter { attribute: "major", values: [name] },
-  ]
-  tables = List.filled_by(
-    3,
-    _ => submit(analyst, ask(requester), dataset, by_year_of(filters)).text_at("id"),
-  )
-  _ = reject(steward, tables[0])
-  _ = sign_as_steward(steward, tables[1])
-  released = submit(analyst, ask(requester), dataset, by_year_of(filters + juniors)).text_at("id")
-  _ = sign_as_steward(steward, released)
-  _ = sign_as_officer(officer, released, accepting([]))
-  reply = submit(analyst, ask(requester), dataset, protected(by_year_of(filters)))
-  _ = sign_as_steward(steward, reply.text_at("id"))
+  filters = [Filter { attribute: "year", values: ["junior", "senior"] }, major(name)]
+  cast = Cast { ann: requester, analyst, steward, officer, dataset }
+  _ = reject(steward, cast.draft(by_year_of(filters)).table)
+  _ = cast.draft(by_year_of(filters)).sign()
+  _ = cast.draft(by_year_of(filters))
+  _ = cast.draft(by_year_of(filters + juniors)).release()
+  _ = cast.draft(protected(by_year_of(filters))).sign()
   Customer {
     people: [requester],
     staff: [admin, analyst, steward, officer],
@@ -138,7 +130,7 @@ test "each route keeps requesters apart" with scenarios {
   access_test.run(with_office, set_up_customer)
 }
 
-// This fails if a generated request breaks a rule in state.stet, causes a panic or gets a 500.
+// This fails if a generated request breaks a rule in `State.rules`, causes a panic or gets a 500.
 test "no sequence of requests breaks a rule" (seed: request_search.Seed) with scenarios {
   set_time_limit(5m)
   request_search.run(with_office, seed, set_up_customer)

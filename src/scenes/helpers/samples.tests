@@ -60,7 +60,7 @@ pub const home_students: List<Filter> = [Filter { attribute: "kind", values: ["h
 pub const juniors: List<Filter> = [Filter { attribute: "year", values: ["junior"] }]
 
 // The whole census shows these 35 students too, so a table of them tells nothing new.
-pub const math_juniors: List<Filter> = juniors + [Filter { attribute: "major", values: ["Math"] }]
+pub const math_juniors: List<Filter> = juniors + [major("Math")]
 
 pub fn major(name: Label) -> Filter { Filter { attribute: "major", values: [name] } }
 
