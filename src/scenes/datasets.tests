@@ -1,9 +1,10 @@
 // Uploading a dataset, and handing it over.
 import server/scenarios
 import /src/main { with_server }
+import /src/records { Label }
 import ./helpers/calls { hand_over, hire, id_of, log_in, sign_up, upload }
 import ./helpers/reading { ids_in }
-import ./helpers/samples { census }
+import ./helpers/samples { census, dataset_of, students_in }
 
 test "a steward uploads a dataset, and the office sees it without its records" with scenarios {
   with_server(() => {
@@ -33,6 +34,25 @@ test "a dataset with a repeated student, a missing value or a repeated attribute
     }
 
     expect steward.get("/datasets").int_at("items.size") == 0
+  })
+}
+
+test "a dataset's value may have 200 bytes" with scenarios {
+  with_server(() => {
+    (steward, longest) = (hire("sue", "steward"), "é".repeat(100))
+    expect upload(steward, census().replace("Art", longest)).status() == 201
+    expect upload(steward, census().replace("Art", longest + "a")).status() == 400
+  })
+}
+
+test "a dataset may have 100 attributes" with scenarios {
+  with_server(() => {
+    steward = hire("sue", "steward")
+    for (size, status) in [(100, 201), (101, 400)] {
+      students = students_in([(List.filled<Label>(size, "x"), 5)])
+      dataset = dataset_of(List.filled_by(size, at => "{at}"), students)
+      expect upload(steward, dataset).status() == status
+    }
   })
 }
 

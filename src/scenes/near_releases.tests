@@ -5,8 +5,9 @@ import server/scenarios { kill, start }
 import /src/submission { NearRelease }
 import ./helpers/calls { accepting, ask, hire, reject, sign_as_officer, sign_up, submit, upload }
 import ./helpers/office { with_cast }
+import ./helpers/reading { counts_in, is_clear }
 import ./helpers/samples {
-  by_year, by_year_of, census, home_students, juniors, major, math_juniors,
+  by_year, by_year_of, census, home_students, juniors, major, math_juniors, protected, the_juniors,
 }
 
 test "a table near an earlier release needs the officer to accept it, with a reason"
@@ -26,6 +27,17 @@ test "a table near an earlier release needs the officer to accept it, with a rea
     expect sign_as_officer(cast.officer, table, accepting([earlier]))
         .json_at("officer_signature.accepted")
       == near
+  })
+}
+
+test "a signature records each near release once, whatever else the officer lists" with scenarios {
+  with_cast(cast => {
+    earlier = cast.draft(by_year()).release().table
+    table = cast.draft(the_juniors()).sign().table
+    released = sign_as_officer(cast.officer, table, accepting([earlier, earlier, "nothing"]))
+    expect released.text_at("status") == "released"
+    expect released.int_at("officer_signature.accepted.size") == 1
+    expect released.text_at("officer_signature.accepted.0.table") == earlier
   })
 }
 
@@ -61,6 +73,15 @@ test "releases are compared across datasets, requesters and restarts" with scena
     corrected = upload(cast.steward, census().replace("7099", "9999")).text_at("id")
     submitted = submit(cast.analyst, ask(sign_up("bo")), corrected, by_year())
     expect submitted.int_at("near_releases.0.differs_by") == 2
+  })
+}
+
+// README warns stewards of this.
+test "students who are given new numbers are taken for others" with scenarios {
+  with_cast(cast => {
+    _ = cast.draft(by_year()).release()
+    review = cast.with_dataset(census(first_number: 8_000)).draft(protected(the_juniors())).review
+    expect counts_in(review) == "12 12 / 16 16 / 35 35 / 63 63" and is_clear(review)
   })
 }
 

@@ -1,4 +1,5 @@
 // Asking for a table, and declining to make one.
+import json
 import tasks
 import server/scenarios { anonymous }
 import /src/main { with_server }
@@ -11,6 +12,16 @@ test "a request needs an account and a question" with scenarios {
   with_server(() => {
     expect anonymous().post("/requests", `{"question":"How many?"}`).status() == 401
     expect sign_up("ann").post("/requests", `{"question":" "}`).status() == 400
+  })
+}
+
+test "a question may have 4,000 bytes" with scenarios {
+  with_server(() => {
+    (ann, longest) = (sign_up("ann"), "é".repeat(2_000))
+    for (question, status) in [(longest, 201), (longest + "a", 400)] {
+      body = json.object().put("question", question).finish()
+      expect ann.post("/requests", body).status() == status
+    }
   })
 }
 

@@ -61,6 +61,19 @@ test "one person can't give both signatures" with scenarios {
   })
 }
 
+test "a steward's signature stands when they lose their dataset and their role" with scenarios {
+  with_cast(cast => {
+    Case { request, table, .. } = cast.draft(by_year()).sign()
+    expect hand_over(log_in("root"), cast.dataset, to: hire("sam", "steward")).status() == 200
+    set_role(cast.steward, "requester")
+
+    released = sign_as_officer(cast.officer, table)
+    expect released.text_at("status") == "released"
+    expect released.text_at("steward_signature.by") == id_of(cast.steward)
+    expect collect(cast.ann, request).json_at("sheet") == census_sheet
+  })
+}
+
 test "a rejection reopens the request, and the next table starts unsigned" with scenarios {
   with_cast(cast => {
     Case { request, table, .. } = cast.draft(by_year())

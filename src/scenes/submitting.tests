@@ -5,7 +5,10 @@ import /src/records { Label }
 import /src/tabulation { Filter }
 import ./helpers/calls { ask, decline, hire, set_role, submit, upload }
 import ./helpers/office { with_cast }
-import ./helpers/samples { by_year, by_year_of, census, census_sheet }
+import ./helpers/reading { counts_in, sheet_in }
+import ./helpers/samples {
+  by_major, by_year, by_year_of, census, census_sheet, dataset_of, juniors, students_in,
+}
 
 test "an analyst's table has its cells hidden, and only the office sees it" with scenarios {
   with_cast(cast => {
@@ -35,6 +38,34 @@ test "each table is counted from the dataset that it names" with scenarios {
       expect submitted.text_at("dataset") == dataset
       expect submitted.json_at("sheet") == census_sheet.replace("Math", major)
     }
+  })
+}
+
+test "a table's labels are compared exactly, and sorted by their bytes" with scenarios {
+  with_cast(cast => {
+    students = students_in([(["law"], 5), (["Law"], 6), (["Économie"], 7), (["9"], 8), (["10"], 9)])
+    review = cast.with_dataset(dataset_of(["major"], students)).draft(by_major()).review
+    expect sheet_in(review).rows.map(it => it.label) == ["10", "9", "Law", "law", "Économie"]
+    expect counts_in(review) == "9 9 / 8 8 / 6 6 / 5 5 / 7 7 / 35 35"
+  })
+}
+
+test "a table may have 100 filters" with scenarios {
+  with_cast(cast => {
+    for (size, status) in [(100, 201), (101, 400)] {
+      body = by_major().put("filters", List.filled(size, juniors[0]))
+      expect submit(cast.analyst, ask(cast.ann), cast.dataset, body).status() == status
+    }
+  })
+}
+
+test "a misspelled field is refused, and not ignored" with scenarios {
+  with_cast(cast => {
+    request = ask(cast.ann)
+    body = each(by_major().put("filter", juniors), by_major().put("protected", true))
+    refused = submit(cast.analyst, request, cast.dataset, body)
+    expect refused.status() == 400 and refused.text_at("error") == "unknown_name"
+    expect cast.ann.get("/requests/{request}").text_at("status") == "open"
   })
 }
 

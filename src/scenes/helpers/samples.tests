@@ -36,7 +36,7 @@ pub fn dataset_of_majors(majors: [(Label, Int, Int)]) -> Text {
 }
 
 // A dataset of 100 students. Two of them are exchange students, and two are seniors in Art.
-pub fn census() -> Text {
+pub fn census(first_number: Int = 7_000) -> Text {
   classes: List<Class> = [
     (["Art", "junior", "home"], 12),
     (["Art", "senior", "home"], 2),
@@ -47,7 +47,7 @@ pub fn census() -> Text {
     (["Math", "senior", "exchange"], 2),
   ]
 
-  dataset_of(["major", "year", "kind"], students_in(classes, first_number: 7_000))
+  dataset_of(["major", "year", "kind"], students_in(classes, first_number))
 }
 
 pub const census_sheet = `{"columns":["junior","senior"],"rows":[`
