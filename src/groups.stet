@@ -7,7 +7,7 @@ import server/store
 import ./cross_tab { Placement, belongs }
 import ./exposure { Exposure, is_giveaway }
 import ./population {
-  Population, difference, first_left_over, is_split, small_difference, smallest_difference,
+  Population, difference, first_of_remainder, is_split, small_difference, smallest_difference,
   splits_into,
 }
 import ./suppression { Sheet }
@@ -100,8 +100,9 @@ pub fn shown_as(groups: [Group], sheet: Sheet) -> List<Group> {
   })
 }
 
-// Whether a reader who has both counts learns a small one by subtracting, or is shown a hidden one.
-pub spec fn gives_away(a: Group, b: Group) -> Bool {
+// Two counts clash if a reader who has both learns a small one by subtracting, or is shown a hidden
+// one.
+pub spec fn clash(a: Group, b: Group) -> Bool {
   opaque
   (any number: Int { a.has(number) and b.has(number) })
     and if a.is_shown and b.is_shown {
@@ -111,10 +112,10 @@ pub spec fn gives_away(a: Group, b: Group) -> Bool {
     }
 }
 
-// Returns how many students two groups with one in common differ by, if they give anything away.
-fn telling_difference(a: Group, b: Group) -> Int? {
+// Returns how many students two groups with one in common differ by, if they clash.
+fn clash_difference(a: Group, b: Group) -> Int? {
   proved require any number: Int { a.has(number) and b.has(number) }
-  claim (result is not none) == gives_away(a, b)
+  claim (result is not none) == clash(a, b)
   claim if result is some(count) { count == difference(a.students, b.students) }
 
   prove if difference(a.students, b.students) == 0 { a.students.size() == b.students.size() } by {
@@ -132,15 +133,16 @@ fn telling_difference(a: Group, b: Group) -> Int? {
   }
 }
 
-// A count in one table that gives something away, together with a count in another.
-pub data Giveaway { cell: Cell, differs_by: Int }
+// One of a table's counts that makes a release near, and by how many students it differs from the
+// release's count. The two clash, or have a leftover.
+pub data NearCount { cell: Cell, differs_by: Int }
 
 // One table's groups, ready to be compared with those of many others. Two groups that are nearly
 // the same share one of their lowest few numbers, so no other pair needs to be looked at.
 pub type GroupIndex {
   pub readonly groups: Frozen<List<Group>>,
   by_number: Map<Int, List<Size>>,
-  leftovers: Leftovers,
+  leftovers: LeftoverIndex,
 }
   claim @leftovers.groups == @groups
   claim every at, group in @groups {
@@ -158,47 +160,47 @@ pub fn GroupIndex.new(take groups: Frozen<List<Group>>) -> GroupIndex {
     for number in group.students.lowest() { by_number.get_or_insert(number, []).push(at) }
   }
 
-  GroupIndex { leftovers: Leftovers(groups), groups, by_number }
+  GroupIndex { leftovers: LeftoverIndex(groups), groups, by_number }
 }
 
-// Returns one of this table's counts that gives something away with one of `others`, if any does.
-pub fn GroupIndex.giveaway_with(self, others: Frozen<List<Group>>) -> Giveaway? {
+// Returns one of this table's counts that makes `release` near, if any does.
+pub fn GroupIndex.near_count_in(self, release: Frozen<List<Group>>) -> NearCount? {
   claim (result is not none)
     == ((any own in @groups.value {
-      any other in others.value { gives_away(own, other) }
-    }) or leave_a_hidden_count(@groups.value, others.value))
+      any other in release.value { clash(own, other) }
+    }) or have_leftover_between(@groups.value, release.value))
 
   claim if result is some(found) {
-    is_subtraction(found, @groups.value, others.value) or any own in @groups.value {
-      own.cell == found.cell and any other in others.value {
-        gives_away(own, other) and found.differs_by == difference(own.students, other.students)
+    names_leftover(found, @groups.value, release.value) or any own in @groups.value {
+      own.cell == found.cell and any other in release.value {
+        clash(own, other) and found.differs_by == difference(own.students, other.students)
       }
     }
   }
 
-  for other in others.value {
-    if @giveaway_with_one(other) is some(found) { return found }
+  for other in release.value {
+    if @clash_with(other) is some(found) { return found }
   }
 
-  @leftovers.giveaway_with(others)
+  @leftovers.near_count_in(release)
 }
 
-fn GroupIndex.giveaway_with_one(self, other: Group) -> Giveaway? {
+fn GroupIndex.clash_with(self, other: Group) -> NearCount? {
   claim if result is none {
-    every own in @groups.value { not gives_away(own, other) }
+    every own in @groups.value { not clash(own, other) }
   }
 
   claim if result is some(found) {
     any own in @groups.value {
       own.cell == found.cell
-        and gives_away(own, other)
+        and clash(own, other)
         and found.differs_by == difference(own.students, other.students)
     }
   }
 
   for at in @candidates(other) {
-    if telling_difference(@groups[at], other) is some(differs_by) {
-      return Giveaway { cell: @groups[at].cell, differs_by }
+    if clash_difference(@groups[at], other) is some(differs_by) {
+      return NearCount { cell: @groups[at].cell, differs_by }
     }
   }
 
@@ -257,15 +259,15 @@ pub spec fn publishes(other: Group, students: Population) -> Bool {
     and every number: Int { students.has(number) == other.has(number) }
 }
 
-// Whether a shown count of these students would give something away beside `other`.
-pub spec fn would_tell(students: Population, other: Group) -> Bool {
+// Whether a shown count of these students would clash with `other`.
+pub spec fn would_clash(students: Population, other: Group) -> Bool {
   opaque
-  gives_away(Group { ..other, is_shown: true, students }, other)
+  clash(Group { ..other, is_shown: true, students }, other)
 }
 
 proof fn far_ones_expose_nothing(students: Population, other: Group) {
   require not are_near(students, other.students)
-  claim not publishes(other, students) and not would_tell(students, other)
+  claim not publishes(other, students) and not would_clash(students, other)
 }
 
 // Returns the exposure of `own`, once `other` has been released too. They have a student in common.
@@ -275,7 +277,7 @@ fn exposure_beside(own: Group, so_far: Exposure, other: Group) -> Exposure {
   claim (result is not :unexposed)
     == (so_far is not :unexposed
       or publishes(other, own.students)
-      or would_tell(own.students, other))
+      or would_clash(own.students, other))
 
   prove if difference(own.students, other.students) == 0 { own.students == other.students } by {
     population.no_difference_means_equal(own.students, other.students)
@@ -303,7 +305,8 @@ pub spec fn is_updated(
   release: [Group],
 ) -> Bool {
   is_public = any other in release { publishes(other, students) }
-  tells = (any other in release { would_tell(students, other) }) or leaves_hidden(students, release)
+  tells =
+    (any other in release { would_clash(students, other) }) or has_leftover_in(students, release)
   (later is :public) == (earlier is :public or is_public)
     and (later is not :unexposed) == (earlier is not :unexposed or is_public or tells)
 }
@@ -316,7 +319,7 @@ pub fn GroupIndex.expose(self, edit exposures: [Exposure], release: Frozen<List<
   }
 
   for other in release.value { @expose_to_one(edit exposures, other) }
-  for pair in @leftovers.leaving_hidden(release) {
+  for pair in @leftovers.pairs_with_leftover_in(release) {
     if exposures[pair.own] is :unexposed { exposures[pair.own] = :telling }
   }
 }
@@ -329,7 +332,7 @@ fn GroupIndex.expose_to_one(self, edit exposures: [Exposure], other: Group) {
 
   prove every own in @groups.value {
     if not are_near(own.students, other.students) {
-      not publishes(other, own.students) and not would_tell(own.students, other)
+      not publishes(other, own.students) and not would_clash(own.students, other)
     }
   } by {
     far_ones_expose_nothing(own.students, other)

@@ -13,33 +13,33 @@ fn hidden(first: Int, last: Int) -> Group { group(first, last, is_shown: false) 
 fn table_of(take groups: List<Group>) -> Frozen<List<Group>> { Frozen.of(groups) }
 
 // What two tables of one count each differ by, which is the same whichever came first.
-fn giveaway(a: Group, b: Group) -> Int? {
-  found = GroupIndex(table_of([a])).giveaway_with(table_of([b]))
-  expect found == GroupIndex(table_of([b])).giveaway_with(table_of([a]))
+fn near_by(a: Group, b: Group) -> Int? {
+  found = GroupIndex(table_of([a])).near_count_in(table_of([b]))
+  expect found == GroupIndex(table_of([b])).near_count_in(table_of([a]))
   found?.differs_by
 }
 
 test "two shown counts give away a difference of 1 to 4, at either end" {
-  expect giveaway(shown(1, 50), shown(1, 49)) == 1
-  expect giveaway(shown(1, 50), shown(5, 50)) == 4
-  expect giveaway(shown(1, 50), shown(2, 52)) == 3
-  expect giveaway(shown(1, 50), shown(6, 50)) is none
-  expect giveaway(shown(1, 50), shown(1, 45)) is none
+  expect near_by(shown(1, 50), shown(1, 49)) == 1
+  expect near_by(shown(1, 50), shown(5, 50)) == 4
+  expect near_by(shown(1, 50), shown(2, 52)) == 3
+  expect near_by(shown(1, 50), shown(6, 50)) is none
+  expect near_by(shown(1, 50), shown(1, 45)) is none
 }
 
 test "two equal counts leave nothing when they're subtracted" {
-  expect giveaway(shown(1, 50), shown(1, 50)) is none
-  expect giveaway(shown(1, 50), shown(2, 51)) is none
+  expect near_by(shown(1, 50), shown(1, 50)) is none
+  expect near_by(shown(1, 50), shown(2, 51)) is none
 }
 
 test "a hidden count is given away by a shown one of the same students" {
-  expect giveaway(hidden(1, 12), shown(1, 12)) == 0
-  expect giveaway(hidden(1, 12), shown(2, 13)) is none
-  expect giveaway(hidden(1, 2), shown(1, 5)) is none
-  expect giveaway(hidden(1, 12), hidden(1, 12)) is none
+  expect near_by(hidden(1, 12), shown(1, 12)) == 0
+  expect near_by(hidden(1, 12), shown(2, 13)) is none
+  expect near_by(hidden(1, 2), shown(1, 5)) is none
+  expect near_by(hidden(1, 12), hidden(1, 12)) is none
 }
 
-test "an empty cell gives nothing away" { expect giveaway(hidden(1, 0), shown(1, 0)) is none }
+test "an empty cell gives nothing away" { expect near_by(hidden(1, 0), shown(1, 0)) is none }
 
 fn exposure(own: Group, take released: List<Group>) -> Exposure {
   var exposures = [Exposure.unexposed]
@@ -102,7 +102,7 @@ fn Count.gives_hidden(self, other: Count, table: [Count]) -> Bool {
 
 fn check_subtractions(own: [Count], release: [Count], numbers: [Int]) {
   (index, released) = (GroupIndex(groups_of(own, numbers)), groups_of(release, numbers))
-  var exposures = List.filled(own.size, Exposure.unexposed), allowed = List<Giveaway>()
+  var exposures = List.filled(own.size, Exposure.unexposed), allowed = List<NearCount>()
   index.expose(edit exposures, released)
   for at, count in own {
     is_public = count.classes != 0 and release.has(Count { ..count, is_shown: true })
@@ -119,12 +119,12 @@ fn check_subtractions(own: [Count], release: [Count], numbers: [Int]) {
 
       differs_by = class_size * u64(count.classes ^ other.classes).count_ones()
       if is_pair {
-        allowed.push(Giveaway { cell: index.groups[at].cell, differs_by })
+        allowed.push(NearCount { cell: index.groups[at].cell, differs_by })
       }
     }
   }
 
-  found = index.giveaway_with(released)
+  found = index.near_count_in(released)
   expect if found is some(it) { allowed.has(it) } else { allowed.is_empty() }
 }
 

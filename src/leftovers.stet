@@ -1,25 +1,26 @@
-// Finds the hidden counts that are left over when one table's count is taken from another's.
+// Finds leftovers. A hidden count is the leftover of two shown ones if one of those has all the
+// other's students, and it has just the rest. One subtraction then gives it away.
 part of groups
 
-// Whether one of these students and the count `shown` has all of the other, and the count `hidden`
-// is just the rest.
-pub spec fn leaves(students: Population, shown: Group, hidden: Group) -> Bool {
+// Whether `hidden` is the leftover of `shown` and a count of these students.
+pub spec fn is_leftover(students: Population, shown: Group, hidden: Group) -> Bool {
   shown.is_shown
     and not hidden.is_shown
     and (splits_into(students, shown.students, hidden.students)
       or splits_into(shown.students, students, hidden.students))
 }
 
-// Whether a count of these students, and one that `table` shows, would give one that it hides.
-pub spec fn leaves_hidden(students: Population, table: [Group]) -> Bool {
+// Whether a count of these students, and one that `table` shows, have a leftover in `table`.
+pub spec fn has_leftover_in(students: Population, table: [Group]) -> Bool {
   opaque
   any shown in table {
-    any hidden in table { leaves(students, shown, hidden) }
+    any hidden in table { is_leftover(students, shown, hidden) }
   }
 }
 
-fn is_leftover(students: Population, shown: Group, hidden: Group) -> Bool {
-  claim result == leaves(students, shown, hidden)
+// Works `is_leftover` out, in one pass over the students.
+fn scan_for_leftover(students: Population, shown: Group, hidden: Group) -> Bool {
+  claim result == is_leftover(students, shown, hidden)
 
   shown.is_shown
     and not hidden.is_shown
@@ -28,13 +29,13 @@ fn is_leftover(students: Population, shown: Group, hidden: Group) -> Bool {
 }
 
 // The positions of a table's groups, each under the number of a student.
-type Listing = Map<Int, List<Size>>
+type ByStudent = Map<Int, List<Size>>
 
-fn listed_under(listing: Listing, student: Int?) -> [Size] {
+fn listed_under(listing: ByStudent, student: Int?) -> [Size] {
   listing.get(student else return []) else []
 }
 
-spec fn is_listed(listing: Listing, student: Int?, at: Size) -> Bool {
+spec fn is_listed(listing: ByStudent, student: Int?, at: Size) -> Bool {
   student is none or listed_under(listing, student).has(at)
 }
 
@@ -44,7 +45,7 @@ spec fn is_listed(listing: Listing, student: Int?, at: Size) -> Bool {
 //
 // Each group is listed under its first student. A shown one is also listed under the start of its
 // remainder, which is what's left once a hidden one with the same first student is taken from it.
-type Leftovers { groups: Frozen<List<Group>>, by_start: Listing, hides_any: Bool }
+type LeftoverIndex { groups: Frozen<List<Group>>, by_start: ByStudent, hides_any: Bool }
   claim @hides_any == any it in @groups.value { not it.is_shown }
   claim every _, positions in @by_start {
     every at in positions { at < @groups.size }
@@ -58,13 +59,13 @@ fn remainder_start(shown: Group, hidden: Group) -> Int? {
   if not shown.is_shown or hidden.is_shown { return none }
   start = try hidden.students.first()
   if shown.students.first() == start {
-    first_left_over(shown.students, hidden.students)
+    first_of_remainder(shown.students, hidden.students)
   } else {
     none
   }
 }
 
-fn Leftovers.new(take groups: Frozen<List<Group>>) -> Leftovers {
+fn LeftoverIndex.new(take groups: Frozen<List<Group>>) -> LeftoverIndex {
   claim result.groups == old groups
 
   var by_start = Map<Int, List<Size>>()
@@ -83,11 +84,11 @@ fn Leftovers.new(take groups: Frozen<List<Group>>) -> Leftovers {
     by_start.get_or_insert(start, []).push_unique(at)
   }
 
-  Leftovers { hides_any: groups.any(it => not it.is_shown), groups, by_start }
+  LeftoverIndex { hides_any: groups.any(it => not it.is_shown), groups, by_start }
 }
 
 // Returns the first student of each remainder, with the position of the shown group that it's of.
-fn remainders_among(groups: [Group], by_first: Listing) -> List<(Int, Size)> {
+fn remainders_among(groups: [Group], by_first: ByStudent) -> List<(Int, Size)> {
   proved require every _, positions in by_first {
     every at in positions { at < groups.size }
   }
@@ -125,15 +126,15 @@ fn remainders_among(groups: [Group], by_first: Listing) -> List<(Int, Size)> {
 }
 
 // Whether a search from these students comes to the group at `first`, and then the one at `second`.
-spec fn Leftovers.leads_to(self, students: Population, first: Size, second: Size) -> Bool {
+spec fn LeftoverIndex.leads_to(self, students: Population, first: Size, second: Size) -> Bool {
   first < @groups.size
     and listed_under(@by_start, students.first()).has(first)
-    and listed_under(@by_start, first_left_over(students, @groups[first].students)).has(second)
+    and listed_under(@by_start, first_of_remainder(students, @groups[first].students)).has(second)
 }
 
-proof fn three_are_listed(table: Leftovers, students: Population, y: Size, h: Size) {
+proof fn three_are_listed(table: LeftoverIndex, students: Population, y: Size, h: Size) {
   require y < table.groups.size, h < table.groups.size
-  require leaves(students, table.groups[y], table.groups[h])
+  require is_leftover(students, table.groups[y], table.groups[h])
   claim table.leads_to(students, y, h) or table.leads_to(students, h, y)
 
   (shown, hidden) = (table.groups[y].students, table.groups[h].students)
@@ -144,13 +145,13 @@ proof fn three_are_listed(table: Leftovers, students: Population, y: Size, h: Si
   }
 }
 
-proof fn start_is_listed(table: Leftovers, students: Population) {
-  require leaves_hidden(students, table.groups.value)
+proof fn start_is_listed(table: LeftoverIndex, students: Population) {
+  require has_leftover_in(students, table.groups.value)
   claim students.first() is some(start) and table.by_start.has(start)
 
   prove every y, shown in table.groups.value {
     every h, hidden in table.groups.value {
-      if leaves(students, shown, hidden) {
+      if is_leftover(students, shown, hidden) {
         students.first() is some(start) and table.by_start.has(start)
       }
     }
@@ -159,17 +160,19 @@ proof fn start_is_listed(table: Leftovers, students: Population) {
   }
 }
 
-// If a count of these students would give one of this table's hidden counts, returns the position
-// of the shown count that it takes.
-fn Leftovers.partner_of(self, students: Population) -> Size? {
-  claim (result is not none) == leaves_hidden(students, @groups.value)
+// If a count of these students has a leftover in this table, returns the position of the shown
+// count that it takes.
+fn LeftoverIndex.partner_of(self, students: Population) -> Size? {
+  claim (result is not none) == has_leftover_in(students, @groups.value)
   claim if result is some(at) {
-    at < @groups.size and any hidden in @groups.value { leaves(students, @groups[at], hidden) }
+    at < @groups.size and any hidden in @groups.value { is_leftover(students, @groups[at], hidden) }
   }
 
   prove every y, shown in @groups.value {
     every h, hidden in @groups.value {
-      if leaves(students, shown, hidden) { @leads_to(students, y, h) or @leads_to(students, h, y) }
+      if is_leftover(students, shown, hidden) {
+        @leads_to(students, y, h) or @leads_to(students, h, y)
+      }
     }
   } by {
     three_are_listed(self, students, y, h)
@@ -180,15 +183,15 @@ fn Leftovers.partner_of(self, students: Population) -> Size? {
     invariant every a in firsts[..done] {
       every b in 0..@groups.size {
         if @leads_to(students, a, b) {
-          not leaves(students, @groups[a], @groups[b])
-            and not leaves(students, @groups[b], @groups[a])
+          not is_leftover(students, @groups[a], @groups[b])
+            and not is_leftover(students, @groups[b], @groups[a])
         }
       }
     }
 
-    for second in listed_under(@by_start, first_left_over(students, @groups[first].students)) {
-      if is_leftover(students, @groups[first], @groups[second]) { return first }
-      if is_leftover(students, @groups[second], @groups[first]) { return second }
+    for second in listed_under(@by_start, first_of_remainder(students, @groups[first].students)) {
+      if scan_for_leftover(students, @groups[first], @groups[second]) { return first }
+      if scan_for_leftover(students, @groups[second], @groups[first]) { return second }
     }
   }
 
@@ -198,26 +201,26 @@ fn Leftovers.partner_of(self, students: Population) -> Size? {
 // The positions of a count in one table and of a shown count in another.
 data Pair { own: Size, other: Size }
 
-// Returns each of this table's counts that, when shown, would give one that `release` hides.
-fn Leftovers.leaving_hidden(self, release: Frozen<List<Group>>) -> List<Pair> {
+// Returns each of this table's counts that, when shown, has a leftover in `release`.
+fn LeftoverIndex.pairs_with_leftover_in(self, release: Frozen<List<Group>>) -> List<Pair> {
   claim every it in result {
     it.own < @groups.size
       and it.other < release.size
-      and leaves_hidden(@groups[it.own].students, release.value)
+      and has_leftover_in(@groups[it.own].students, release.value)
       and any hidden in release.value {
-        leaves(@groups[it.own].students, release[it.other], hidden)
+        is_leftover(@groups[it.own].students, release[it.other], hidden)
       }
   }
 
   claim every at, own in @groups.value {
-    if leaves_hidden(own.students, release.value) { result.any(it => it.own == at) }
+    if has_leftover_in(own.students, release.value) { result.any(it => it.own == at) }
   }
 
   if release.all(it => it.is_shown) { return [] }
-  theirs = Leftovers(release)
+  theirs = LeftoverIndex(release)
   var pairs = List<Pair>()
   prove every own in @groups.value {
-    if leaves_hidden(own.students, release.value) {
+    if has_leftover_in(own.students, release.value) {
       own.students.first() is some(start) and theirs.by_start.has(start)
     }
   } by {
@@ -227,7 +230,7 @@ fn Leftovers.leaving_hidden(self, release: Frozen<List<Group>>) -> List<Pair> {
   // This goes by the release's counts, so that a large table is no slower beside many small ones.
   for start, _ in theirs.by_start {
     invariant every at, own in @groups.value {
-      if leaves_hidden(own.students, release.value)
+      if has_leftover_in(own.students, release.value)
           and own.students.first() is some(it)
           and not _rest.has(it) {
         pairs.any(pair => pair.own == at)
@@ -239,7 +242,9 @@ fn Leftovers.leaving_hidden(self, release: Frozen<List<Group>>) -> List<Pair> {
     for done, own in positions {
       invariant every it in earlier { pairs.has(it) }
       invariant every at in positions[..done] {
-        if leaves_hidden(@groups[at].students, release.value) { pairs.any(pair => pair.own == at) }
+        if has_leftover_in(@groups[at].students, release.value) {
+          pairs.any(pair => pair.own == at)
+        }
       }
 
       if theirs.partner_of(@groups[own].students) is some(other) { pairs.push(Pair { own, other }) }
@@ -249,43 +254,43 @@ fn Leftovers.leaving_hidden(self, release: Frozen<List<Group>>) -> List<Pair> {
   pairs
 }
 
-// Whether the two tables each show a count, and one less the other is a count that either hides.
-pub spec fn leave_a_hidden_count(own: [Group], release: [Group]) -> Bool {
-  (any it in own { it.is_shown and leaves_hidden(it.students, release) })
-    or any it in release { it.is_shown and leaves_hidden(it.students, own) }
+// Whether the two tables each show a count, and the two counts have a leftover in either.
+pub spec fn have_leftover_between(own: [Group], release: [Group]) -> Bool {
+  (any it in own { it.is_shown and has_leftover_in(it.students, release) })
+    or any it in release { it.is_shown and has_leftover_in(it.students, own) }
 }
 
 // Whether `found` has one such count of the first table, and its difference from the other.
-spec fn is_subtraction(found: Giveaway, own: [Group], release: [Group]) -> Bool {
+spec fn names_leftover(found: NearCount, own: [Group], release: [Group]) -> Bool {
   any a in own {
     any b in release {
       a.is_shown
         and b.is_shown
         and found.cell == a.cell
         and found.differs_by == (a.students.size() - b.students.size()).abs()
-        and ((any hidden in release { leaves(a.students, b, hidden) })
-          or any hidden in own { leaves(b.students, a, hidden) })
+        and ((any hidden in release { is_leftover(a.students, b, hidden) })
+          or any hidden in own { is_leftover(b.students, a, hidden) })
     }
   }
 }
 
-fn subtraction(own: Group, other: Group) -> Giveaway {
-  Giveaway { cell: own.cell, differs_by: (own.students.size() - other.students.size()).abs() }
+fn near_count_of(own: Group, other: Group) -> NearCount {
+  NearCount { cell: own.cell, differs_by: (own.students.size() - other.students.size()).abs() }
 }
 
-fn Leftovers.giveaway_with(self, release: Frozen<List<Group>>) -> Giveaway? {
-  claim (result is not none) == leave_a_hidden_count(@groups.value, release.value)
-  claim if result is some(found) { is_subtraction(found, @groups.value, release.value) }
+fn LeftoverIndex.near_count_in(self, release: Frozen<List<Group>>) -> NearCount? {
+  claim (result is not none) == have_leftover_between(@groups.value, release.value)
+  claim if result is some(found) { names_leftover(found, @groups.value, release.value) }
 
-  for pair in @leaving_hidden(release) {
+  for pair in @pairs_with_leftover_in(release) {
     own = @groups[pair.own]
-    if own.is_shown { return subtraction(own, release[pair.other]) }
+    if own.is_shown { return near_count_of(own, release[pair.other]) }
   }
 
   if not @hides_any { return none }
   for other in release.value {
     if other.is_shown and @partner_of(other.students) is some(at) {
-      return subtraction(@groups[at], other)
+      return near_count_of(@groups[at], other)
     }
   }
 

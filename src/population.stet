@@ -70,7 +70,7 @@ pub fn is_split(whole: Population, part: Population, rest: Population) -> Bool {
 
 // Returns the first student who's left when the smaller population is taken from the larger. That
 // means nothing unless the larger has all of it.
-pub fn first_left_over(a: Population, b: Population) -> Int? {
+pub fn first_of_remainder(a: Population, b: Population) -> Int? {
   claim every rest: Population {
     if splits_into(a, b, rest) or splits_into(b, a, rest) { result == rest.first() }
   } by {

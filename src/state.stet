@@ -6,7 +6,7 @@ import server/saved_state { Tx }
 import server/store
 import ./exposure { Exposure }
 import ./groups {
-  Cell, Group, GroupIndex, giveaways_among, gives_away, leaves_hidden, publishes, would_tell,
+  Cell, Group, GroupIndex, giveaways_among, clash, has_leftover_in, publishes, would_clash,
 }
 import ./population { Population, difference, small_difference }
 import ./prose { Prose }
@@ -123,7 +123,7 @@ pub fn State.near_releases(self, id: Str, students: Population) -> List<NearRele
     if table == id or submission.officer_signature is none { continue }
     if small_difference(students, submission.built.population) is some(differs_by) {
       near.push(NearRelease { table, differs_by })
-    } else if own.giveaway_with(@groups_of(table)) is some(found) {
+    } else if own.near_count_in(@groups_of(table)) is some(found) {
       near.push(NearRelease { table, differs_by: found.differs_by, cell: found.cell })
     }
   }
@@ -142,8 +142,8 @@ spec fn State.release_publishes(self, other: Text, students: Population) -> Bool
 
 spec fn State.release_tells(self, other: Text, students: Population) -> Bool {
   @groups.row(other) is some(counts)
-    and ((any it in counts.value { would_tell(students, it) })
-      or leaves_hidden(students, counts.value))
+    and ((any it in counts.value { would_clash(students, it) })
+      or has_leftover_in(students, counts.value))
 }
 
 spec fn State.exposure_of(self, id: Text?, students: Population) -> Exposure {
@@ -238,15 +238,15 @@ spec fn State.is_near_release(self, other: Text, id: Text, students: Population)
   other != id
     and @tables.row(other) is some(it)
     and it.officer_signature is not none
-    and (difference(students, it.built.population) < 5 or @give_each_other_away(id, other))
+    and (difference(students, it.built.population) < 5 or @have_near_counts(id, other))
 }
 
-spec fn State.give_each_other_away(self, id: Text, other: Text) -> Bool {
+spec fn State.have_near_counts(self, id: Text, other: Text) -> Bool {
   @groups.row(id) is some(own)
     and @groups.row(other) is some(others)
     and ((any a in own.value {
-      any b in others.value { gives_away(a, b) }
-    }) or groups.leave_a_hidden_count(own.value, others.value))
+      any b in others.value { clash(a, b) }
+    }) or groups.have_leftover_between(own.value, others.value))
 }
 
 pub fn State.set_status(edit self, request: Str, status: InquiryStatus) {
