@@ -4,14 +4,6 @@
 // telling if it isn't public and, when shown, gives something away beside a count of some release.
 pub type Exposure = unexposed | telling | public
 
-// Showing a telling count leaks something. Hiding a public one conceals nothing, and tells a reader
-// one of the table's hidden counts.
-pub table is_giveaway(exposure: Exposure, is_shown: Bool) -> Bool {
-  :telling | true  => true
-  :public  | false => true
-  _        | _     => false
-}
-
 // A table's exposures come row by row, like its groups. `width` leaves out the column of totals.
 pub spec fn exposure_in(exposures: [Exposure], width: Int, row: Int, column: Int) -> Exposure {
   opaque
