@@ -13,22 +13,21 @@ pub spec fn clash(a: Group, b: Group) -> Bool {
     }
 }
 
-// Returns how many students two groups with one in common differ by, if they clash.
-fn clash_difference(a: Group, b: Group) -> Int? {
-  proved require any number: Int { a.has(number) and b.has(number) }
-  claim (result is not none) == clash(a, b)
-  claim if result is some(count) { count == difference(a.students, b.students) }
+// Returns how many students `own` and `other` differ by, if they clash. They have one in common.
+// `is_shown` stands in for `own`'s, so that a hidden count can be tried as a shown one.
+fn clash_difference(own: Group, is_shown: Bool, other: Group) -> Int? {
+  proved require any number: Int { own.has(number) and other.has(number) }
+  claim (result is not none) == clash(Group { ..own, is_shown }, other)
+  claim if result is some(count) { count == difference(own.students, other.students) }
 
-  prove if difference(a.students, b.students) == 0 { a.students.size() == b.students.size() } by {
-    population.no_difference_means_equal(a.students, b.students)
-  }
+  (a, b) = (own.students, other.students)
+  prove if difference(a, b) == 0 { a == b } by { population.no_difference_means_equal(a, b) }
 
-  // Sizes come first, since it takes a pass over two groups to find that they're the same.
-  is_same_size = a.students.size() == b.students.size()
-  if a.is_shown and b.is_shown {
-    if is_same_size { none } else { small_difference(a.students, b.students) }
-  } else if (a.is_shown or b.is_shown) and is_same_size {
-    if small_difference(a.students, b.students) == 0 { 0 } else { none }
+  if is_shown and other.is_shown {
+    // Sizes come first, since it takes a pass over two groups to find that they're the same.
+    if a.size() == b.size() { none } else { small_difference(a, b) }
+  } else if (is_shown or other.is_shown) and a == b {
+    0
   } else {
     none
   }

@@ -37,14 +37,7 @@ fn exposure_beside(own: Group, so_far: Exposure, other: Group) -> Exposure {
   if so_far is :public { return :public }
   if other.is_shown and own.students == other.students { return :public }
   if so_far is :telling { return :telling }
-  is_telling = if other.is_shown {
-    own.students.size() != other.students.size()
-      and small_difference(own.students, other.students) is not none
-  } else {
-    own.students == other.students
-  }
-
-  if is_telling { :telling } else { :unexposed }
+  if clash_difference(own, is_shown: true, other) is none { :unexposed } else { :telling }
 }
 
 // Whether `later` is what the exposure of these students becomes, once `release` is out too.

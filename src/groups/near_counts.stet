@@ -42,8 +42,9 @@ fn GroupIndex.clash_with(self, other: Group) -> NearCount? {
   }
 
   for at in @candidates(other) {
-    if clash_difference(@groups[at], other) is some(differs_by) {
-      return NearCount { cell: @groups[at].cell, differs_by }
+    own = @groups[at]
+    if clash_difference(own, own.is_shown, other) is some(differs_by) {
+      return NearCount { cell: own.cell, differs_by }
     }
   }
 
