@@ -6,8 +6,13 @@ part shortlist
 
 // What a step or a cycle costs. Each field matters more than all those after it.
 pub data Price is Ordered {
+  // Steps that can be taken, but that weaken the cover. They're worth any amount of hiding to
+  // avoid.
   last_resorts: Int = 0,
+  // Steps at a count that can't give up all the students that are wanted, so that a second cycle
+  // will be needed too.
   tight_spots: Int = 0,
+  // The totals and the cells that would have to be hidden, and the students in them.
   totals: Int = 0,
   cells: Int = 0,
   students: Int = 0,
@@ -167,8 +172,8 @@ fn is_dead_end(first: Step, rows: Size, columns: Size, price_of: fn(Step) -> Pri
 }
 
 // Returns the cheapest cycle that takes the step `first`, in a grid of this size. That step is
-// free. `price_of` is none for a step that can't be taken. This is Dijkstra's algorithm, over the
-// lines.
+// free. `price_of` is none for a step that can't be taken. Two quick tests come first, and if
+// neither settles it, the way that `ways_after` finds is followed back.
 fn cheapest_cycle(first: Step, rows: Size, columns: Size, price_of: fn(Step) -> Price?) -> Cycle? {
   proved require first.is_within(rows, columns)
   claim if result is some(cycle) {

@@ -68,9 +68,8 @@ fn cycle_through(
   shortlist.find(wanted, price_of)
 }
 
-// What a step costs in a cover for the table alone. Hiding a public count is the last resort. A
-// count that can't fall by the whole `shortfall` is a tight spot, since it calls for a second
-// cycle.
+// What a step costs in a cover for the table alone. Hiding a public count is the last resort here,
+// and a count that can't fall by the whole `shortfall` is a tight spot.
 fn cover_price(
   tab: CrossTab,
   exposures: [Exposure],

@@ -2,12 +2,17 @@
 // count would take time that grows with the square of the table's size.
 //
 // A count's short line is its row, or its column if that has fewer counts. Every cycle through the
-// count takes one more step there, so one that costs no more than the cheapest such step will do.
-// So will one that costs what a search of the whole table found for a count with a like short line.
+// count takes one more step there, which is its turn. So a cycle that loses no more than the best
+// turn can't be beaten, and is taken. So is one that loses no more than its precedent, which is
+// what a search of the whole table found for a count with a like short line.
 part of cycles
 
 // How many lines are tried at first, from the start of each side and from its useful ones.
 const narrowest = 4
+
+// Each try that fails is followed by one that's this many times as broad. So the tries that fail
+// take little time beside the last.
+const widening = 4
 
 // A cycle is wanted that takes the step `first`, or its reverse if that's allowed.
 pub data Wanted { first: Step, may_reverse: Bool, rows: Size, columns: Size }
@@ -74,10 +79,19 @@ fn Wanted.place_of(self, step: Step) -> Size {
   if @is_row_short() { step.column } else { step.row }
 }
 
+// The part of a Price by which a cycle from a shortlist is judged. A cycle's other steps may add
+// last resorts or tight spots that its turn can't foretell, and few cycles would pass if those
+// counted. So it only matters whether there's a last resort at all, and what gets hidden.
+data Loss is Ordered { has_last_resort: Bool, totals: Int, cells: Int, students: Int }
+
+fn Price.loss(self) -> Loss {
+  Loss { has_last_resort: @last_resorts > 0, totals: @totals, cells: @cells, students: @students }
+}
+
 // Another step in the short line, which a cycle could take.
 data Turn { step: Step, price: Price }
 
-// Returns the turns, with the cheapest first.
+// Returns the turns, with the one that loses least first.
 fn Wanted.turns(self, price_of: fn(Step) -> Price?) -> List<Turn> {
   var turns = List<Turn>()
   for first in @firsts() {
@@ -109,12 +123,7 @@ fn Wanted.likeness(self, turns: [Turn]) -> Likeness {
 }
 
 // Which of its turns a cycle took, and what the whole cycle lost.
-data Precedent { turn: Size, loss: Price }
-
-// What a cycle hides, and whether it needs a last resort at all.
-fn Price.loss(self) -> Price {
-  Price { ..self, last_resorts: min(@last_resorts, 1), tight_spots: 0 }
-}
+data Precedent { turn: Size, loss: Loss }
 
 // Whether the count's row or its column alone shows that every cycle needs a last resort.
 fn Wanted.needs_last_resort(self, price_of: fn(Step) -> Price?) -> Bool {
@@ -131,6 +140,8 @@ fn Wanted.needs_last_resort(self, price_of: fn(Step) -> Price?) -> Bool {
 type Side { size: Size, useful: List<Size> = [] }
   claim every it in @useful { it < @size }
 
+// Returns the count's own line, the side's first `breadth` and its latest `breadth` useful ones.
+// Every count tries those same lines, so what's hidden there for one is often free for the next.
 fn Side.lines_to_try(self, own: Size, breadth: Size) -> List<Size> {
   proved require own < @size
   claim are_lines(result, @size)
@@ -143,7 +154,7 @@ fn Side.lines_to_try(self, own: Size, breadth: Size) -> List<Size> {
   chosen
 }
 
-fn Side.add(edit self, line: Size) {
+fn Side.mark_useful(edit self, line: Size) {
   require line < @size
 
   @useful.push(line)
@@ -156,25 +167,32 @@ pub fn Shortlist.new(rows: Size, columns: Size) -> Shortlist {
   Shortlist { rows: Side { size: rows }, columns: Side { size: columns } }
 }
 
-fn Shortlist.add(edit self, cycle: Cycle) {
+fn Shortlist.mark_useful(edit self, cycle: Cycle) {
   for step in cycle.steps.filter(it => it.leaves_row) {
-    @rows.add(step.row)
-    @columns.add(step.column)
+    @rows.mark_useful(step.row)
+    @columns.mark_useful(step.column)
   }
 }
 
-// Returns the most that a cycle may lose, to be taken without a search of the whole table.
-fn Shortlist.bound(self, wanted: Wanted, turns: [Turn], price_of: fn(Step) -> Price?) -> Price? {
+// Returns the most that a cycle may lose, to be taken without a search of the whole table. That's
+// none if there's no turn, and so no cycle.
+fn Shortlist.acceptable_loss(
+  self,
+  wanted: Wanted,
+  turns: [Turn],
+  price_of: fn(Step) -> Price?,
+) -> Loss? {
   if @precedents.get(wanted.likeness(turns)) is some(precedent) {
-    return Price { ..precedent.loss, students: turns[precedent.turn].price.students }
+    return Loss { ..precedent.loss, students: turns[precedent.turn].price.students }
   }
 
-  cheapest = try turns.first()
-  Price { ..cheapest.price.loss(), last_resorts: Int(wanted.needs_last_resort(price_of)) }
+  best = try turns.first()
+  Loss { ..best.price.loss(), has_last_resort: wanted.needs_last_resort(price_of) }
 }
 
+// Remembers a cycle that took a search of the whole table.
 fn Shortlist.learn(edit self, wanted: Wanted, turns: [Turn], cycle: Cycle) {
-  @add(cycle)
+  @mark_useful(cycle)
   turn = turns.find_where(it => cycle.steps.has(it.step)) else panic("a cycle takes a turn")
 
   // A cycle that hides counts in other lines is no guide, since those will be free the next time.
@@ -182,6 +200,11 @@ fn Shortlist.learn(edit self, wanted: Wanted, turns: [Turn], cycle: Cycle) {
     @precedents.put(wanted.likeness(turns), Precedent { turn, loss: cycle.price.loss() })
   }
 }
+
+// A try takes up to twice its breadth from each side. Once that's half of the longer side, a search
+// of the whole table costs little more, and finds the cheapest cycle. So a table of up to 15 by 15,
+// with its totals, always gets that search.
+fn Wanted.is_worth_trying(self, breadth: Size) -> Bool { 4 * breadth < max(@rows, @columns) }
 
 // Returns a cheap cycle, if there's any at all. It takes a last resort only if it has to, or if a
 // count with a like short line had to.
@@ -194,17 +217,19 @@ pub fn Shortlist.find(edit self, wanted: Wanted, price_of: fn(Step) -> Price?) -
   }
 
   turns = wanted.turns(price_of)
-  bound = @bound(wanted, turns, price_of)
+  acceptable = @acceptable_loss(wanted, turns, price_of)
   var breadth = narrowest
-  while bound is some(enough) and 4 * breadth < max(wanted.rows, wanted.columns) {
+  while acceptable is some(most) and wanted.is_worth_trying(breadth) {
     rows = @rows.lines_to_try(wanted.first.row, breadth)
     columns = @columns.lines_to_try(wanted.first.column, breadth)
-    if wanted.cheapest_among(rows, columns, price_of) is some(it) and it.price.loss() <= enough {
-      if breadth > narrowest { @add(it) }
+    if wanted.cheapest_among(rows, columns, price_of) is some(it) and it.price.loss() <= most {
+      // The narrowest try already has this cycle's lines. Marking them would only push out of it
+      // the useful ones that were hard to find.
+      if breadth > narrowest { @mark_useful(it) }
       return it
     }
 
-    breadth *= 4
+    breadth *= widening
   }
 
   cycle = try wanted.cheapest(price_of)
