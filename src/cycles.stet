@@ -84,7 +84,7 @@ pub spec data Reach { lines: List<Bool> }
 pub spec fn Reach.has(self, line: Int) -> Bool { @lines.get(line) == some(true) }
 
 // Whether only `first` leads out of these lines.
-spec fn Reach.is_closed(
+pub spec fn Reach.is_closed(
   self,
   first: Step,
   rows: Int,

@@ -32,40 +32,13 @@ fn hiding_price(tab: CrossTab, marks: [List<Mark>], step: Step) -> Price {
   if is_total { Price { totals: 1, students } } else { Price { cells: 1, students } }
 }
 
-// Returns a cheap cycle on which this count rises, or falls if it may.
-fn cycle_through(
-  tab: CrossTab,
-  edit shortlist: Shortlist,
-  row: Size,
-  column: Size,
-  may_fall: Bool,
-  price_of: fn(Step) -> Price?,
-) -> Cycle? {
+// Asks for a cycle on which this count rises, or falls if it may.
+fn wanted_through(tab: CrossTab, row: Size, column: Size, may_fall: Bool) -> Wanted {
   proved require row <= tab.rows.size and column <= tab.columns.size
-  claim if result is some(cycle) {
-    is_cycle(cycle.steps, tab.rows.size + 1, tab.columns.size + 1)
-      and cycle.steps[cycle.steps.size - 1].is_at(row, column)
-      and every it in cycle.steps {
-        price_of(it) is not none or (it.is_at(row, column) and (may_fall or rises(tab, it)))
-      }
-  }
-
-  claim if result is none {
-    any reach: Reach {
-      reach.has(2 * row) != reach.has(2 * column + 1) and every r in 0..=tab.rows.size {
-        every c in 0..=tab.columns.size {
-          (r == row and c == column)
-            or price_of(Step { row: r, column: c, leaves_row: reach.has(2 * r) }) is none
-            or reach.has(2 * r) == reach.has(2 * c + 1)
-        }
-      }
-    }
-  }
 
   (height, width) = (tab.rows.size, tab.columns.size)
   up = Step { row, column, leaves_row: (row == height) == (column == width) }
-  wanted = Wanted { first: up, may_reverse: may_fall, rows: height + 1, columns: width + 1 }
-  shortlist.find(wanted, price_of)
+  Wanted { first: up, may_reverse: may_fall, rows: height + 1, columns: width + 1 }
 }
 
 // What a step costs in a cover for the table alone. Hiding a public count is the last resort here,
@@ -173,8 +146,8 @@ fn conceal(
     invariant fits(tab, marks, guess) and is_true_except(tab, guess, moved)
 
     shortfall = max(smallest_group - guess[row][column], 1)
-    may_fall = guess[row][column] >= smallest_group
-    cycle = cycle_through(tab, edit shortlist, row, column, may_fall, step => {
+    wanted = wanted_through(tab, row, column, may_fall: guess[row][column] >= smallest_group)
+    cycle = shortlist.find(wanted, step => {
       cover_price(tab, exposures, marks, guess, shortfall, step)
     }) else panic("a count can always rise along with its totals")
 
@@ -237,22 +210,9 @@ fn shield(
   claim every it in result { is_shielded(tab, exposures, marks, it.row, it.column) }
 
   if is_known(tab, exposures, row, column) { return [] }
-  cycle = cycle_through(
-    tab,
-    edit shortlist,
-    row,
-    column,
-    may_fall: tab.counts[row][column] > 1,
-    step => shield_price(tab, exposures, marks, step),
-  ) else {
-    prove every reach: Reach {
-      if is_cut(tab, exposures, reach, row, column) {
-        reader_of(tab, exposures).can_work_out([], row, column)
-      }
-    } by {
-      cut_gives_away(tab, exposures, reach, row, column)
-    }
-
+  wanted = wanted_through(tab, row, column, may_fall: tab.counts[row][column] > 1)
+  cycle = shortlist.find(wanted, step => shield_price(tab, exposures, marks, step)) else {
+    proof cut_off_count_follows(tab, exposures, marks, wanted.first)
     return []
   }
 

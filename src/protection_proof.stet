@@ -499,3 +499,37 @@ proof fn cut_gives_away(
 
   prove reader.isolates(working, [], row, column)
 }
+
+// A count that has no shield could be worked out even with everything hidden.
+proof fn cut_off_count_follows(
+  tab: CrossTab,
+  exposures: [Exposure],
+  marks: [List<Mark>],
+  first: Step,
+) {
+  spec (rows, columns) = (tab.rows.size + 1, tab.columns.size + 1)
+
+  require first.is_within(rows, columns), has_shape(tab, marks)
+  require exposures.size == rows * columns <= Size.max_items()
+  require is_cut_off(first, rows, columns, it => shield_price(tab, exposures, marks, it))
+
+  claim reader_of(tab, exposures).can_work_out([], first.row, first.column)
+
+  prove every reach: Reach {
+    if reach.is_closed(first, rows, columns, it => shield_price(tab, exposures, marks, it)) {
+      reader_of(tab, exposures).can_work_out([], first.row, first.column)
+    }
+  } by {
+    // An unknown count can be stepped on either way, so it can't lie across the cut.
+    prove every r in 0..rows {
+      every c in 0..columns {
+        outward = Step { row: r, column: c, leaves_row: reach.has(2 * r) }
+        first.is_at(r, c)
+          or shield_price(tab, exposures, marks, outward) is none
+          or reach.has(2 * r) == reach.has(2 * c + 1)
+      }
+    }
+
+    cut_gives_away(tab, exposures, reach, first.row, first.column)
+  }
+}

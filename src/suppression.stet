@@ -8,7 +8,7 @@ part suppression_proof, protection, protection_proof
 
 import server/store
 import ./cross_tab { CrossTab, adds_up, column_sum, is_grid, totals_are_largest }
-import ./cycles { Cycle, Price, Reach, Shortlist, Step, Wanted, free, is_cycle }
+import ./cycles { Cycle, Price, Reach, Shortlist, Step, Wanted, free, is_cut_off, is_cycle }
 import ./disclosure { Guess, Reader, Working, conceals, is_concealed, is_possible }
 import ./exposure { Exposure, exposure_at, exposure_in }
 
