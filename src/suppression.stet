@@ -61,18 +61,28 @@ fn rise_together(at: Size, other: Size, totals_at: Size) -> Bool {
   at == totals_at or other == totals_at
 }
 
+// A cover's price is the sum of three corners' prices. So a fourfold weight is enough for one kind
+// of loss to outweigh all that a cover can have of the next.
+const outweighs = 4
+
+// No table has more students than this, as CrossTab claims.
+const most_students = 1 << 56
+
 // What's lost by hiding one more cell. Keeping totals matters most, then hiding few cells, and then
-// hiding few students. A sensitive cell is free, since it will be hidden anyway.
-fn price(tab: CrossTab, hidden: [List<Bool>], row: Size, column: Size) -> Int {
+// hiding few students. That's how a Price is ordered too, but one number is quicker to add and
+// compare for every rectangle. A sensitive cell is free, since it will be hidden anyway.
+fn packed_price(tab: CrossTab, hidden: [List<Bool>], row: Size, column: Size) -> Int {
   proved require row <= tab.rows.size and column <= tab.columns.size
   proved require is_grid(hidden, tab.rows.size + 1, tab.columns.size + 1)
   claim never panics
-  claim 0 <= result <= 21 << 56
+
+  // So three prices add up without overflow.
+  claim 0 <= result <= (1 + outweighs * outweighs) * most_students
 
   if hidden[row][column] or is_sensitive(tab, row, column) { return 0 }
-  per_cell = 4 * tab.counts[tab.rows.size][tab.columns.size]
+  per_cell = outweighs * tab.counts[tab.rows.size][tab.columns.size]
   is_total = row == tab.rows.size or column == tab.columns.size
-  tab.counts[row][column] + per_cell * (if is_total { 5 } else { 1 })
+  tab.counts[row][column] + per_cell * (if is_total { outweighs } else { 1 })
 }
 
 // The corner of a cover that's opposite the cell it protects.
@@ -116,7 +126,8 @@ spec fn sure_cover(tab: CrossTab, row: Size, column: Size) -> Corner {
   Corner { row: r, column: c }
 }
 
-// Returns the cheapest cover that would let this cell be as large as `smallest_group`.
+// Returns the cheapest cover that would let this cell be as large as `smallest_group`. Of several
+// that cost the same, it takes the first, row by row.
 fn cheapest_cover(tab: CrossTab, hidden: [List<Bool>], row: Size, column: Size) -> Corner {
   proved require row <= tab.rows.size and column <= tab.columns.size
   proved require is_grid(hidden, tab.rows.size + 1, tab.columns.size + 1)
@@ -137,7 +148,7 @@ fn cheapest_cover(tab: CrossTab, hidden: [List<Bool>], row: Size, column: Size) 
 
     below_rises = rise_together(row, r, height)
     if r == row or not can_move(tab.counts[r][column], below_rises, shortfall) { continue }
-    below_price = price(tab, hidden, r, column)
+    below_price = packed_price(tab, hidden, r, column)
     for c in 0..width + 1 {
       invariant if best is some(it) {
         is_cover(tab, row, column, it.row, it.column)
@@ -149,7 +160,7 @@ fn cheapest_cover(tab: CrossTab, hidden: [List<Bool>], row: Size, column: Size) 
       beside_rises = rise_together(column, c, width)
       if c == column or not can_move(tab.counts[row][c], beside_rises, shortfall) { continue }
       if not can_move(tab.counts[r][c], below_rises == beside_rises, shortfall) { continue }
-      total = below_price + price(tab, hidden, row, c) + price(tab, hidden, r, c)
+      total = below_price + packed_price(tab, hidden, row, c) + packed_price(tab, hidden, r, c)
       if total < best_price {
         best = Corner { row: r, column: c }
         best_price = total
