@@ -63,7 +63,7 @@ fn members_by_cell(students: [Placement], numbers: [Int]) -> Map<Cell, List<Int>
 }
 
 // Returns a group for each of the sheet's counts, row by row. `numbers` has each student's number.
-pub fn groups_in(sheet: Sheet, students: [Placement], numbers: [Int]) -> List<Group> {
+pub fn group_by_cell(sheet: Sheet, students: [Placement], numbers: [Int]) -> List<Group> {
   require students.size == numbers.size
   claim result.size == (sheet.rows.size + 1) * (sheet.columns.size + 1)
   claim every at, group in result {

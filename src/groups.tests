@@ -71,7 +71,7 @@ data Count { classes: Int, is_shown: Bool }
 const class_count = 4
 const class_size = 5
 
-fn groups_of(counts: [Count], numbers: [Int]) -> Frozen<List<Group>> {
+fn table_of_classes(counts: [Count], numbers: [Int]) -> Frozen<List<Group>> {
   Frozen.of(List.filled_by(counts.size, at => {
     var members = List<Int>()
     for i, number in numbers {
@@ -101,7 +101,8 @@ fn Count.gives_hidden(self, other: Count, table: [Count]) -> Bool {
 }
 
 fn check_subtractions(own: [Count], release: [Count], numbers: [Int]) {
-  (index, released) = (GroupIndex(groups_of(own, numbers)), groups_of(release, numbers))
+  (index, released) =
+    (GroupIndex(table_of_classes(own, numbers)), table_of_classes(release, numbers))
   var exposures = List.filled(own.size, Exposure.unexposed), allowed = List<NearCount>()
   index.expose(edit exposures, released)
   for at, count in own {

@@ -90,7 +90,7 @@ pub fn review_of(state: State, id: Str, submission: Submission) -> TableReview {
     request: submission.request,
     dataset: submission.dataset,
     definition: submission.definition,
-    protect: submission.is_protected(),
+    protect: submission.built.is_protected(),
     analyst: submission.analyst,
     submitted_at: submission.submitted_at,
     status: submission.status(),

@@ -100,7 +100,7 @@ pub fn State.is_steward_of(self, member: Str, dataset_id: Str) -> Bool {
     and dataset.steward == member
 }
 
-fn State.groups_of(self, id: Str) -> Frozen<List<Group>> {
+fn State.stored_groups(self, id: Str) -> Frozen<List<Group>> {
   @groups.get(id) else panic("every table has its groups")
 }
 

@@ -258,7 +258,7 @@ test "the officer accepts every near release, with a reason" {
 
 test "a protected table isn't released once it's outdated" {
   rule = "a protected table isn't released once it's outdated"
-  protected = art_students(9).protected(List.filled(4, Exposure.unexposed)).built
+  protected = art_students(9).protect_against(List.filled(4, Exposure.unexposed)).built
   signed = signed_by("sue", Submission { ..table_of(9), built: protected })
   near = NearRelease { table: "earlier", differs_by: 4 }
   for (size, broken) in [(13, some(rule)), (14, none), (9, none)] {

@@ -42,8 +42,6 @@ pub fn Submission.status(self) -> TableStatus {
   if @steward_signature is none { :awaiting_steward } else { :awaiting_officer }
 }
 
-pub fn Submission.is_protected(self) -> Bool { @built.exposures is not none }
-
 pub fn Submission.is_pending(self) -> Bool { @status() is :awaiting_steward | :awaiting_officer }
 
 fn Submission.wrong_status(self) -> error.Error {

@@ -10,7 +10,7 @@ import ./records { Label, Records }
 import ./replies { review_of, summary_of, TableReview, TableSummary }
 import ./state { database, State }
 import ./submission { Submission, TableStatus }
-import ./tabulation { Built, Definition, Filters, Tabulated, is_table_of }
+import ./tabulation { Definition, Filters, Tabulated, is_table_of }
 
 pub fn add_routes(edit router: http.Router<Text>) {
   router.with(http.Options { cpu: 10s }, group => group.write("POST /requests/:id/tables", submit))
@@ -31,15 +31,16 @@ type Draft = built(Tabulated) | refused(error.Error)
 fn draft_of(state: State, records: Frozen<Records>, new: NewTable) -> Draft {
   definition = Definition { rows: new.rows, columns: new.columns, filters: new.filters }
   table = Tabulated(records, definition) catch refusal { return :refused(refusal) }
-  :built(if new.protect { protected(state, table) } else { table })
+  :built(if new.protect { ensure_protected(state, table) } else { table })
 }
 
-// Protects a table against this state's releases, unless it already is.
-fn protected(state: State, table: Tabulated) -> Tabulated {
+// Returns a table that's protected against this state's releases. That's the one that was given, if
+// they tell just what they did when it was last protected.
+fn ensure_protected(state: State, table: Tabulated) -> Tabulated {
   claim result.built.exposures is some(it) and state.are_exposures(none, result.groups.value, it)
 
   exposures = state.exposures(none, table.groups)
-  if table.built.exposures == exposures { table } else { table.protected(exposures) }
+  if table.built.exposures == exposures { table } else { table.protect_against(exposures) }
 }
 
 fn submit(caller: SignedIn<Text>, request: Request, id: Str, new: NewTable) -> Response {
@@ -58,17 +59,18 @@ fn submit(caller: SignedIn<Text>, request: Request, id: Str, new: NewTable) -> R
     // saved.
     table = match draft {
       // Another table may have been released meanwhile.
-      :built(it) => if it.built.exposures is none { it } else { protected(state, it) }
+      :built(it) => if it.built.is_protected() { ensure_protected(state, it) } else { it }
       :refused(refusal) => fail refusal
     }
 
+    check_same_records(state, new.dataset, table)
     table_id = tx.new_id()
     submission = Submission {
       request: id,
       requester: inquiry.requester,
       dataset: new.dataset,
       definition: table.definition,
-      built: counts_for(state, new.dataset, table),
+      built: table.built,
       analyst: tx.user_id,
       submitted_at: tx.now,
     }
@@ -81,12 +83,11 @@ fn submit(caller: SignedIn<Text>, request: Request, id: Str, new: NewTable) -> R
 }
 
 // The table was built before the write, so this checks that it's of the records that are stored.
-fn counts_for(state: State, dataset: Text, table: Tabulated) -> Frozen<Built> {
+fn check_same_records(state: State, dataset: Text, table: Tabulated) {
   claim state.records_of(dataset) is some(records)
-    and is_table_of(result, records, table.definition)
+    and is_table_of(table.built, records, table.definition)
 
   if state.records_of(dataset) != table.records { panic("a dataset's records never change") }
-  table.built
 }
 
 // An earlier version saved tables without their groups, and those have to be compared too.
@@ -96,7 +97,7 @@ pub fn add_missing_groups() {
     if saved.groups.has(id) { continue }
     table = saved.tables.get(id) else panic("it was just listed")
     records = saved.records_of(table.dataset) else panic("a dataset is never removed")
-    groups = Frozen.of(tabulation.groups_of(table.built.sheet, records, table.definition))
+    groups = Frozen.of(tabulation.rebuild_groups(table.built.sheet, records, table.definition))
     database.change(rules.no_caller(), (state, _) => state.groups.insert(id, groups))
   }
 }

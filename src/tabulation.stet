@@ -4,7 +4,7 @@ import json { Json }
 import ./cross_tab { CrossTab, Placement, adds_up, belongs, is_ascending }
 import ./disclosure { Reader, conceals }
 import ./exposure { Exposure }
-import ./groups { Group, groups_in, shown_as }
+import ./groups { Group, group_by_cell, shown_as }
 import ./population { Population }
 import ./records { Label, Records, Student }
 import ./suppression { Sheet, smallest_group }
@@ -19,6 +19,8 @@ pub data Definition is Json { rows: Label, columns: Label? = none, filters: Filt
 
 // A protected table keeps the exposures that its counts had as it was submitted.
 pub data Built { sheet: Sheet, population: Population, exposures: List<Exposure>? = none }
+
+pub fn Built.is_protected(self) -> Bool { @exposures is not none }
 
 // What a Definition means, for the claims below.
 spec fn value_of(records: Records, student: Student, attribute: Str) -> Str {
@@ -233,7 +235,7 @@ pub spec fn are_groups_of(
   }
 }
 
-fn group(
+fn group_students(
   sheet: Sheet,
   records: Records,
   definition: Definition,
@@ -242,14 +244,14 @@ fn group(
   proved require students == counted(records, definition)
   claim if succeeds { are_groups_of(result, sheet, records, definition) }
 
-  groups_in(sheet, place(records, definition, students), students.map(it => it.number))
+  group_by_cell(sheet, place(records, definition, students), students.map(it => it.number))
 }
 
-// Finds the groups of a table that has already been built.
-pub fn groups_of(sheet: Sheet, records: Records, definition: Definition) -> List<Group> {
+// Works out the groups of a table that was saved without them.
+pub fn rebuild_groups(sheet: Sheet, records: Records, definition: Definition) -> List<Group> {
   claim if succeeds { are_groups_of(result, sheet, records, definition) }
 
-  group(sheet, records, definition, selected(records, definition.filters))
+  group_students(sheet, records, definition, selected(records, definition.filters))
 }
 
 // A table with what it was built from, so that it can't be saved as that of anything else.
@@ -270,12 +272,12 @@ pub fn Tabulated.new(take records: Frozen<Records>, take definition: Definition)
   tab = Frozen.of(count(records, definition, students))
   population = Population(students.map(it => it.number))
   built = Frozen.of(Built { sheet: suppression.suppress(tab), population })
-  groups = Frozen.of(group(built.sheet, records, definition, students))
+  groups = Frozen.of(group_students(built.sheet, records, definition, students))
   Tabulated { records, definition, built, groups, tab }
 }
 
 // Returns the same table, with its cells hidden against what the releases tell of them.
-pub fn Tabulated.protected(self, take exposures: List<Exposure>) -> Tabulated {
+pub fn Tabulated.protect_against(self, take exposures: List<Exposure>) -> Tabulated {
   claim result.built.exposures == some(old exposures)
   claim result.groups.size == @groups.size
     and every at, it in result.groups.value { it.population() == @groups[at].population() }

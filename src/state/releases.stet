@@ -38,7 +38,7 @@ pub fn State.near_releases(self, id: Str, students: Population) -> List<NearRele
       })
   }
 
-  own = GroupIndex(@groups_of(id))
+  own = GroupIndex(@stored_groups(id))
   var near = List<NearRelease>()
   for row in @tables.all() {
     invariant every it in near { @is_near_release(it.table, id, students) }
@@ -47,7 +47,7 @@ pub fn State.near_releases(self, id: Str, students: Population) -> List<NearRele
     if table == id or submission.officer_signature is none { continue }
     if small_difference(students, submission.built.population) is some(differs_by) {
       near.push(NearRelease { table, differs_by })
-    } else if own.near_count_in(@groups_of(table)) is some(found) {
+    } else if own.near_count_in(@stored_groups(table)) is some(found) {
       near.push(NearRelease { table, differs_by: found.differs_by, cell: found.cell })
     }
   }
@@ -110,7 +110,7 @@ pub fn State.exposures(self, id: Text?, take own: Frozen<List<Group>>) -> List<E
 
     (table, submission) = (row.key(), row.value())
     if id == table or submission.officer_signature is none { continue }
-    index.expose(edit exposures, @groups_of(table))
+    index.expose(edit exposures, @stored_groups(table))
   }
 
   exposures
@@ -122,7 +122,7 @@ pub fn State.giveaways(self, id: Str) -> List<Cell> {
       and result == giveaways_among(own.value, exposures, own.size)
   }
 
-  own = @groups_of(id)
+  own = @stored_groups(id)
   exposures = @exposures(id, copy own)
   groups.giveaways(own.value, exposures)
 }
@@ -143,7 +143,7 @@ pub fn State.is_outdated(self, id: Str, submission: Submission) -> Bool {
       })
 
   on_submission = submission.built.exposures else return false
-  own = @groups_of(id)
+  own = @stored_groups(id)
   now = @exposures(id, copy own)
   groups.has_new_giveaway(own.value, on_submission, now)
 }
