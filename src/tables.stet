@@ -10,7 +10,7 @@ import ./records { Label, Records }
 import ./replies { review_of, summary_of, TableReview, TableSummary }
 import ./state { database, State }
 import ./submission { Submission, TableStatus }
-import ./tabulation { Definition, Filters, Tabulated, is_table_of }
+import ./tabulation { Definition, Filters, Tabulated, are_groups_of, is_table_of }
 
 pub fn add_routes(edit router: http.Router<Text>) {
   router.with(http.Options { cpu: 10s }, group => group.write("POST /requests/:id/tables", submit))
@@ -86,6 +86,7 @@ fn submit(caller: SignedIn<Text>, request: Request, id: Str, new: NewTable) -> R
 fn check_same_records(state: State, dataset: Text, table: Tabulated) {
   claim state.records_of(dataset) is some(records)
     and is_table_of(table.built, records, table.definition)
+    and are_groups_of(table.groups.value, table.built.sheet, records, table.definition)
 
   if state.records_of(dataset) != table.records { panic("a dataset's records never change") }
 }
