@@ -1,75 +1,52 @@
 // Releases 1,000 tables of a few hundred cells, from censuses of 30,000. Submitting, reviewing and
 // signing the next have to take under a second each. README.md says how to run this.
 import exec
-import json { Json }
 import random
-import web
-import /test/office { Dataset, Saved, Student, enter, hire, start }
-
-data Near is Json { table: Text }
-data Review is Json { id: Text, near_releases: List<Near> }
-data Office { requester: web.Client, analyst: web.Client, steward: web.Client, officer: web.Client }
+import /test/office { NewTable, Office, Review, Saved, Student, start }
 
 const attributes: List<Text> = ["0", "1", "2", "3", "4", "5", "6"]
 
 // Each term has the same students, less about 120 of its own choosing.
-fn Office.upload(self, term: Int) -> Text {
+fn census(term: Int) -> List<Student> {
   var values = random.new(0), leavers = random.new(u64(term + 1))
-  students = List
+  List
     .filled_by(30_120, number => Student {
       number,
       values: List.filled_by(attributes.size, at => "{values.below(15 + at)}"),
     })
     .filter(_ => leavers.below(250) > 0)
-
-  @steward.post_json<Saved>("/datasets", json.encode(Dataset {
-    name: "Census",
-    attributes,
-    students,
-  })).id
 }
 
 // Returns how long each step took.
-fn Office.release(self, dataset: Str, rows: Str, columns: Str, protect: Bool) -> List<Duration> {
-  request = @requester.post_json<Saved>("/requests", json.object().put("question", "?").finish()).id
-  body = json.object()
-    .put("dataset", dataset)
-    .put("rows", rows)
-    .put("columns", columns)
-    .put("protect", protect)
+fn release(staff: Office, table: NewTable) -> List<Duration> {
+  request = staff.ask()
   var times: List<MonotonicTime> = [Clock.monotonic()]
-  id = @analyst.post_json<Saved>("/requests/{request}/tables", body.finish()).id
+  id = staff.submit<Saved>(request, table).id
   times.push(Clock.monotonic())
-  near = @officer.get_json<Review>("/tables/{id}").near_releases.map(it => it.table)
+  review = staff.officer.get_json<Review>("/tables/{id}")
   times.push(Clock.monotonic())
-  _ = @steward.post_json<Saved>("/tables/{id}/steward-signature", json.object().finish())
+  _ = staff.sign_as_steward(id)
   times.push(Clock.monotonic())
-  judgment = json.object().put("accepted", near).put("reason", "It's a test").finish()
-  _ = @officer.post_json<Saved>("/tables/{id}/officer-signature", judgment)
+  staff.sign_as_officer(id, review.near_releases)
   times.push(Clock.monotonic())
   List.filled_by(4, at => times[at + 1] - times[at])
 }
 
 fn main() {
   server = start()
-  (_, admin) = enter("/login", "root")
-  staff = Office {
-    requester: hire(admin, "requester"),
-    analyst: hire(admin, "analyst"),
-    steward: hire(admin, "steward"),
-    officer: hire(admin, "privacy_officer"),
-  }
+  staff = Office()
 
   // That's 48 terms of 21 tables.
   for term in 0..48 {
-    dataset = staff.upload(term)
+    dataset = staff.upload(attributes, census(term))
     for at, rows in attributes {
-      for columns in attributes[..at] { _ = staff.release(dataset, rows, columns, protect: false) }
+      for columns in attributes[..at] { _ = release(staff, NewTable { dataset, rows, columns }) }
     }
   }
 
   for at, protect in [false, true] {
-    times = staff.release(staff.upload(48 + at), "5", "6", protect)
+    dataset = staff.upload(attributes, census(48 + at))
+    times = release(staff, NewTable { dataset, rows: "5", columns: "6", protect })
     Console.print("protect {protect}: submit, review, steward and officer took {times}")
     if times.any(it => it >= 1s) { panic("a step took a second or more") }
   }

@@ -4,28 +4,16 @@ import exec
 import json { Json }
 import random
 import tasks
-import web
-import ./office { Dataset, Saved, Student, enter, hire, start }
+import ./office { NewTable, Office, Review, Student, join, set_role, start }
 
-data Near is Json { table: Text }
 data Inquiry is Json { status: Text }
-data Review is Json { id: Text, near_releases: List<Near> }
-
-data Office {
-  admin: web.Client,
-  requester: web.Client,
-  analyst: web.Client,
-  steward: web.Client,
-  officer: web.Client,
-  bystander: Text,
-}
 
 // `released` has the attributes whose totals are out already, and `meanwhile` one whose totals go
 // out during the submission.
 data Case { name: Text, counts: List<List<Int>>, released: List<Text>, meanwhile: Text? = none }
 
 // Each case has students of its own, so the other cases' releases tell nothing of them.
-fn Office.upload(self, counts: [List<Int>], first_number: Int) -> Text {
+fn students_for(counts: [List<Int>], first_number: Int) -> List<Student> {
   var students = List<Student>()
   for row, line in counts {
     for column, count in line {
@@ -36,63 +24,55 @@ fn Office.upload(self, counts: [List<Int>], first_number: Int) -> Text {
     }
   }
 
-  dataset = Dataset { name: "Census", attributes: ["row", "column"], students }
-  @steward.post_json<Saved>("/datasets", json.encode(dataset)).id
-}
-
-fn Office.ask(self) -> Text {
-  @requester.post_json<Saved>("/requests", json.object().put("question", "?").finish()).id
-}
-
-fn Office.submit(self, request: Str, take body: json.Writer) -> Review {
-  @analyst.post_json<Review>("/requests/{request}/tables", body.finish())
+  students
 }
 
 // Takes a table by one attribute as far as the officer's desk.
-fn Office.totals(self, dataset: Str, attribute: Str) -> Review {
-  id = @submit(@ask(), json.object().put("dataset", dataset).put("rows", attribute)).id
-  @steward.post_json<Review>("/tables/{id}/steward-signature", json.object().finish())
+fn signed_totals(staff: Office, dataset: Str, attribute: Str) -> Review {
+  staff.sign_as_steward(staff.submit<Review>(staff.ask(), NewTable { dataset, rows: attribute }).id)
 }
 
-fn Office.release(self, review: Review) {
-  accepted = review.near_releases.map(it => it.table)
-  judgment = json.object().put("accepted", accepted).put("reason", "It's a test").finish()
-  _ = @officer.post_json<Saved>("/tables/{review.id}/officer-signature", judgment)
-}
+fn release(staff: Office, review: Review) { staff.sign_as_officer(review.id, review.near_releases) }
 
-// Returns how long the submission took.
-fn Office.protect(self, request: Str, dataset: Str) -> Duration {
-  body = json.object().put("dataset", dataset).put("rows", "row").put("columns", "column")
+fn time_protection(staff: Office, request: Str, dataset: Str) -> Duration {
   began = Clock.monotonic()
-  _ = @submit(request, body.put("protect", true))
+  _ = staff.submit<Review>(request, NewTable {
+    dataset,
+    rows: "row",
+    columns: "column",
+    protect: true,
+  })
+
   Clock.monotonic() - began
 }
 
 // Makes other writes until the request has its table, and returns the longest that one took.
-fn Office.write_meanwhile(self, request: Str, take waiting: Review?) -> Duration {
-  body = json.object().put("role", "requester").finish()
-  var longest = 0s, release = waiting
-  while @requester.get_json<Inquiry>("/requests/{request}").status == "open" {
+fn time_other_writes(
+  staff: Office,
+  bystander: Str,
+  request: Str,
+  take waiting: Review?,
+) -> Duration {
+  var longest = 0s, unreleased = waiting
+  while staff.requester.get_json<Inquiry>("/requests/{request}").status == "open" {
     _ = tasks.sleep(10ms)
     began = Clock.monotonic()
-    if release.take() is some(review) { @release(review) }
-    _ = @admin.request("/members/{@bystander}/role", web.Request {
-      method: "PUT",
-      body: :json(body),
-    })
-
+    if unreleased.take() is some(review) { release(staff, review) }
+    set_role(staff.admin, bystander, "requester")
     longest = max(longest, Clock.monotonic() - began)
   }
 
   longest
 }
 
-fn Office.run(self, case: Case, first_number: Int) {
-  (request, dataset) = (@ask(), @upload(case.counts, first_number))
-  for attribute in case.released { @release(@totals(dataset, attribute)) }
-  waiting = if case.meanwhile is some(attribute) { some(@totals(dataset, attribute)) } else { none }
+fn run(staff: Office, bystander: Str, case: Case, first_number: Int) {
+  request = staff.ask()
+  dataset = staff.upload(["row", "column"], students_for(case.counts, first_number))
+  for attribute in case.released { release(staff, signed_totals(staff, dataset, attribute)) }
+  waiting = case.meanwhile.map(attribute => signed_totals(staff, dataset, attribute))
   times = tasks.map_index(2, task => {
-    if task == 0 { @protect(request, dataset) } else { @write_meanwhile(request, waiting) }
+    if task == 0 { return time_protection(staff, request, dataset) }
+    time_other_writes(staff, bystander, request, waiting)
   })
 
   Console.print("{case.name}: saved in {times[0]}, and another write waited {times[1]}")
@@ -132,21 +112,12 @@ fn drawn_case(short: Int, edit rng: random.Rng) -> Case {
 
 fn main() {
   server = start()
-  (_, admin) = enter("/login", "root")
-  staff = Office {
-    admin,
-    requester: hire(admin, "requester"),
-    analyst: hire(admin, "analyst"),
-    steward: hire(admin, "steward"),
-    officer: hire(admin, "privacy_officer"),
-    bystander: enter("/join", "bystander").0,
-  }
-
+  (staff, bystander) = (Office(), join("bystander"))
   var cases = narrow_cases(), rng = random.new(1)
   for short in [1, 2, 3, 5, 10, 30, 100] {
     for _ in 0..5 { cases.push(drawn_case(short, edit rng)) }
   }
 
-  for at, case in cases { staff.run(case, first_number: at * 1_000_000) }
+  for at, case in cases { run(staff, bystander, case, first_number: at * 1_000_000) }
   _ = exec.stop(server, :term, 10s)
 }

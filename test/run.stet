@@ -4,12 +4,12 @@
 import exec
 import json { Json }
 import unix
-import ./office { Dataset, Saved, Student, enter, hire, start }
+import ./office { NewTable, Office, Saved, Student, start }
 
 data Row is Json { label: Text, counts: List<Int?> }
 data Sheet is Json { rows: List<Row> }
 data Released is Json { sheet: Sheet }
-data Review is Json { id: Text, giveaways: List<json.RawJson>, sheet: Sheet }
+data ProtectedTable is Json { id: Text, giveaways: List<json.RawJson>, sheet: Sheet }
 data PercentRow is Json { counts: List<F64?> }
 data PercentSheet is Json { rows: List<PercentRow> }
 data WithPercentages is Json { sheet: Sheet, percentages: PercentSheet }
@@ -24,7 +24,7 @@ fn true_count(row: Int, column: Int) -> Int {
 // A third of the cells lose a student by the spring.
 fn has_leaver(row: Int, column: Int) -> Bool { row != column and (row + column) % 3 == 0 }
 
-fn dataset(is_spring: Bool) -> Dataset {
+fn census(is_spring: Bool) -> List<Student> {
   var students = List<Student>()
   for row in 0..side {
     for column in 0..side {
@@ -37,7 +37,13 @@ fn dataset(is_spring: Bool) -> Dataset {
     }
   }
 
-  Dataset { name: "Census", attributes: ["major", "county"], students }
+  students
+}
+
+// Uploads that term's census, and returns the table of it that's to be submitted.
+fn table_for(staff: Office, is_spring: Bool) -> NewTable {
+  dataset = staff.upload(["major", "county"], census(is_spring))
+  NewTable { dataset, rows: "major", columns: "county", protect: is_spring }
 }
 
 fn check_sheet(sheet: Sheet) {
@@ -70,7 +76,7 @@ fn check_percentages(reply: WithPercentages, sheet: Sheet, total_at: fn(Int, Int
   }
 }
 
-fn check_protected(review: Review, fall: Sheet) {
+fn check_protected(review: ProtectedTable, fall: Sheet) {
   if not review.giveaways.is_empty() { panic("the protected table gives something away") }
   for at, row in review.sheet.rows {
     for column, count in row.counts {
@@ -86,45 +92,31 @@ fn check_protected(review: Review, fall: Sheet) {
 
 fn main() {
   var server = start()
-  (_, admin) = enter("/login", "root")
-  (requester, analyst) = (hire(admin, "requester"), hire(admin, "analyst"))
-  (steward, officer) = (hire(admin, "steward"), hire(admin, "privacy_officer"))
-
-  dataset_id = steward.post_json<Saved>("/datasets", json.encode(dataset(is_spring: false))).id
-  question = json.object().put("question", "a".repeat(4_000)).finish()
-  request = requester.post_json<Saved>("/requests", question).id
-  definition =
-    json.object().put("dataset", dataset_id).put("rows", "major").put("columns", "county")
-  table = analyst.post_json<Saved>("/requests/{request}/tables", definition.finish()).id
-  _ = steward.post_json<Saved>("/tables/{table}/steward-signature", json.object().finish())
-  _ = officer.post_json<Saved>("/tables/{table}/officer-signature", json.object().finish())
+  (staff, question) = (Office(), "a".repeat(4_000))
+  request = staff.ask(question)
+  table = staff.submit<Saved>(request, table_for(staff, is_spring: false)).id
+  _ = staff.sign_as_steward(table)
+  staff.sign_as_officer(table)
 
   // The release is really on the disk.
   _ = exec.stop(server, :kill, 0s)
   server = start()
-  fall = requester.get_json<Released>("/requests/{request}/table").sheet
+  fall = staff.requester.get_json<Released>("/requests/{request}/table").sheet
   check_sheet(fall)
 
-  by_row = requester.get_json<WithPercentages>("/requests/{request}/table?percent=row")
+  by_row = staff.requester.get_json<WithPercentages>("/requests/{request}/table?percent=row")
   check_percentages(by_row, fall, (row, _) => List.filled_by(side, c => true_count(row, c)).sum())
-  by_column = requester.get_json<WithPercentages>("/requests/{request}/table?percent=column")
+  by_column = staff.requester.get_json<WithPercentages>("/requests/{request}/table?percent=column")
   check_percentages(
     by_column,
     fall,
     (_, column) => List.filled_by(side, r => true_count(r, column)).sum(),
   )
 
-  spring = steward.post_json<Saved>("/datasets", json.encode(dataset(is_spring: true))).id
-  next = requester.post_json<Saved>("/requests", question).id
-  protected = json.object()
-    .put("dataset", spring)
-    .put("rows", "major")
-    .put("columns", "county")
-    .put("protect", true)
-  review = analyst.post_json<Review>("/requests/{next}/tables", protected.finish())
+  review = staff.submit<ProtectedTable>(staff.ask(question), table_for(staff, is_spring: true))
   check_protected(review, fall)
-  _ = steward.post_json<Saved>("/tables/{review.id}/steward-signature", json.object().finish())
-  _ = officer.post_json<Saved>("/tables/{review.id}/officer-signature", json.object().finish())
+  _ = staff.sign_as_steward(review.id)
+  staff.sign_as_officer(review.id)
 
   // On Windows, :term is a kill.
   stopped = exec.stop(server, :term, 10s)
