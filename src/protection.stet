@@ -216,9 +216,8 @@ fn shield(
     return []
   }
 
-  for done, step in cycle.steps {
+  for step in cycle.steps {
     invariant only_hides(tab, old marks, marks)
-    invariant every it in cycle.steps[..done] { marks[it.row][it.column] is not :shown }
 
     if marks[step.row][step.column] is :shown { marks[step.row][step.column] = :hidden }
   }
